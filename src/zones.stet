@@ -1,0 +1,71 @@
+// What one place's clock shows at each minute of the timeline.
+import ./calendar
+import ./minutes { Span }
+
+// A time during which the clock doesn't change, and is `offset` minutes ahead of UTC.
+pub data Stretch { span: Span, offset: Int }
+
+// A zone knows its clock only from the start of its first stretch to the end of its last.
+pub type Zone { pub readonly name: Text, pub readonly stretches: List<Stretch> }
+  claim @stretches.size > 0
+  claim every i in 1..@stretches.size { @stretches[i - 1].span.end == @stretches[i].span.start }
+
+pub spec fn Zone.shows(self, minute: Int, reading: Int) -> Bool {
+  any stretch in @stretches {
+    stretch.span.has(minute) and reading == minute + stretch.offset
+  }
+}
+
+// Returns a zone whose clock never changes.
+pub fn Zone.new(name: Str, stretch: Stretch) -> Zone { Zone { name, stretches: [stretch] } }
+
+// Changes the clock to `offset` as it reaches `reading`. The zone still ends at the same reading.
+// Returns false unless the change is after the one before, and before that end on both clocks.
+pub fn Zone.add_change(edit self, reading: Int, offset: Int) -> Bool {
+  last = @stretches[@stretches.size - 1]
+  minute = reading - last.offset
+  end = last.span.end + last.offset - offset
+  before = Span.between(last.span.start, minute) else return false
+  after = Span.between(minute, end) else return false
+  if minute >= last.span.end { return false }
+
+  @stretches[@stretches.size - 1] = Stretch { span: before, offset: last.offset }
+  @stretches.push(Stretch { span: after, offset })
+  true
+}
+
+pub fn Zone.knows(self, window: Span) -> Bool {
+  claim if result {
+    every minute in window.start..window.end {
+      any stretch in @stretches { stretch.span.has(minute) }
+    }
+  }
+
+  @stretches[0].span.start <= window.start
+    and window.end <= @stretches[@stretches.size - 1].span.end
+}
+
+// Returns the stretches, cut to fit `window`.
+pub fn Zone.stretches_in(self, window: Span) -> List<Stretch> {
+  @stretches.filter_map(stretch => {
+    Stretch { span: try stretch.span.overlap(window), offset: stretch.offset }
+  })
+}
+
+pub fn Zone.offset_at(self, minute: Int) -> Int {
+  at = @stretches.partition_point(stretch => stretch.span.end <= minute)
+  if at == @stretches.size or minute < @stretches[at].span.start {
+    panic("only minutes that the zone knows are looked up")
+  }
+
+  @stretches[at].offset
+}
+
+// Returns the first minute at which the clock has reached `day`, even if it skips that midnight or
+// shows it twice. Returns none if the zone doesn't know.
+pub fn Zone.start_of_day(self, day: Int) -> Int? {
+  midnight = calendar.midnight(day)
+  if midnight < @stretches[0].span.start + @stretches[0].offset { return none }
+  reached = try @stretches.first_where(stretch => midnight < stretch.span.end + stretch.offset)
+  max(reached.span.start, midnight - reached.offset)
+}
