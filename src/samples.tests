@@ -1,0 +1,28 @@
+// Inputs and helpers that several modules' tests share.
+import time
+import ./source { File }
+
+// These are the real changes for 2027.
+pub const clocks_text = """
+  dates 2027-01-01 to 2027-12-31
+  zone Manila +08:00
+  zone New_York -05:00
+  2027-03-14 02:00 -04:00
+  2027-11-07 02:00 -05:00
+  zone London +00:00
+  2027-03-28 01:00 +01:00
+  2027-10-31 02:00 +00:00
+  zone Lord_Howe +11:00
+  2027-04-04 02:00 +10:30
+  2027-10-03 02:00 +11:00
+  zone Santiago -03:00
+  2027-04-04 00:00 -04:00
+  2027-09-05 00:00 -03:00
+  """
+
+pub fn file(text: Str) -> File { File { name: "f", text } }
+
+// Returns the minute for a time such as "2027-03-14 07:00" in UTC.
+pub fn utc(text: Str) -> Int {
+  (time.parse("{text.replace(" ", "T")}:00Z") else panic("the test's time is valid")).seconds() / 60
+}
