@@ -1,0 +1,98 @@
+// A week of strips under a ruler, in one person's local time:
+//
+//                6   8   10  12  14  16
+//     Mon-Fri    ..AAAAAA~~BBBBBB
+//     2027-03-15 ..AAAAAA
+import ./calendar { minutes_per_day, weekday_names }
+import ./ruler { Ruler, Scale }
+import ./source { Line }
+
+// `client` holds a client's letter. It's work for them in an assistant's drawing, and a need in
+// their own.
+pub type Mark = off | on_break | client(Char)
+
+// `weekly` is by weekday and `dated` is by day. Each strip has a mark for each column.
+pub data Drawing { scale: Scale, weekly: Map<Int, List<Mark>>, dated: Map<Int, List<Mark>> }
+
+// A strip with a date replaces the one for its weekday.
+fn Drawing.strip(self, day: Int) -> [Mark] {
+  if @dated.get(day) is some(marks) { return marks }
+  if @weekly.get(calendar.weekday(day)) is some(marks) { return marks }
+  []
+}
+
+// Says what a drawing means: the one mark that's drawn under a reading of the local clock.
+pub fn Drawing.mark_at(self, reading: Int) -> Mark {
+  from_start = reading - @scale.start
+  strip = @strip(from_start.floor_div(minutes_per_day))
+  column = from_start.floor_mod(minutes_per_day) / @scale.column_minutes
+  if column < strip.size { strip[column] } else { :off }
+}
+
+// `legend` has the characters that may be drawn, and `hint` describes them.
+pub data Legend { marks: Map<Char, Mark>, hint: Text }
+
+// `lines` are the ruler and the strips under `heading`.
+pub fn parse(heading: Line, lines: [Line], legend: Legend) -> Drawing {
+  first = lines.first() else fail heading.mistake("there's no ruler under this line")
+  if not ruler.is_ruler(first) { fail first.mistake("expected a ruler of hours") }
+  hours = ruler.parse(first)
+
+  var drawing = Drawing { scale: hours.scale, weekly: Map(), dated: Map() }
+  for line in lines[1..] {
+    if ruler.is_ruler(line) { fail line.mistake("a drawing has only one ruler") }
+    ruler.refuse_tabs(line)
+    label = line.text.first_bytes(hours.indent).trim()
+    if calendar.parse_day(label) is some(day) {
+      if drawing.dated.has(day) { fail line.mistake("{label} is drawn twice") }
+      drawing.dated[day] = parse_marks(line, hours, legend)
+      continue
+    }
+
+    weekdays = parse_weekdays(label) else fail line.mistake(label_hint)
+    marks = parse_marks(line, hours, legend)
+    for weekday in weekdays {
+      if drawing.weekly.has(weekday) {
+        fail line.mistake("{weekday_names[weekday]} is drawn twice")
+      }
+
+      drawing.weekly[weekday] = marks
+    }
+  }
+
+  drawing
+}
+
+const label_hint = "left of the ruler, expected only a day such as Mon, Mon-Fri or 2027-03-15"
+
+// Reads a weekday, or a run of them, which may pass Sunday as Fri-Mon does.
+fn parse_weekdays(label: Str) -> List<Int>? {
+  (first_name, last_name) = label.cut('-')
+  first = try parse_weekday(first_name)
+  last = try parse_weekday(last_name else first_name)
+  List.filled_by((last - first).floor_mod(7) + 1, later => (first + later) % 7)
+}
+
+fn parse_weekday(name: Str) -> Int? {
+  weekday_names.find_where(known => known.equals_no_case_ascii(name))
+}
+
+fn parse_marks(line: Line, hours: Ruler, legend: Legend) -> List<Mark> {
+  var marks = List<Mark>()
+  for column, c in line.text.char_list() {
+    if column < hours.indent { continue }
+    mark = if c is ' ' | '.' {
+      Mark.off
+    } else {
+      legend.marks.get(c) else fail line.mistake("`{c}` in column {column + 1} {legend.hint}")
+    }
+
+    if marks.size < hours.width {
+      marks.push(mark)
+    } else if mark != :off {
+      fail line.mistake("`{c}` in column {column + 1} is past the end of the ruler")
+    }
+  }
+
+  marks
+}

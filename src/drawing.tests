@@ -1,0 +1,64 @@
+import ./samples { file, utc }
+
+fn drawn(text: Str) -> Drawing {
+  lines = file("heading\n{text}").lines()
+  marks = Map.of_pairs([('A', Mark.client('A')), ('Ñ', Mark.client('Ñ')), ('~', Mark.on_break)])
+  parse(lines[0], lines[1..], Legend { marks, hint: "is unknown" })
+}
+
+// 2027-03-15 is a Monday.
+test "a mark lasts from its column's time to the next column's" {
+  drawing = drawn("""
+        6   8   10
+    Mon .ÑA ~A
+    """)
+  expect drawing.mark_at(utc("2027-03-15 06:29")) == :off
+  expect drawing.mark_at(utc("2027-03-15 06:30")) == :client('Ñ')
+  expect drawing.mark_at(utc("2027-03-15 07:29")) == :client('A')
+  expect drawing.mark_at(utc("2027-03-15 07:30")) == :off
+  expect drawing.mark_at(utc("2027-03-15 08:00")) == :on_break
+  expect drawing.mark_at(utc("2027-03-15 09:00")) == :off
+  expect drawing.mark_at(utc("2027-03-16 07:00")) == :off
+}
+
+test "a ruler that passes midnight goes on into the next day" {
+  drawing = drawn("""
+        22 23 0  1
+    Sun ...AAAAAA
+    """)
+  expect drawing.mark_at(utc("2027-03-15 00:59")) == :client('A')
+  expect drawing.mark_at(utc("2027-03-14 00:59")) == :off
+}
+
+test "a run of days may pass Sunday, and a date replaces its weekday" {
+  drawing = drawn("""
+               0 6 12
+    fri-Tue    ..AA
+    2027-03-16
+    2027-03-18 ..A
+    """)
+  days = List.filled_by(9, day => drawing.mark_at(utc("2027-03-15 06:00") + day * 1440) != :off)
+  expect days == [true, false, false, true, true, true, true, true, true]
+}
+
+fn refusal(text: Str) -> Text {
+  _ = drawn(text) catch e { return e.message }
+  "accepted"
+}
+
+test refusal {
+  ""                                       => "f:1: there's no ruler under this line"
+  "Mon AA"                                 => "f:2: expected a ruler of hours"
+  "    1 2\n    3 4"                       => "f:3: a drawing has only one ruler"
+  "    1 2\nMon AAAA.."                    => "accepted"
+  "    1 2\nMon AAAAA"                     => "f:3: `A` in column 9 is past the end of the ruler"
+  "    1 2\nMon Aa"                        => "f:3: `a` in column 6 is unknown"
+  "    1 2\nMon\tAA"                       => "f:3: line up a drawing with spaces, not tabs"
+  "        1 2\nMon-Fri A\nWed"            => "f:4: Wed is drawn twice"
+  "           1 2\n2027-03-15\n2027-03-15" => "f:4: 2027-03-15 is drawn twice"
+}
+
+test "a strip needs a day, which ends before the ruler starts" {
+  label = each("Mon AAA", "Mon-Fri A", "2027-03-15", "      AA", "Lunes", "Mon-")
+  expect refusal("      1 2\n{label}") == "f:3: {label_hint}"
+}
