@@ -1,0 +1,124 @@
+// Reads the agency's clients and assistants, which may be spread over several files.
+import unicode
+import ./clock_table { ClockTable }
+import ./drawing { Drawing, Legend, Mark }
+import ./source { File, Line, Mistake }
+import ./zones { Zone }
+
+// The drawing is in the local time of `zone`.
+pub data Person { name: Text, zone: Zone, drawing: Drawing }
+
+pub data Client { letter: Char, person: Person }
+
+// `zone` is the agency's.
+pub data Roster { zone: Zone, clients: List<Client>, assistants: List<Person> }
+
+type Keyword = agency | client | assistant
+
+// A line that starts with a keyword, and the lines under it.
+data Section { keyword: Keyword, heading: Line, body: List<Line> }
+
+pub fn parse(files: [File], clocks: ClockTable) -> Roster {
+  sections = files.flat_map(file => split_into_sections(file))
+  agency = only_line(sections, :agency)
+    else fail Mistake { message: "the roster needs a line such as `agency Manila`" }
+  ["agency", zone_name] = agency.words() else fail agency.mistake("expected `agency ZONE`")
+  zone = find_zone(clocks, zone_name, agency)
+  clients = parse_clients(sections, clocks)
+  Roster { zone, clients, assistants: parse_assistants(sections, clocks, zone, clients) }
+}
+
+fn split_into_sections(file: File) -> List<Section> {
+  var sections = List<Section>()
+  for line in file.lines() {
+    if Keyword.from_name(line.words()[0]) is some(keyword) {
+      sections.push(Section { keyword, heading: line, body: [] })
+    } else if sections.last() is some(last) and last.keyword is :client | :assistant {
+      sections[sections.size - 1].body.push(line)
+    } else {
+      fail line.mistake("expected a line that starts with agency, client or assistant")
+    }
+  }
+
+  sections
+}
+
+fn only_line(sections: [Section], keyword: Keyword) -> Line? {
+  headings = sections.filter(section => section.keyword == keyword).map(section => section.heading)
+  if headings.get(1) is some(second) {
+    fail second.mistake("the roster already has a line for `{keyword.name}`")
+  }
+
+  try headings.first()
+}
+
+fn find_zone(clocks: ClockTable, name: Str, line: Line) -> Zone {
+  clocks.zones.get(name) else fail line.mistake("the clock table has no zone {name}")
+}
+
+// Takes apart words such as `Acme Dental in New_York`.
+fn name_and_zone(words: [Str]) -> (Text, Str?) {
+  if words is [.., "in", zone] { return (words[..words.size - 2].join(" "), zone) }
+  (words.join(" "), none)
+}
+
+const client_hint = "expected `client LETTER NAME in ZONE`"
+
+fn parse_clients(sections: [Section], clocks: ClockTable) -> List<Client> {
+  var clients = List<Client>()
+  for Section { keyword, heading, body } in sections {
+    if keyword != :client { continue }
+    words = heading.words()
+    letter = parse_letter(words) else fail heading.mistake(client_hint)
+    (name, some(zone_name)) = name_and_zone(words[2..]) else fail heading.mistake(client_hint)
+    if name.is_empty() { fail heading.mistake(client_hint) }
+    if clients.first_where(client => client.letter == letter) is some(owner) {
+      fail heading.mistake("{letter} is already the letter for {owner.person.name}")
+    }
+
+    legend = Legend {
+      marks: Map.of([letter, '#'], c => (c, Mark.client(letter))),
+      hint: "isn't {letter}, # or a dot",
+    }
+
+    zone = find_zone(clocks, zone_name, heading)
+    person = Person { name, zone, drawing: drawing.parse(heading, body, legend) }
+    clients.push(Client { letter, person })
+  }
+
+  if clients.is_empty() { fail Mistake { message: "the roster has no clients" } }
+  clients
+}
+
+// A wider letter would push the marks after it away from their hours.
+fn parse_letter(heading: [Str]) -> Char? {
+  [letter] = (try heading.get(1)).char_list() else return none
+  if unicode.is_letter(letter) and unicode.char_width(letter) == 1 { letter } else { none }
+}
+
+fn parse_assistants(
+  sections: [Section],
+  clocks: ClockTable,
+  agency_zone: Zone,
+  clients: [Client],
+) -> List<Person> {
+  var marks = Map.of(clients, client => (client.letter, Mark.client(client.letter)))
+  marks['~'] = :on_break
+  legend = Legend { marks, hint: "isn't a client's letter, ~ or a dot" }
+
+  var assistants = List<Person>(), names = Set<Text>()
+  for Section { keyword, heading, body } in sections {
+    if keyword != :assistant { continue }
+    words = heading.words()
+    (name, zone_name) = name_and_zone(words[1..])
+    if name.is_empty() { fail heading.mistake("expected `assistant NAME`") }
+
+    // With two drawings, one person could be in two places, and their rests would be missed.
+    if not names.add(unicode.name_key(name)) { fail heading.mistake("{name} is drawn twice") }
+
+    zone = find_zone(clocks, zone_name else agency_zone.name, heading)
+    assistants.push(Person { name, zone, drawing: drawing.parse(heading, body, legend) })
+  }
+
+  assistants
+}

@@ -1,0 +1,53 @@
+import ./clock_table
+import ./samples { clocks_text, file, utc }
+
+fn parse_texts(texts: [Str]) -> Roster {
+  parse(texts.map(text => file(text)), clock_table.parse(file(clocks_text)))
+}
+
+test "a client can be in a file of their own, after the assistants who work for them" {
+  roster = parse_texts([
+    "agency Manila\nassistant Maria  Luz\n    9 10\nMon A~\nassistant Jun in London\n    9 10",
+    "client A Made in Queens in New_York\n    9 10\nMon A#",
+  ])
+  expect roster.assistants.map(person => "{person.name}, {person.zone.name}")
+    == ["Maria Luz, Manila", "Jun, London"]
+
+  client = roster.clients[0].person
+  expect client.name == "Made in Queens" and client.zone.name == "New_York"
+  expect client.drawing.mark_at(utc(each("2027-03-15 09:00", "2027-03-15 09:30"))) == :client('A')
+}
+
+fn refusal(text: Str) -> Text {
+  _ = parse_texts([text]) catch e { return e.message }
+  "accepted"
+}
+
+test refusal {
+  ""                             => "the roster needs a line such as `agency Manila`"
+  "agency"                       => "f:1: expected `agency ZONE`"
+  "agency Cebu"                  => "f:1: the clock table has no zone Cebu"
+  "agency Manila"                => "the roster has no clients"
+  "agency Manila\nagency Manila" => "f:2: the roster already has a line for `agency`"
+  "agency Manila\nMon AA"        => "f:2: expected a line that starts with agency, client or assistant"
+}
+
+// The roster's first three lines are sound.
+fn refusal_of_more(text: Str) -> Text {
+  refusal("agency Manila\nclient A Acme in London\n    9 10\n{text}")
+}
+
+test refusal_of_more {
+  "Mon A~"                               => "f:4: `~` in column 6 isn't A, # or a dot"
+  "client A Apex in London"              => "f:4: A is already the letter for Acme"
+  "client B Bo in Paris"                 => "f:4: the clock table has no zone Paris"
+  "assistant"                            => "f:4: expected `assistant NAME`"
+  "assistant Jo\n    9 10\nMon AB"       => "f:6: `B` in column 6 isn't a client's letter, ~ or a dot"
+  "assistant Jo\n    9 10\nassistant JO" => "f:6: JO is drawn twice"
+}
+
+test "a client needs one narrow letter, a name and a zone" {
+  rest =
+    each("", "B", "B Bo", "B in London", "Bo Bo in London", "~ Bo in London", "木 Bo in London")
+  expect refusal_of_more("client {rest}") == "f:4: {client_hint}"
+}
