@@ -22,11 +22,42 @@ fn Drawing.strip(self, day: Int) -> [Mark] {
 }
 
 // Says what a drawing means: the one mark that's drawn under a reading of the local clock.
-pub fn Drawing.mark_at(self, reading: Int) -> Mark {
+pub spec fn Drawing.mark_at(self, reading: Int) -> Mark {
+  day = (reading - @scale.start).floor_div(1440)
+  column = (reading - @scale.start).floor_mod(1440) / @scale.column_minutes
+  if @dated.get(day) is some(strip) { return strip.get(column) else :off }
+  strip = @weekly.get((day + 3).floor_mod(7)) else return :off
+  strip.get(column) else :off
+}
+
+// A mark, and for how many minutes it goes on.
+pub data Stroke { mark: Mark, length: Int }
+
+// Returns the mark at `reading`, and how long it lasts in that day's strip.
+pub fn Drawing.stroke_at(self, reading: Int) -> Stroke {
+  claim result.length > 0
+  claim every later in reading..reading + result.length { @mark_at(later) == result.mark }
+
   from_start = reading - @scale.start
-  strip = @strip(from_start.floor_div(minutes_per_day))
-  column = from_start.floor_mod(minutes_per_day) / @scale.column_minutes
-  if column < strip.size { strip[column] } else { :off }
+  strip = @strip(calendar.day_of(from_start))
+  elapsed = from_start.floor_mod(minutes_per_day)
+  column = elapsed / @scale.column_minutes
+  if column >= strip.size {
+    return Stroke { mark: :off, length: minutes_per_day - elapsed }
+  }
+
+  var end = column + 1
+  while end < strip.size and strip[end] == strip[column] {
+    invariant column < end <= strip.size
+    invariant every between in column..end { strip[between] == strip[column] }
+
+    end += 1
+  }
+
+  Stroke {
+    mark: strip[column],
+    length: min(end * @scale.column_minutes, minutes_per_day) - elapsed,
+  }
 }
 
 // `legend` has the characters that may be drawn, and `hint` describes them.

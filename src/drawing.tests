@@ -12,13 +12,13 @@ test "a mark lasts from its column's time to the next column's" {
         6   8   10
     Mon .ÑA ~A
     """)
-  expect drawing.mark_at(utc("2027-03-15 06:29")) == :off
-  expect drawing.mark_at(utc("2027-03-15 06:30")) == :client('Ñ')
-  expect drawing.mark_at(utc("2027-03-15 07:29")) == :client('A')
-  expect drawing.mark_at(utc("2027-03-15 07:30")) == :off
-  expect drawing.mark_at(utc("2027-03-15 08:00")) == :on_break
-  expect drawing.mark_at(utc("2027-03-15 09:00")) == :off
-  expect drawing.mark_at(utc("2027-03-16 07:00")) == :off
+  expect drawing.stroke_at(utc("2027-03-15 06:29")).mark == :off
+  expect drawing.stroke_at(utc("2027-03-15 06:30")).mark == :client('Ñ')
+  expect drawing.stroke_at(utc("2027-03-15 07:29")).mark == :client('A')
+  expect drawing.stroke_at(utc("2027-03-15 07:30")).mark == :off
+  expect drawing.stroke_at(utc("2027-03-15 08:00")).mark == :on_break
+  expect drawing.stroke_at(utc("2027-03-15 09:00")).mark == :off
+  expect drawing.stroke_at(utc("2027-03-16 07:00")).mark == :off
 }
 
 test "a ruler that passes midnight goes on into the next day" {
@@ -26,8 +26,8 @@ test "a ruler that passes midnight goes on into the next day" {
         22 23 0  1
     Sun ...AAAAAA
     """)
-  expect drawing.mark_at(utc("2027-03-15 00:59")) == :client('A')
-  expect drawing.mark_at(utc("2027-03-14 00:59")) == :off
+  expect drawing.stroke_at(utc("2027-03-15 00:59")).mark == :client('A')
+  expect drawing.stroke_at(utc("2027-03-14 00:59")).mark == :off
 }
 
 test "a run of days may pass Sunday, and a date replaces its weekday" {
@@ -37,7 +37,8 @@ test "a run of days may pass Sunday, and a date replaces its weekday" {
     2027-03-16
     2027-03-18 ..A
     """)
-  days = List.filled_by(9, day => drawing.mark_at(utc("2027-03-15 06:00") + day * 1440) != :off)
+  days =
+    List.filled_by(9, day => drawing.stroke_at(utc("2027-03-15 06:00") + day * 1440).mark != :off)
   expect days == [true, false, false, true, true, true, true, true, true]
 }
 

@@ -15,7 +15,8 @@ test "a client can be in a file of their own, after the assistants who work for 
 
   client = roster.clients[0].person
   expect client.name == "Made in Queens" and client.zone.name == "New_York"
-  expect client.drawing.mark_at(utc(each("2027-03-15 09:00", "2027-03-15 09:30"))) == :client('A')
+  expect client.drawing.stroke_at(utc(each("2027-03-15 09:00", "2027-03-15 09:30"))).mark
+    == :client('A')
 }
 
 fn refusal(text: Str) -> Text {

@@ -1,5 +1,8 @@
 // Inputs and helpers that several modules' tests share.
 import time
+import ./clock_table { ClockTable }
+import ./minutes { Span }
+import ./roster { Roster }
 import ./source { File }
 
 // These are the real changes for 2027.
@@ -25,4 +28,18 @@ pub fn file(text: Str) -> File { File { name: "f", text } }
 // Returns the minute for a time such as "2027-03-14 07:00" in UTC.
 pub fn utc(text: Str) -> Int {
   (time.parse("{text.replace(" ", "T")}:00Z") else panic("the test's time is valid")).seconds() / 60
+}
+
+pub fn clocks() -> ClockTable { clock_table.parse(file(clocks_text)) }
+
+// Reads a roster for an agency in Manila.
+pub fn roster_of(text: Str) -> Roster { roster.parse([file("agency Manila\n{text}")], clocks()) }
+
+// Writes each span in UTC, as in "03-14 06:00 to 03-14 07:00".
+pub fn in_utc(spans: [Span]) -> List<Text> {
+  spans.map(span => "{month_day_time(span.start)} to {month_day_time(span.end)}")
+}
+
+fn month_day_time(minute: Int) -> Text {
+  time.format(Moment.from_seconds(minute * 60))[5..16].replace("T", " ")
 }

@@ -1,0 +1,78 @@
+// Places a person's drawing on the timeline that everyone shares.
+//
+// It goes from each real minute to what the local clock shows then, and never the other way. So an
+// hour that the clock shows twice is placed twice, and one that it skips isn't placed at all.
+import ./drawing { Drawing, Mark }
+import ./minutes { Minutes, Span, is_in }
+import ./roster { Person }
+
+// At this minute, the person's clock shows a time under which they drew `mark`.
+pub spec fn is_drawn(person: Person, minute: Int, mark: Mark) -> Bool {
+  any stretch in person.zone.stretches {
+    stretch.span.start <= minute < stretch.span.end
+      and person.drawing.mark_at(minute + stretch.offset) == mark
+  }
+}
+
+data Bar { span: Span, mark: Mark }
+
+spec fn has_bar(bars: [Bar], minute: Int, mark: Mark) -> Bool {
+  any bar in bars { bar.mark == mark and bar.span.start <= minute < bar.span.end }
+}
+
+// All that `person` drew for the minutes of `window`.
+pub type Timeline { pub readonly person: Person, pub readonly window: Span, bars: List<Bar> }
+  claim every minute: Int, mark: Mark {
+    has_bar(@bars, minute, mark) == (@window.has(minute) and is_drawn(@person, minute, mark))
+  }
+
+pub fn Timeline.new(person: Person, window: Span) -> Timeline {
+  claim identical(result.person, person) and result.window == window
+
+  var bars = List<Bar>()
+  for at, stretch in person.zone.stretches {
+    invariant every minute: Int, mark: Mark {
+      has_bar(bars, minute, mark)
+        == (window.has(minute) and any done in person.zone.stretches[..at] {
+          done.span.has(minute) and person.drawing.mark_at(minute + done.offset) == mark
+        })
+    }
+
+    if stretch.span.overlap(window) is some(span) {
+      bars.append(place(person.drawing, span, stretch.offset))
+    }
+  }
+
+  Timeline { person, window, bars }
+}
+
+// Places a drawing on a span during which the clock stays at `offset`.
+fn place(drawn: Drawing, span: Span, offset: Int) -> List<Bar> {
+  claim every minute: Int, mark: Mark {
+    has_bar(result, minute, mark) == (span.has(minute) and drawn.mark_at(minute + offset) == mark)
+  }
+
+  var bars = List<Bar>(), start = span.start
+  while start < span.end {
+    invariant span.start <= start <= span.end
+    invariant every minute: Int, mark: Mark {
+      has_bar(bars, minute, mark)
+        == (span.start <= minute < start and drawn.mark_at(minute + offset) == mark)
+    }
+
+    stroke = drawn.stroke_at(start + offset)
+    end = min(start + stroke.length, span.end)
+    bars.push(Bar { span: Span { start, end }, mark: stroke.mark })
+    start = end
+  }
+
+  bars
+}
+
+pub fn Timeline.marked(self, mark: Mark) -> Minutes {
+  claim every minute: Int {
+    result.has(minute) == (@window.has(minute) and is_drawn(@person, minute, mark))
+  }
+
+  Minutes.of(@bars.filter(bar => bar.mark == mark).map(bar => bar.span))
+}

@@ -1,0 +1,31 @@
+import ./samples { in_utc, roster_of, utc }
+
+// Places a strip for Sundays on the weekend around `date`. A column is half an hour from 22:00 on
+// Saturday.
+fn placed(zone: Str, date: Str, strip: Str) -> List<Text> {
+  person = roster_of("client A Acme in {zone}\n    22  0   2   4\nSat {strip}").clients[0].person
+  midnight = utc("{date} 00:00")
+  window = Span { start: midnight - 1440, end: midnight + 1440 }
+  in_utc(Timeline(person, window).marked(:client('A')).runs)
+}
+
+test "an ordinary night" {
+  expect placed("New_York", "2027-03-07", "....AAAAAAAA") == ["03-07 05:00 to 03-07 09:00"]
+  expect placed("Manila", "2027-03-07", "AAAAAA") == ["03-06 14:00 to 03-06 17:00"]
+}
+
+test "an hour that's skipped isn't placed" {
+  expect placed("New_York", "2027-03-14", "....AAAAAAAA") == ["03-14 05:00 to 03-14 08:00"]
+  expect placed("New_York", "2027-03-14", "........AA") == []
+}
+
+test "an hour that repeats is placed both times" {
+  expect placed("New_York", "2027-11-07", "....AAAAAAAA") == ["11-07 04:00 to 11-07 09:00"]
+  expect placed("New_York", "2027-11-07", "......A")
+    == ["11-07 05:00 to 11-07 05:30", "11-07 06:00 to 11-07 06:30"]
+}
+
+test "a clock may change by half an hour, or go back into the day before" {
+  expect placed("Lord_Howe", "2027-04-04", "....AAAAAAAA") == ["04-03 13:00 to 04-03 17:30"]
+  expect placed("Santiago", "2027-04-04", "AAAA") == ["04-04 01:00 to 04-04 04:00"]
+}
