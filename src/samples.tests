@@ -43,3 +43,7 @@ pub fn in_utc(spans: [Span]) -> List<Text> {
 fn month_day_time(minute: Int) -> Text {
   time.format(Moment.from_seconds(minute * 60))[5..16].replace("T", " ")
 }
+
+pub fn dates(first: Str, last: Str) -> Span {
+  Span { start: utc("{first} 00:00") / 1440, end: utc("{last} 00:00") / 1440 + 1 }
+}

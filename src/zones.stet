@@ -10,12 +10,6 @@ pub type Zone { pub readonly name: Text, pub readonly stretches: List<Stretch> }
   claim @stretches.size > 0
   claim every i in 1..@stretches.size { @stretches[i - 1].span.end == @stretches[i].span.start }
 
-pub spec fn Zone.shows(self, minute: Int, reading: Int) -> Bool {
-  any stretch in @stretches {
-    stretch.span.has(minute) and reading == minute + stretch.offset
-  }
-}
-
 // Returns a zone whose clock never changes.
 pub fn Zone.new(name: Str, stretch: Stretch) -> Zone { Zone { name, stretches: [stretch] } }
 

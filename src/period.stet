@@ -1,0 +1,40 @@
+// The part of the timeline that a report is about.
+import ./calendar { minutes_per_day }
+import ./minutes { Span }
+import ./roster { Roster }
+import ./zones { Zone }
+
+// `days` are dates in the agency's zone, and `span` is their minutes. `window` has a margin on each
+// side, so that a shift or a gap that crosses an edge can be shown whole.
+pub data Period { days: Span, span: Span, window: Span }
+
+pub type Unplaceable = beyond_table | no_minutes
+
+pub fn Period.of(roster: Roster, days: Span) -> Period {
+  claim if succeeds { are_clocks_known(roster, result.window) }
+
+  start = roster.zone.start_of_day(days.start) else fail Unplaceable.beyond_table
+  end = roster.zone.start_of_day(days.end) else fail Unplaceable.beyond_table
+
+  // A zone that crosses the date line skips a whole day.
+  span = Span.between(start, end) else fail Unplaceable.no_minutes
+  window = Span { start: start - minutes_per_day, end: end + minutes_per_day }
+  is_known = roster.zone.knows(window)
+    and roster.clients.all(client => client.person.zone.knows(window))
+    and roster.assistants.all(assistant => assistant.zone.knows(window))
+  if not is_known { fail Unplaceable.beyond_table }
+
+  Period { days, span, window }
+}
+
+spec fn are_clocks_known(roster: Roster, window: Span) -> Bool {
+  is_clock_known(roster.zone, window)
+    and (every client in roster.clients { is_clock_known(client.person.zone, window) })
+    and (every assistant in roster.assistants { is_clock_known(assistant.zone, window) })
+}
+
+spec fn is_clock_known(zone: Zone, window: Span) -> Bool {
+  every minute in window.start..window.end {
+    any stretch in zone.stretches { stretch.span.has(minute) }
+  }
+}
