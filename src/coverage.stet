@@ -1,0 +1,54 @@
+// Compares the minutes that a client needs with those that are worked for them.
+import ./drawing { Mark }
+import ./minutes { Minutes, Span, is_in }
+import ./roster { Client, Person }
+import ./timeline { Timeline, is_drawn }
+
+// `worked` has the minutes at which anyone works for the client, whether or not they're needed.
+pub data Coverage { client: Client, needed: Minutes, worked: Minutes, uncovered: Minutes }
+
+pub fn Coverage.of(client: Client, assistants: [Timeline], window: Span) -> Coverage {
+  proved require every assistant in assistants { assistant.window == window }
+
+  // A minute is uncovered exactly when the client needs it, and nobody has their letter there.
+  claim every minute in window.start..window.end {
+    result.uncovered.has(minute)
+      == (is_drawn(client.person, minute, :client(client.letter))
+        and not any assistant in assistants {
+          is_drawn(assistant.person, minute, :client(client.letter))
+        })
+  }
+
+  needed = Timeline(client.person, window).marked(:client(client.letter))
+  worked = worked_for(client.letter, assistants)
+  Coverage { client, needed, worked, uncovered: needed.without(worked) }
+}
+
+fn worked_for(letter: Char, assistants: [Timeline]) -> Minutes {
+  claim every minute: Int {
+    result.has(minute) == any assistant in assistants {
+      assistant.window.has(minute) and is_drawn(assistant.person, minute, :client(letter))
+    }
+  }
+
+  var spans = List<Span>()
+  for at, assistant in assistants {
+    invariant every minute: Int {
+      is_in(minute, spans) == any done in assistants[..at] {
+        done.window.has(minute) and is_drawn(done.person, minute, :client(letter))
+      }
+    }
+
+    spans.extend(assistant.marked(:client(letter)).runs)
+  }
+
+  Minutes.of(spans)
+}
+
+// A person has one mark at each minute. So someone who's on a break, or with another client, is
+// never also counted as working for this one.
+pub proof fn nobody_is_in_two_places(person: Person, minute: Int, mark: Mark, other: Mark) {
+  require is_drawn(person, minute, mark), other != mark
+
+  claim not is_drawn(person, minute, other)
+}
