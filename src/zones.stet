@@ -63,3 +63,9 @@ pub fn Zone.start_of_day(self, day: Int) -> Int? {
   reached = try @stretches.first_where(stretch => midnight < stretch.span.end + stretch.offset)
   max(reached.span.start, midnight - reached.offset)
 }
+
+// Returns whether the clock also shows this minute's reading at some other minute.
+pub fn Zone.is_repeated(self, minute: Int) -> Bool {
+  reading = minute + @offset_at(minute)
+  @stretches.count(stretch => stretch.span.has(reading - stretch.offset)) > 1
+}

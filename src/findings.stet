@@ -1,0 +1,30 @@
+// Works out all that a report says, for every client and assistant.
+import ./coverage { Coverage }
+import ./period { Period }
+import ./roster { Roster }
+import ./timeline { Timeline, is_drawn }
+
+// `coverage` is in the order of the roster's clients.
+pub data Findings { roster: Roster, period: Period, coverage: List<Coverage> }
+
+pub fn Findings.of(roster: Roster, period: Period) -> Findings {
+  // Every client's gaps are found, from every assistant's drawing.
+  claim result.coverage.size == roster.clients.size
+  claim every at, client in roster.clients {
+    every minute in period.window.start..period.window.end {
+      result.coverage[at].uncovered.has(minute)
+        == (is_drawn(client.person, minute, :client(client.letter))
+          and not any assistant in roster.assistants {
+            is_drawn(assistant, minute, :client(client.letter))
+          })
+    }
+  }
+
+  timelines = roster.assistants.map(assistant => Timeline(assistant, period.window))
+  coverage = roster.clients.map(client => Coverage.of(client, timelines, period.window))
+  Findings { roster, period, coverage }
+}
+
+pub fn Findings.has_problems(self) -> Bool {
+  @coverage.any(client => not client.uncovered.within(@period.span).is_empty())
+}
