@@ -1,11 +1,12 @@
 // Works out all that a report says, for every client and assistant.
 import ./coverage { Coverage }
+import ./duty { Duty }
 import ./period { Period }
 import ./roster { Roster }
-import ./timeline { Timeline, is_drawn }
+import ./timeline { Timeline, is_drawn, is_on_duty, is_working }
 
-// `coverage` is in the order of the roster's clients.
-pub data Findings { roster: Roster, period: Period, coverage: List<Coverage> }
+// `coverage` is in the order of the roster's clients, and `duties` in that of its assistants.
+pub data Findings { roster: Roster, period: Period, coverage: List<Coverage>, duties: List<Duty> }
 
 pub fn Findings.of(roster: Roster, period: Period) -> Findings {
   // Every client's gaps are found, from every assistant's drawing.
@@ -20,9 +21,17 @@ pub fn Findings.of(roster: Roster, period: Period) -> Findings {
     }
   }
 
+  claim result.duties.size == roster.assistants.size
+  claim every at, assistant in roster.assistants {
+    every minute in period.window.start..period.window.end {
+      result.duties[at].worked.has(minute) == is_working(assistant, minute)
+        and result.duties[at].shifts.has(minute) == is_on_duty(assistant, minute)
+    }
+  }
+
   timelines = roster.assistants.map(assistant => Timeline(assistant, period.window))
   coverage = roster.clients.map(client => Coverage.of(client, timelines, period.window))
-  Findings { roster, period, coverage }
+  Findings { roster, period, coverage, duties: timelines.map(timeline => Duty.of(timeline)) }
 }
 
 pub fn Findings.has_problems(self) -> Bool {

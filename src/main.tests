@@ -54,6 +54,36 @@ test "a gap across the report's edge is shown whole, but its minutes are shared 
   })
 }
 
+test "shifts and totals count each minute in one week only" with scenarios {
+  roster = """
+    client A Acme in New_York
+        9   13
+    Sun ####
+
+    assistant Maria
+        0     6     12    18
+    Sun .....................AAA
+    Mon ~AA
+    """
+  with_roster(roster, () => {
+    expect strips("--from 2027-03-01").stdout.ends_with("""
+      Shifts
+        assistant  agency's time                      worked  breaks
+        Maria      Sun 2027-02-28 21:00 to Mon 03:00  2h00    1h00    (in these dates)
+        Maria      Sun 2027-03-07 21:00 to Mon 03:00  3h00    0h00    (in these dates)
+
+      Clients' totals
+        client  needed  covered  uncovered  staffed but not needed
+        Acme    4h00    3h00     1h00       2h00
+
+      Assistants' totals
+        assistant  worked
+        Maria      5h00
+
+      """)
+  })
+}
+
 fn refused(message: Str) -> CommandResult {
   CommandResult { exit_code: 2, stderr: "strips: {message}\n" }
 }

@@ -34,6 +34,11 @@ pub type Minutes { pub readonly runs: List<Span> }
 
 pub spec fn Minutes.has(self, minute: Int) -> Bool { is_in(minute, @runs) }
 
+pub proof fn runs_are_whole(set: Minutes) {
+  claim every run in set.runs { set.has(run.start) and set.has(run.end - 1) }
+  claim every run in set.runs { not set.has(run.start - 1) and not set.has(run.end) }
+}
+
 // The spans may overlap, and may be in any order.
 pub fn Minutes.of(spans: [Span]) -> Minutes {
   claim every minute: Int { result.has(minute) == is_in(minute, spans) }

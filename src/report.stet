@@ -5,7 +5,9 @@ import ./findings { Findings }
 import ./minutes { Span }
 import ./wording { length_text, span_text }
 
-pub fn text(findings: Findings) -> Text { [title(findings), gaps(findings)].join("\n") }
+pub fn text(findings: Findings) -> Text {
+  [title(findings), gaps(findings), shifts(findings), totals(findings)].join("\n")
+}
 
 fn title(findings: Findings) -> Text {
   days = findings.period.days
@@ -36,6 +38,48 @@ fn gaps(findings: Findings) -> Text {
   rows.sort_by_int(row => row.0)
   headings: List<Text> = ["client", "agency's time", "client's time", "length"]
   section("Uncovered periods", headings, rows.map(row => row.1))
+}
+
+fn shifts(findings: Findings) -> Text {
+  Findings { roster, period, .. } = findings
+  var rows = List<List<Text>>()
+  for duty in findings.duties {
+    for shift in duty.shifts.touching(period.span) {
+      counted = inside(shift, period.span)
+      worked = duty.worked.count_in(counted)
+      rows.push([
+        duty.timeline.person.name,
+        span_text(roster.zone, shift, period.window),
+        length_text(worked),
+        length_text(counted.length() - worked),
+        edge_note(shift, period.span),
+      ])
+    }
+  }
+
+  section("Shifts", ["assistant", "agency's time", "worked", "breaks"], rows)
+}
+
+fn totals(findings: Findings) -> Text {
+  dates = findings.period.span
+  var clients = List<List<Text>>()
+  for coverage in findings.coverage {
+    needed = coverage.needed.count_in(dates)
+    uncovered = coverage.uncovered.count_in(dates)
+    not_needed = coverage.worked.without(coverage.needed).count_in(dates)
+    lengths = [needed, needed - uncovered, uncovered, not_needed].map(total => length_text(total))
+    clients.push([coverage.client.person.name] + lengths)
+  }
+
+  var assistants = List<List<Text>>()
+  for duty in findings.duties {
+    assistants.push([duty.timeline.person.name, length_text(duty.worked.count_in(dates))])
+  }
+
+  headings: List<Text> = ["client", "needed", "covered", "uncovered", "staffed but not needed"]
+  section("Clients' totals", headings, clients)
+    + "\n"
+    + section("Assistants' totals", ["assistant", "worked"], assistants)
 }
 
 // A row shows the whole of its span, but counts only the part in the report's dates. That way no

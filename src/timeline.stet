@@ -76,3 +76,28 @@ pub fn Timeline.marked(self, mark: Mark) -> Minutes {
 
   Minutes.of(@bars.filter(bar => bar.mark == mark).map(bar => bar.span))
 }
+
+pub spec fn is_working(person: Person, minute: Int) -> Bool {
+  any letter: Char { is_drawn(person, minute, :client(letter)) }
+}
+
+// A break is part of a shift. It isn't work, but it isn't rest either.
+pub spec fn is_on_duty(person: Person, minute: Int) -> Bool {
+  is_working(person, minute) or is_drawn(person, minute, :on_break)
+}
+
+pub fn Timeline.worked(self) -> Minutes {
+  claim every minute: Int {
+    result.has(minute) == (@window.has(minute) and is_working(@person, minute))
+  }
+
+  Minutes.of(@bars.filter(bar => bar.mark is :client(_)).map(bar => bar.span))
+}
+
+pub fn Timeline.on_duty(self) -> Minutes {
+  claim every minute: Int {
+    result.has(minute) == (@window.has(minute) and is_on_duty(@person, minute))
+  }
+
+  Minutes.of(@worked().runs + @marked(:on_break).runs)
+}

@@ -1,0 +1,31 @@
+import ./minutes { Span }
+import ./samples { in_utc, roster_of, utc }
+
+// A column is an hour, and a strip runs from midnight. The window is four days around `date`.
+fn duty_in(zone: Str, date: Str, strips: Str) -> Duty {
+  clients = "client A Acme in London\n0 1\nclient B Bo in London\n0 1"
+  roster = roster_of("{clients}\nassistant Jo in {zone}\n    0     6     12    18\n{strips}")
+  midnight = utc("{date} 00:00")
+  Duty.of(Timeline(roster.assistants[0], Span { start: midnight - 2880, end: midnight + 2880 }))
+}
+
+fn minutes_worked(duty: Duty) -> Int { duty.worked.count_in(duty.timeline.window) }
+
+test "a bar that runs off Sunday and onto Monday is one shift, whatever is in it" {
+  duty = duty_in("London", "2027-03-08", "Mon ~BB\nSun ......................AA")
+  expect in_utc(duty.shifts.runs) == ["03-07 22:00 to 03-08 03:00"]
+  expect minutes_worked(duty) == 240
+}
+
+test "time off ends a shift" {
+  expect in_utc(duty_in("London", "2027-03-08", "Mon AA.A").shifts.runs)
+    == ["03-08 00:00 to 03-08 02:00", "03-08 03:00 to 03-08 04:00"]
+}
+
+test "a night is as long as it really is when the clock changes" {
+  night = "Sat ......................AA\nSun AAAAAA"
+  expect minutes_worked(duty_in("New_York", "2027-03-07", night)) == 8 * 60
+  expect minutes_worked(duty_in("New_York", "2027-03-14", night)) == 7 * 60
+  expect minutes_worked(duty_in("New_York", "2027-11-07", night)) == 9 * 60
+  expect duty_in("New_York", each("2027-03-14", "2027-11-07"), night).shifts.runs.size == 1
+}
