@@ -1,12 +1,26 @@
-// An assistant's shifts. A shift is an unbroken run of work and breaks, whichever strips and
-// clients it's drawn across.
-import ./minutes { Minutes }
+// An assistant's shifts and rests. A shift is an unbroken run of work and breaks, whichever strips
+// and clients it's drawn across.
+import ./minutes { Minutes, Span }
+import ./period { Period }
+import ./rests
+import ./roster { Person }
 import ./timeline { Timeline, is_on_duty, is_working }
 
 // Each run of `shifts` is one shift.
-pub data Duty { timeline: Timeline, shifts: Minutes, worked: Minutes }
+pub data Duty { timeline: Timeline, shifts: Minutes, worked: Minutes, short_rests: List<Span> }
 
-pub fn Duty.of(timeline: Timeline) -> Duty {
+// The person is off for all of `rest`, and starts work again too soon, in the report's dates.
+pub spec fn is_short_rest(person: Person, rest: Span, period: Period) -> Bool {
+  rest.end - rest.start < period.least_rest
+    and period.span.start <= rest.end < period.span.end
+    and is_on_duty(person, rest.start - 1)
+    and is_on_duty(person, rest.end)
+    and every minute in rest.start..rest.end { not is_on_duty(person, minute) }
+}
+
+pub fn Duty.of(timeline: Timeline, period: Period) -> Duty {
+  proved require timeline.window == period.window
+
   spec person = timeline.person
   spec window = timeline.window
 
@@ -20,7 +34,12 @@ pub fn Duty.of(timeline: Timeline) -> Duty {
     shift.end == window.end or not is_on_duty(person, shift.end)
   }
 
+  claim every rest: Span {
+    result.short_rests.has(rest) == is_short_rest(person, rest, period)
+  }
+
   shifts = timeline.on_duty()
   proof minutes.runs_are_whole(shifts)
-  Duty { timeline, shifts, worked: timeline.worked() }
+  short_rests = rests.short_rests(shifts, period.least_rest, period.span)
+  Duty { timeline, shifts, worked: timeline.worked(), short_rests }
 }

@@ -1,12 +1,11 @@
-import ./minutes { Span }
-import ./samples { in_utc, roster_of, utc }
+import ./samples { dates, in_utc, roster_of }
 
-// A column is an hour, and a strip runs from midnight. The window is four days around `date`.
+// A column is an hour, and a strip runs from midnight. The report is for `date` alone.
 fn duty_in(zone: Str, date: Str, strips: Str) -> Duty {
   clients = "client A Acme in London\n0 1\nclient B Bo in London\n0 1"
   roster = roster_of("{clients}\nassistant Jo in {zone}\n    0     6     12    18\n{strips}")
-  midnight = utc("{date} 00:00")
-  Duty.of(Timeline(roster.assistants[0], Span { start: midnight - 2880, end: midnight + 2880 }))
+  period = Period.of(roster, dates(date, date), 11 * 60)
+  Duty.of(Timeline(roster.assistants[0], period.window), period)
 }
 
 fn minutes_worked(duty: Duty) -> Int { duty.worked.count_in(duty.timeline.window) }
@@ -28,4 +27,21 @@ test "a night is as long as it really is when the clock changes" {
   expect minutes_worked(duty_in("New_York", "2027-03-14", night)) == 7 * 60
   expect minutes_worked(duty_in("New_York", "2027-11-07", night)) == 9 * 60
   expect duty_in("New_York", each("2027-03-14", "2027-11-07"), night).shifts.runs.size == 1
+}
+
+test "a short rest is found between Sunday and Monday, though it began before the report" {
+  duty = duty_in("Manila", "2027-03-08", "Sun ....................AA\nMon ......BB")
+  expect in_utc(duty.short_rests) == ["03-07 14:00 to 03-07 22:00"]
+}
+
+test "a break isn't a rest, and doesn't lengthen one" {
+  expect duty_in("Manila", "2027-03-08", "Mon AA~~AA").short_rests == []
+  expect duty_in("Manila", "2027-03-08", "Mon A~..........A").short_rests.size == 1
+}
+
+test "a skipped hour can make a rest too short" {
+  strips = "Sat ...................A\nSun .......A"
+  expect duty_in("New_York", "2027-03-07", strips).short_rests == []
+  expect in_utc(duty_in("New_York", "2027-03-14", strips).short_rests)
+    == ["03-14 01:00 to 03-14 11:00"]
 }

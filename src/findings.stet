@@ -1,6 +1,7 @@
 // Works out all that a report says, for every client and assistant.
 import ./coverage { Coverage }
-import ./duty { Duty }
+import ./duty { Duty, is_short_rest }
+import ./minutes { Span }
 import ./period { Period }
 import ./roster { Roster }
 import ./timeline { Timeline, is_drawn, is_on_duty, is_working }
@@ -29,11 +30,23 @@ pub fn Findings.of(roster: Roster, period: Period) -> Findings {
     }
   }
 
+  claim every at, assistant in roster.assistants {
+    every rest: Span {
+      result.duties[at].short_rests.has(rest) == is_short_rest(assistant, rest, period)
+    }
+  }
+
   timelines = roster.assistants.map(assistant => Timeline(assistant, period.window))
   coverage = roster.clients.map(client => Coverage.of(client, timelines, period.window))
-  Findings { roster, period, coverage, duties: timelines.map(timeline => Duty.of(timeline)) }
+  Findings {
+    roster,
+    period,
+    coverage,
+    duties: timelines.map(timeline => Duty.of(timeline, period)),
+  }
 }
 
 pub fn Findings.has_problems(self) -> Bool {
   @coverage.any(client => not client.uncovered.within(@period.span).is_empty())
+    or @duties.any(duty => not duty.short_rests.is_empty())
 }

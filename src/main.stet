@@ -19,8 +19,10 @@ data Options {
   clocks: cli.File,  // the table of clock changes
   from: time.Date,   // the report's first date, at the agency
   to: time.Date?,    // its last date, if it isn't to be one week
+  rest: Rest = 11h,  // the least rest between two shifts
 } where (to else from) >= from, "--to is before --from"
 
+type Rest = Duration where it >= 0s and it.micros() % 60_000_000 == 0, "has to be whole minutes"
 type RosterFiles = List<cli.File> where it.size > 0
 
 Options is cli.Cli { rosters as "ROSTER" }
@@ -33,7 +35,11 @@ fn read_file(file: cli.File) -> source.File {
 fn choose_period(options: Options, agency: Roster, clocks: ClockTable) -> Period {
   first: Int = options.from.day_number()
   last = if options.to is some(to) { Int(to.day_number()) } else { first + 6 }
-  Period.of(agency, Span { start: first, end: last + 1 }) catch reason {
+  Period.of(
+    agency,
+    Span { start: first, end: last + 1 },
+    options.rest.seconds() / 60,
+  ) catch reason {
     known = "{calendar.date_text(clocks.days.start)} to {calendar.date_text(clocks.days.end - 1)}"
     message: Text = match reason {
       :beyond_table =>

@@ -84,6 +84,25 @@ test "shifts and totals count each minute in one week only" with scenarios {
   })
 }
 
+test "a short rest is a problem, even if every client is covered" with scenarios {
+  with_roster(night_shift, () => {
+    expect strips("--from 2027-03-08 --rest 16h").exit_code == 0
+
+    result = strips("--from 2027-03-08 --rest 16h30m")
+    expect result.exit_code == 1
+    expect result.stdout.contains("""
+      Rests under 16h30
+        assistant  agency's time                  length
+        Maria      Tue 2027-03-09 06:00 to 22:00  16h00
+
+      """)
+
+    for bad in ["90s", "-1h", "9999999999999h"] {
+      expect strips("--from 2027-03-08 --rest={bad}").exit_code == 2
+    }
+  })
+}
+
 fn refused(message: Str) -> CommandResult {
   CommandResult { exit_code: 2, stderr: "strips: {message}\n" }
 }

@@ -5,12 +5,14 @@ import ./roster { Roster }
 import ./zones { Zone }
 
 // `days` are dates in the agency's zone, and `span` is their minutes. `window` has a margin on each
-// side, so that a shift or a gap that crosses an edge can be shown whole.
-pub data Period { days: Span, span: Span, window: Span }
+// side, so that a shift or a gap that crosses an edge can be shown whole, and so that a rest
+// of under `least_rest` minutes is seen even if it began before the first date.
+pub data Period { days: Span, span: Span, window: Span, least_rest: Size }
+  where window.start <= span.start - least_rest, span.end < window.end
 
 pub type Unplaceable = beyond_table | no_minutes
 
-pub fn Period.of(roster: Roster, days: Span) -> Period {
+pub fn Period.of(roster: Roster, days: Span, least_rest: Size) -> Period {
   claim if succeeds { are_clocks_known(roster, result.window) }
 
   start = roster.zone.start_of_day(days.start) else fail Unplaceable.beyond_table
@@ -18,13 +20,13 @@ pub fn Period.of(roster: Roster, days: Span) -> Period {
 
   // A zone that crosses the date line skips a whole day.
   span = Span.between(start, end) else fail Unplaceable.no_minutes
-  window = Span { start: start - minutes_per_day, end: end + minutes_per_day }
+  window = Span { start: start - max(least_rest, minutes_per_day), end: end + minutes_per_day }
   is_known = roster.zone.knows(window)
     and roster.clients.all(client => client.person.zone.knows(window))
     and roster.assistants.all(assistant => assistant.zone.knows(window))
   if not is_known { fail Unplaceable.beyond_table }
 
-  Period { days, span, window }
+  Period { days, span, window, least_rest }
 }
 
 spec fn are_clocks_known(roster: Roster, window: Span) -> Bool {

@@ -6,7 +6,7 @@ import ./minutes { Span }
 import ./wording { length_text, span_text }
 
 pub fn text(findings: Findings) -> Text {
-  [title(findings), gaps(findings), shifts(findings), totals(findings)].join("\n")
+  [title(findings), gaps(findings), rests(findings), shifts(findings), totals(findings)].join("\n")
 }
 
 fn title(findings: Findings) -> Text {
@@ -38,6 +38,23 @@ fn gaps(findings: Findings) -> Text {
   rows.sort_by_int(row => row.0)
   headings: List<Text> = ["client", "agency's time", "client's time", "length"]
   section("Uncovered periods", headings, rows.map(row => row.1))
+}
+
+fn rests(findings: Findings) -> Text {
+  Findings { roster, period, .. } = findings
+  var rows = List<List<Text>>()
+  for duty in findings.duties {
+    for rest in duty.short_rests {
+      rows.push([
+        duty.timeline.person.name,
+        span_text(roster.zone, rest, period.window),
+        length_text(rest.length()),
+      ])
+    }
+  }
+
+  name = "Rests under {length_text(period.least_rest)}"
+  section(name, ["assistant", "agency's time", "length"], rows)
 }
 
 fn shifts(findings: Findings) -> Text {
