@@ -1,13 +1,21 @@
 // Works out all that a report says, for every client and assistant.
+import ./clock_effect
 import ./coverage { Coverage }
 import ./duty { Duty, is_short_rest }
-import ./minutes { Span }
+import ./minutes { Minutes, Span }
 import ./period { Period }
 import ./roster { Roster }
 import ./timeline { Timeline, is_drawn, is_on_duty, is_working }
 
-// `coverage` is in the order of the roster's clients, and `duties` in that of its assistants.
-pub data Findings { roster: Roster, period: Period, coverage: List<Coverage>, duties: List<Duty> }
+// `coverage` and `new_gaps` are in the order of the roster's clients, and `duties` in that of its
+// assistants. `new_gaps` has the uncovered minutes that are due to clock changes.
+pub data Findings {
+  roster: Roster,
+  period: Period,
+  coverage: List<Coverage>,
+  new_gaps: List<Minutes>,
+  duties: List<Duty>,
+}
 
 pub fn Findings.of(roster: Roster, period: Period) -> Findings {
   // Every client's gaps are found, from every assistant's drawing.
@@ -38,12 +46,9 @@ pub fn Findings.of(roster: Roster, period: Period) -> Findings {
 
   timelines = roster.assistants.map(assistant => Timeline(assistant, period.window))
   coverage = roster.clients.map(client => Coverage.of(client, timelines, period.window))
-  Findings {
-    roster,
-    period,
-    coverage,
-    duties: timelines.map(timeline => Duty.of(timeline, period)),
-  }
+  new_gaps = clock_effect.new_gaps(roster, period, coverage)
+  duties = timelines.map(timeline => Duty.of(timeline, period))
+  Findings { roster, period, coverage, new_gaps, duties }
 }
 
 pub fn Findings.has_problems(self) -> Bool {

@@ -41,9 +41,10 @@ fn choose_period(options: Options, agency: Roster, clocks: ClockTable) -> Period
     options.rest.seconds() / 60,
   ) catch reason {
     known = "{calendar.date_text(clocks.days.start)} to {calendar.date_text(clocks.days.end - 1)}"
+    too_short = "the clock table ({known}) has to cover"
     message: Text = match reason {
-      :beyond_table =>
-        "the clock table ({known}) has to cover the report's dates, with days to spare"
+      :beyond_table => "{too_short} the report's dates, with days to spare"
+      :drawn_beyond_table => "{too_short} the date that the roster was drawn, with a day to spare"
       :no_minutes => "the clock in {agency.zone.name} skips {options.from}"
     }
 

@@ -26,9 +26,8 @@ test "a week that's covered has no problems" with scenarios {
   with_roster(night_shift, () => {
     result = strips("--from 2027-03-08")
     expect result.exit_code == 0
-    expect result.stdout.starts_with(
-      "Mon 2027-03-08 to Sun 2027-03-14 in Manila\n\nUncovered periods: none\n"
-    )
+    expect result.stdout.contains("\nUncovered periods: none\n")
+    expect result.stdout.starts_with("Mon 2027-03-08 to Sun 2027-03-14 in Manila\n")
   })
 }
 
@@ -37,10 +36,14 @@ test "gaps appear when the client's clock changes" with scenarios {
     result = strips("--from 2027-03-08 --to 2027-03-21")
     expect result.exit_code == 1
     expect result.stdout.contains("""
+      Clock changes
+        zone      agency's time         old clock             change
+        New_York  Sun 2027-03-14 15:00  Sun 2027-03-14 02:00  forward 1h00, to -04:00
+
       Uncovered periods
-        client  agency's time                  client's time                  length
-        Acme    Mon 2027-03-15 21:00 to 22:00  Mon 2027-03-15 09:00 to 10:00  1h00
-        Acme    Tue 2027-03-16 21:00 to 22:00  Tue 2027-03-16 09:00 to 10:00  1h00
+        client  agency's time                  client's time                  length  due to clocks
+        Acme    Mon 2027-03-15 21:00 to 22:00  Mon 2027-03-15 09:00 to 10:00  1h00    1h00
+        Acme    Tue 2027-03-16 21:00 to 22:00  Tue 2027-03-16 09:00 to 10:00  1h00    1h00
       """)
   })
 }
@@ -49,8 +52,10 @@ test "a gap across the report's edge is shown whole, but its minutes are shared 
     with scenarios {
   with_roster("client A Acme in New_York\n    9   13\nSun #####", () => {
     gap = "Sun 2027-03-07 22:00 to Mon 03:00  Sun 2027-03-07 09:00 to 14:00"
-    expect strips("--from 2027-03-01").stdout.contains("{gap}  2h00    (in these dates)\n")
-    expect strips("--from 2027-03-08").stdout.contains("{gap}  3h00    (in these dates)\n")
+    expect strips("--from 2027-03-01").stdout
+      .contains("{gap}  2h00    0h00           (in these dates)\n")
+    expect strips("--from 2027-03-08").stdout
+      .contains("{gap}  3h00    0h00           (in these dates)\n")
   })
 }
 

@@ -12,6 +12,10 @@ pub fn Span.has(self, minute: Int) -> Bool { @start <= minute < @end }
 
 pub fn Span.length(self) -> Int { @end - @start }
 
+pub fn Span.moved_by(self, minutes: Int) -> Span {
+  Span { start: @start + minutes, end: @end + minutes }
+}
+
 pub fn Span.overlap(self, other: Span) -> Span? {
   Span.between(max(@start, other.start), min(@end, other.end))
 }

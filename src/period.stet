@@ -6,11 +6,12 @@ import ./zones { Zone }
 
 // `days` are dates in the agency's zone, and `span` is their minutes. `window` has a margin on each
 // side, so that a shift or a gap that crosses an edge can be shown whole, and so that a rest
-// of under `least_rest` minutes is seen even if it began before the first date.
-pub data Period { days: Span, span: Span, window: Span, least_rest: Size }
+// of under `least_rest` minutes is seen even if it began before the first date. The
+// clocks at the minute `baseline` are those that the strips were drawn for.
+pub data Period { days: Span, span: Span, window: Span, least_rest: Size, baseline: Int }
   where window.start <= span.start - least_rest, span.end < window.end
 
-pub type Unplaceable = beyond_table | no_minutes
+pub type Unplaceable = beyond_table | drawn_beyond_table | no_minutes
 
 pub fn Period.of(roster: Roster, days: Span, least_rest: Size) -> Period {
   claim if succeeds { are_clocks_known(roster, result.window) }
@@ -21,12 +22,16 @@ pub fn Period.of(roster: Roster, days: Span, least_rest: Size) -> Period {
   // A zone that crosses the date line skips a whole day.
   span = Span.between(start, end) else fail Unplaceable.no_minutes
   window = Span { start: start - max(least_rest, minutes_per_day), end: end + minutes_per_day }
-  is_known = roster.zone.knows(window)
-    and roster.clients.all(client => client.person.zone.knows(window))
-    and roster.assistants.all(assistant => assistant.zone.knows(window))
-  if not is_known { fail Unplaceable.beyond_table }
+  zones = roster.zones()
+  if not zones.all(zone => zone.knows(window)) { fail Unplaceable.beyond_table }
 
-  Period { days, span, window, least_rest }
+  baseline =
+    roster.zone.start_of_day(roster.drawn else days.start) else fail Unplaceable.drawn_beyond_table
+  if not zones.all(zone => zone.knows(Span { start: baseline, end: baseline + 1 })) {
+    fail Unplaceable.drawn_beyond_table
+  }
+
+  Period { days, span, window, least_rest, baseline }
 }
 
 spec fn are_clocks_known(roster: Roster, window: Span) -> Bool {

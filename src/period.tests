@@ -30,6 +30,11 @@ test "the window reaches back as far as a short rest could" {
   expect in_utc([period.window]) == ["03-06 04:00 to 03-15 16:00"]
 }
 
+test "the table has to cover the date that the roster was drawn" {
+  drawn = roster_of("drawn {each("2026-06-01", "2027-01-01", "2028-01-01")}\n{acme}")
+  expect Period.of(drawn, dates("2027-03-08", "2027-03-14"), 660) fails :drawn_beyond_table
+}
+
 test "a date that the agency's clock skips is refused" {
   clocks = clock_table.parse(
     file("dates 2011-01-01 to 2012-12-31\nzone Apia -10:00\n2011-12-30 00:00 +14:00")

@@ -6,7 +6,14 @@ import ./minutes { Span }
 import ./wording { length_text, span_text }
 
 pub fn text(findings: Findings) -> Text {
-  [title(findings), gaps(findings), rests(findings), shifts(findings), totals(findings)].join("\n")
+  [
+    title(findings),
+    changes(findings),
+    gaps(findings),
+    rests(findings),
+    shifts(findings),
+    totals(findings),
+  ].join("\n")
 }
 
 fn title(findings: Findings) -> Text {
@@ -14,30 +21,61 @@ fn title(findings: Findings) -> Text {
   "{calendar.day_text(days.start)} to {calendar.day_text(days.end - 1)} in {findings.roster.zone.name}\n"
 }
 
-fn gaps(findings: Findings) -> Text {
+// Lists the changes in the report's dates, and any between those and the roster's drawing.
+fn changes(findings: Findings) -> Text {
   Findings { roster, period, .. } = findings
+  relevant = Span {
+    start: min(period.span.start, period.baseline),
+    end: max(period.span.end, period.baseline + 1),
+  }
+
   var rows = List<(Int, List<Text>)>()
-  for coverage in findings.coverage {
-    client = coverage.client.person
-    for gap in coverage.uncovered.touching(period.span) {
-      rows.push(
-        (
-          gap.start,
-          [
-            client.name,
-            span_text(roster.zone, gap, period.window),
-            span_text(client.zone, gap, period.window),
-            length_text(coverage.uncovered.count_in(inside(gap, period.span))),
-            edge_note(gap, period.span),
-          ],
-        )
-      )
+  for zone in roster.zones() {
+    for at in 1..zone.stretches.size {
+      minute = zone.stretches[at].span.start
+      if not relevant.has(minute) { continue }
+      before = zone.stretches[at - 1].offset
+      after = zone.stretches[at].offset
+      direction = if after > before { "forward" } else { "back" }
+      cells: List<Text> = [
+        zone.name,
+        calendar.reading_text(minute + roster.zone.offset_at(minute)),
+        calendar.reading_text(minute + before),
+        "{direction} {length_text((after - before).abs())}, to {calendar.offset_text(after)}",
+      ]
+      rows.push((minute, cells))
     }
   }
 
-  rows.sort_by_int(row => row.0)
-  headings: List<Text> = ["client", "agency's time", "client's time", "length"]
-  section("Uncovered periods", headings, rows.map(row => row.1))
+  section("Clock changes", ["zone", "agency's time", "old clock", "change"], in_time_order(rows))
+}
+
+fn gaps(findings: Findings) -> Text {
+  Findings { roster, period, .. } = findings
+  var rows = List<(Int, List<Text>)>()
+  for at, coverage in findings.coverage {
+    client = coverage.client.person
+    for gap in coverage.uncovered.touching(period.span) {
+      counted = inside(gap, period.span)
+      cells: List<Text> = [
+        client.name,
+        span_text(roster.zone, gap, period.window),
+        span_text(client.zone, gap, period.window),
+        length_text(counted.length()),
+        length_text(findings.new_gaps[at].count_in(counted)),
+        edge_note(gap, period.span),
+      ]
+      rows.push((gap.start, cells))
+    }
+  }
+
+  headings: List<Text> = ["client", "agency's time", "client's time", "length", "due to clocks"]
+  section("Uncovered periods", headings, in_time_order(rows))
+}
+
+// Each row comes with its minute.
+fn in_time_order(rows: [(Int, List<Text>)]) -> List<List<Text>> {
+  rows.sorted_by(row => row.0).map(row => row.1)
 }
 
 fn rests(findings: Findings) -> Text {

@@ -1,5 +1,6 @@
 // Reads the agency's clients and assistants, which may be spread over several files.
 import unicode
+import ./calendar
 import ./clock_table { ClockTable }
 import ./drawing { Drawing, Legend, Mark }
 import ./source { File, Line, Mistake }
@@ -10,10 +11,10 @@ pub data Person { name: Text, zone: Zone, drawing: Drawing }
 
 pub data Client { letter: Char, person: Person }
 
-// `zone` is the agency's.
-pub data Roster { zone: Zone, clients: List<Client>, assistants: List<Person> }
+// `zone` is the agency's, and `drawn` is the day whose clocks the strips were drawn for.
+pub data Roster { zone: Zone, drawn: Int?, clients: List<Client>, assistants: List<Person> }
 
-type Keyword = agency | client | assistant
+type Keyword = agency | drawn | client | assistant
 
 // A line that starts with a keyword, and the lines under it.
 data Section { keyword: Keyword, heading: Line, body: List<Line> }
@@ -25,7 +26,26 @@ pub fn parse(files: [File], clocks: ClockTable) -> Roster {
   ["agency", zone_name] = agency.words() else fail agency.mistake("expected `agency ZONE`")
   zone = find_zone(clocks, zone_name, agency)
   clients = parse_clients(sections, clocks)
-  Roster { zone, clients, assistants: parse_assistants(sections, clocks, zone, clients) }
+  assistants = parse_assistants(sections, clocks, zone, clients)
+  drawn = only_line(sections, :drawn).map(line => parse_drawn(line))
+  Roster { zone, drawn, clients, assistants }
+}
+
+// Returns each zone that the roster uses, once.
+pub fn Roster.zones(self) -> List<Zone> {
+  claim result.has(@zone)
+  claim every client in @clients { result.has(client.person.zone) }
+  claim every assistant in @assistants { result.has(assistant.zone) }
+
+  var zones: List<Zone> = [@zone]
+  for client in @clients { zones.push_unique(client.person.zone) }
+  for assistant in @assistants { zones.push_unique(assistant.zone) }
+  zones
+}
+
+fn parse_drawn(line: Line) -> Int {
+  if line.words() is ["drawn", date] and calendar.parse_day(date) is some(day) { return day }
+  fail line.mistake("expected a date, such as `drawn 2027-01-04`")
 }
 
 fn split_into_sections(file: File) -> List<Section> {
@@ -36,7 +56,7 @@ fn split_into_sections(file: File) -> List<Section> {
     } else if sections.last() is some(last) and last.keyword is :client | :assistant {
       sections[sections.size - 1].body.push(line)
     } else {
-      fail line.mistake("expected a line that starts with agency, client or assistant")
+      fail line.mistake("expected a line that starts with agency, drawn, client or assistant")
     }
   }
 

@@ -30,7 +30,7 @@ test refusal {
   "agency Cebu"                  => "f:1: the clock table has no zone Cebu"
   "agency Manila"                => "the roster has no clients"
   "agency Manila\nagency Manila" => "f:2: the roster already has a line for `agency`"
-  "agency Manila\nMon AA"        => "f:2: expected a line that starts with agency, client or assistant"
+  "agency Manila\nMon AA"        => "f:2: expected a line that starts with agency, drawn, client or assistant"
 }
 
 // The roster's first three lines are sound.
@@ -39,6 +39,7 @@ fn refusal_of_more(text: Str) -> Text {
 }
 
 test refusal_of_more {
+  "drawn today"                          => "f:4: expected a date, such as `drawn 2027-01-04`"
   "Mon A~"                               => "f:4: `~` in column 6 isn't A, # or a dot"
   "client A Apex in London"              => "f:4: A is already the letter for Acme"
   "client B Bo in Paris"                 => "f:4: the clock table has no zone Paris"
