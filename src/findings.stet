@@ -52,6 +52,6 @@ pub fn Findings.of(roster: Roster, period: Period) -> Findings {
 }
 
 pub fn Findings.has_problems(self) -> Bool {
-  @coverage.any(client => not client.uncovered.within(@period.span).is_empty())
+  @coverage.any(client => client.uncovered.has_any_of(@period.span))
     or @duties.any(duty => not duty.short_rests.is_empty())
 }

@@ -71,7 +71,7 @@ test "shifts and totals count each minute in one week only" with scenarios {
     Mon ~AA
     """
   with_roster(roster, () => {
-    expect strips("--from 2027-03-01").stdout.ends_with("""
+    expect strips("--from 2027-03-01").stdout.contains("""
       Shifts
         assistant  agency's time                      worked  breaks
         Maria      Sun 2027-02-28 21:00 to Mon 03:00  2h00    1h00    (in these dates)
@@ -84,6 +84,8 @@ test "shifts and totals count each minute in one week only" with scenarios {
       Assistants' totals
         assistant  worked
         Maria      5h00
+
+      Acme (A), on the clock in New_York
 
       """)
   })

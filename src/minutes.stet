@@ -128,6 +128,14 @@ fn Minutes.missing_from(self, window: Span) -> List<Span> {
   missing
 }
 
+pub fn Minutes.has_any_of(self, window: Span) -> Bool {
+  claim result == any minute in window.start..window.end { @has(minute) }
+
+  run = @touching(window).first() else return false
+  prove @has(max(run.start, window.start))
+  true
+}
+
 pub fn Minutes.is_empty(self) -> Bool { @runs.is_empty() }
 
 // Returns how many minutes of `window` are in the set.

@@ -2,6 +2,7 @@
 import unicode
 import ./calendar
 import ./findings { Findings }
+import ./local_view
 import ./minutes { Span }
 import ./wording { length_text, span_text }
 
@@ -13,6 +14,7 @@ pub fn text(findings: Findings) -> Text {
     rests(findings),
     shifts(findings),
     totals(findings),
+    views(findings),
   ].join("\n")
 }
 
@@ -71,6 +73,11 @@ fn gaps(findings: Findings) -> Text {
 
   headings: List<Text> = ["client", "agency's time", "client's time", "length", "due to clocks"]
   section("Uncovered periods", headings, in_time_order(rows))
+}
+
+fn views(findings: Findings) -> Text {
+  findings.coverage.map(coverage => local_view.text(findings, coverage) + "\n").join("")
+    + local_view.key
 }
 
 // Each row comes with its minute.
