@@ -20,12 +20,18 @@ data Options {
   from: time.Date,   // the report's first date, at the agency
   to: time.Date?,    // its last date, if it isn't to be one week
   rest: Rest = 11h,  // the least rest between two shifts
-} where (to else from) >= from, "--to is before --from"
+  problems: Bool,    // print only the clock changes, uncovered periods and short rests
+  client: Text?,     // print only the local view of the client who has this letter
+}
+  where (to else from) >= from, "--to is before --from",
+    not (problems and client is not none), "--problems and --client don't go together"
 
 type Rest = Duration where it >= 0s and it.micros() % 60_000_000 == 0, "has to be whole minutes"
 type RosterFiles = List<cli.File> where it.size > 0
 
-Options is cli.Cli { rosters as "ROSTER" }
+Options is cli.Cli {
+  rosters as "ROSTER", from as "--from DATE", to as "--to DATE", client as "--client LETTER"
+}
 
 fn read_file(file: cli.File) -> source.File {
   text = io.read_text(file.path()) catch e { fail Mistake { message: "{e.unquoted()}" } }
@@ -58,15 +64,30 @@ fn examine(options: Options) -> Findings {
   Findings.of(agency, choose_period(options, agency, clocks))
 }
 
+data Output { text: Text, has_problems: Bool }
+
+fn prepare_output(options: Options) -> Output {
+  found = examine(options)
+  if options.client is some(letter) {
+    coverage = found.coverage.first_where(each => "{each.client.letter}" == letter)
+      else fail Mistake { message: "no client has the letter {letter}" }
+    has_problems = coverage.uncovered.has_any_of(found.period.span)
+    return Output { text: report.for_client(found, coverage), has_problems }
+  }
+
+  text = if options.problems { report.problems(found) } else { report.everything(found) }
+  Output { text, has_problems: found.has_problems() }
+}
+
 fn main() -> u8 {
   options = cli.read<Options>("strips") catch e { return cli.report(e) }
-  found = examine(options) catch mistake {
+  output = prepare_output(options) catch mistake {
     return io.report(2, "strips: {system.unquoted_line(mistake.message)}")
   }
 
-  io.with_stdout(add => add(report.text(found))) catch e {
+  io.with_stdout(add => add(output.text)) catch e {
     return io.report(3, "strips: the output is incomplete: {e}")
   }
 
-  if found.has_problems() { 1 } else { 0 }
+  if output.has_problems { 1 } else { 0 }
 }

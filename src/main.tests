@@ -110,6 +110,41 @@ test "a short rest is a problem, even if every client is covered" with scenarios
   })
 }
 
+test "--problems stops after the rests" with scenarios {
+  with_roster(night_shift, () => {
+    expect strips("--from 2027-03-01 --problems") == CommandResult {
+      stdout: """
+        Mon 2027-03-01 to Sun 2027-03-07 in Manila
+
+        Clock changes: none
+
+        Uncovered periods: none
+
+        Rests under 11h00: none
+
+        """,
+    }
+
+    expect strips("--from 2027-03-15 --problems").exit_code == 1
+  })
+}
+
+test "--client shows nothing of any other client" with scenarios {
+  with_roster("{night_shift}\nclient B Bright in London\n    9   13\nMon ####", () => {
+    acme = strips("--from 2027-03-01 --client A")
+    expect acme.exit_code == 0
+    expect acme.stdout.starts_with("Acme (A), on the clock in New_York\n")
+    expect not acme.stdout.contains("Bright")
+
+    bright = strips("--from 2027-03-01 --client B")
+    expect bright.exit_code == 1
+    expect not bright.stdout.contains("Acme") and not bright.stdout.contains("Maria")
+
+    expect strips("--from 2027-03-01 --client C") == refused("no client has the letter C")
+    expect strips("--from 2027-03-01 --client A --problems").exit_code == 2
+  })
+}
+
 fn refused(message: Str) -> CommandResult {
   CommandResult { exit_code: 2, stderr: "strips: {message}\n" }
 }

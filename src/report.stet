@@ -1,21 +1,23 @@
 // Writes the findings as text.
 import unicode
 import ./calendar
+import ./coverage { Coverage }
 import ./findings { Findings }
 import ./local_view
 import ./minutes { Span }
 import ./wording { length_text, span_text }
 
-pub fn text(findings: Findings) -> Text {
-  [
-    title(findings),
-    changes(findings),
-    gaps(findings),
-    rests(findings),
-    shifts(findings),
-    totals(findings),
-    views(findings),
-  ].join("\n")
+pub fn everything(findings: Findings) -> Text {
+  [problems(findings), shifts(findings), totals(findings), views(findings)].join("\n")
+}
+
+pub fn problems(findings: Findings) -> Text {
+  [title(findings), changes(findings), gaps(findings), rests(findings)].join("\n")
+}
+
+// This is fit to send to the client.
+pub fn for_client(findings: Findings, coverage: Coverage) -> Text {
+  [local_view.text(findings, coverage), local_view.key].join("\n")
 }
 
 fn title(findings: Findings) -> Text {
@@ -76,8 +78,9 @@ fn gaps(findings: Findings) -> Text {
 }
 
 fn views(findings: Findings) -> Text {
-  findings.coverage.map(coverage => local_view.text(findings, coverage) + "\n").join("")
-    + local_view.key
+  var parts = findings.coverage.map(coverage => local_view.text(findings, coverage))
+  parts.push(local_view.key)
+  parts.join("\n")
 }
 
 // Each row comes with its minute.
