@@ -19,7 +19,7 @@ data Options {
   clocks: cli.File,  // the table of clock changes
   from: time.Date,   // the report's first date, at the agency
   to: time.Date?,    // its last date, if it isn't to be one week
-  rest: Rest = 11h,  // the least rest between two shifts
+  rest: Rest?,       // the least rest between two shifts (11h by default)
   problems: Bool,    // print only the clock changes, uncovered periods and short rests
   client: Text?,     // print only the local view of the client who has this letter
 }
@@ -44,7 +44,7 @@ fn choose_period(options: Options, agency: Roster, clocks: ClockTable) -> Period
   Period.of(
     agency,
     Span { start: first, end: last + 1 },
-    options.rest.seconds() / 60,
+    (options.rest else 11h).seconds() / 60,
   ) catch reason {
     known = "{calendar.date_text(clocks.days.start)} to {calendar.date_text(clocks.days.end - 1)}"
     too_short = "the clock table ({known}) has to cover"
