@@ -1,0 +1,41 @@
+#!/bin/sh
+# Runs a large agency through the built program: 200 assistants and 52 clients, for ten years.
+set -eu
+
+{
+  echo 'dates 2026-01-01 to 2037-12-31'
+  echo 'zone Manila +08:00'
+  echo 'zone West -05:00'
+  for year in $(seq 2026 2037); do
+    echo "$year-03-14 02:00 -04:00"
+    echo "$year-11-07 02:00 -05:00"
+  done
+} > clocks
+
+# Each client needs 09:00 to 17:00 every day, and has three or four assistants who are there for
+# exactly those hours in winter.
+awk 'BEGIN {
+  letters = "ABCDEFGHIJKLMNOPQRSTUVWXYZabcdefghijklmnopqrstuvwxyz"
+  print "agency Manila"
+  for (i = 1; i <= 52; i++) {
+    print "client " substr(letters, i, 1) " Client" i " in West"
+    print "        9   11  13  15"
+    print "Mon-Sun ################"
+  }
+  for (i = 0; i < 200; i++) {
+    strip = "################"
+    gsub("#", substr(letters, i % 52 + 1, 1), strip)
+    print "assistant Assistant" i
+    print "        22  0   2   4"
+    print "Mon-Sun " strip
+  }
+}' > roster
+
+code=0
+"$PROGRAM" roster --clocks clocks --from 2027-01-01 --to 2036-12-31 > out || code=$?
+[ "$code" = 1 ]
+
+# Ten years have 3,653 days. From March 14 to November 6 there are 238, each with an hour uncovered.
+[ "$(grep -c '^  Client[0-9]*  *29224h00  *26844h00  *2380h00  *2380h00$' out)" = 52 ]
+[ "$(grep -c '^  Assistant[0-9]*  *29224h00$' out)" = 200 ]
+[ "$(grep -c ' 09:00 to 10:00  1h00    1h00$' out)" = $((52 * 2380)) ]
