@@ -14,19 +14,22 @@ pub type Zone { pub readonly name: Text, pub readonly stretches: List<Stretch> }
 pub fn Zone.new(name: Str, stretch: Stretch) -> Zone { Zone { name, stretches: [stretch] } }
 
 // Changes the clock to `offset` as it reaches `reading`. The zone still ends at the same reading.
-// Returns false unless the change is after the one before, and before that end on both clocks.
+// Returns false unless the change is after the one before, and both clocks' readings are between
+// the zone's first and last.
 pub fn Zone.add_change(edit self, reading: Int, offset: Int) -> Bool {
   last = @stretches[@stretches.size - 1]
   minute = reading - last.offset
   end = last.span.end + last.offset - offset
   before = Span.between(last.span.start, minute) else return false
   after = Span.between(minute, end) else return false
-  if minute >= last.span.end { return false }
+  if minute >= last.span.end or minute + offset < @first_reading() { return false }
 
   @stretches[@stretches.size - 1] = Stretch { span: before, offset: last.offset }
   @stretches.push(Stretch { span: after, offset })
   true
 }
+
+fn Zone.first_reading(self) -> Int { @stretches[0].span.start + @stretches[0].offset }
 
 pub fn Zone.knows(self, window: Span) -> Bool {
   claim if result {
@@ -59,7 +62,7 @@ pub fn Zone.offset_at(self, minute: Int) -> Int {
 // shows it twice. Returns none if the zone doesn't know.
 pub fn Zone.start_of_day(self, day: Int) -> Int? {
   midnight = calendar.midnight(day)
-  if midnight < @stretches[0].span.start + @stretches[0].offset { return none }
+  if midnight < @first_reading() { return none }
   reached = try @stretches.first_where(stretch => midnight < stretch.span.end + stretch.offset)
   max(reached.span.start, midnight - reached.offset)
 }

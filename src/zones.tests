@@ -18,6 +18,12 @@ test "a change has to follow the one before, and come before the end" {
   expect zone.stretches.size == 2
 }
 
+test "a change can't set the clock back to before the zone's first reading" {
+  var zone = ten_days()
+  expect not zone.add_change(59, -60)
+  expect zone.add_change(60, -60)
+}
+
 test "a zone knows its clock up to the same reading after a change" {
   var zone = ten_days()
   expect zone.add_change(120, 60)
