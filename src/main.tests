@@ -162,3 +162,16 @@ test "input that can't be used is refused" with scenarios {
     expect backward.exit_code == 2 and backward.stderr.contains("--to is before --from")
   })
 }
+
+const example_agency: [u8] = embed "../example/agency.txt"
+const example_clients: [u8] = embed "../example/clients.txt"
+const example_clocks: [u8] = embed "../example/clocks.txt"
+const example_report: [u8] = embed "../example/report.txt"
+
+test "the example gives the report that's kept beside it" with scenarios {
+  files = [("agency", example_agency), ("clients", example_clients), ("clocks", example_clocks)]
+  scenarios.run(main, autostart: false, files: files, () => {
+    result = run_command("agency clients --clocks clocks --from 2027-03-14 --to 2027-03-17")
+    expect result == CommandResult { exit_code: 1, stdout: example_report.utf8_lossy() }
+  })
+}
