@@ -19,3 +19,22 @@ SPEC.md is a short brief, so these were decided without the owner.
 5. Every rest that's too short is reported, even between Sunday and Monday, or across the start of
    the report.
 6. A drawing or a date that can't be placed for certain is refused, and never guessed at.
+
+## Other rules
+- A shift is an unbroken run of work and breaks. Any time off ends it, so a split shift has a rest
+  in the middle, which may be too short.
+- A break isn't work or rest, even at the start or end of a shift.
+- A shift or a gap that crosses the report's edge is shown whole, and marked "(in these dates)",
+  since only those minutes are counted. One that goes on for a day past the edge, or for `--rest`
+  before it if that's longer, says "or earlier" or "or later".
+- A short rest is in the report in which the next shift starts. A rest of exactly `--rest` is long
+  enough.
+- A local view covers the same minutes as the report, so a client's first and last days may be part
+  days. Its columns are half hours, and one with any uncovered minute shows `!`.
+- Two times get their offsets if the clock changes between them, or shows either of them twice.
+- With `--client`, the exit code is only about that client's uncovered periods.
+- A drawing has one ruler. It reaches one step past its last hour, and 24 hours at most. A mark
+  beyond it is refused, and so is a day that's drawn twice.
+- A client's letter is any letter that's one column wide, and `A` isn't `a`. Two assistants can't
+  have the same name, whatever its case.
+- The exit code is 3 if the output couldn't be written.
