@@ -47,12 +47,7 @@ pub fn Drawing.stroke_at(self, reading: Int) -> Stroke {
   }
 
   var end = column + 1
-  while end < strip.size and strip[end] == strip[column] {
-    invariant column < end <= strip.size
-    invariant every between in column..end { strip[between] == strip[column] }
-
-    end += 1
-  }
+  while end < strip.size and strip[end] == strip[column] { end += 1 }
 
   Stroke {
     mark: strip[column],

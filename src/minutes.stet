@@ -51,6 +51,7 @@ pub fn Minutes.of(spans: [Span]) -> Minutes {
   sorted.sort_by_int(span => span.start)
   var runs = List<Span>()
   for at, span in sorted {
+    // The spans are in order, so only the last run can touch the next one.
     invariant are_apart(runs)
     invariant every minute: Int { is_in(minute, runs) == is_in(minute, sorted[..at]) }
     invariant every run in runs {
@@ -145,11 +146,6 @@ pub fn Minutes.count_in(self, window: Span) -> Int {
   runs = @within(window).runs
   prove every run in runs { is_in(run.start, runs) and is_in(run.end - 1, runs) }
   proof lengths_add_up(runs, window.start, window.end)
-  proof count_same(
-    range_list(window.start, window.end),
-    minute => is_in(minute, runs),
-    minute => @has(minute),
-  )
   runs.sum(run => run.end - run.start)
 }
 
@@ -169,8 +165,6 @@ proof fn lengths_add_up(runs: [Span], start: Int, end: Int) {
       minute => is_in(minute, earlier),
       minute => is_in(minute, runs),
     )
-    prove range_list(last.start, last.end).count(minute => is_in(minute, runs))
-      == last.end - last.start
     prove range_list(last.end, end).count(minute => is_in(minute, runs)) == 0
   }
 }

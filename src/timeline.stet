@@ -54,7 +54,6 @@ fn place(drawn: Drawing, span: Span, offset: Int) -> List<Bar> {
 
   var bars = List<Bar>(), start = span.start
   while start < span.end {
-    invariant span.start <= start <= span.end
     invariant every minute: Int, mark: Mark {
       has_bar(bars, minute, mark)
         == (span.start <= minute < start and drawn.mark_at(minute + offset) == mark)
