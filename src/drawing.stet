@@ -68,7 +68,7 @@ pub fn parse(heading: Line, lines: [Line], legend: Legend) -> Drawing {
   for line in lines[1..] {
     if ruler.is_ruler(line) { fail line.mistake("a drawing has only one ruler") }
     ruler.refuse_tabs(line)
-    label = line.text.first_bytes(hours.indent).trim()
+    label = left_of(hours.indent, line).trim()
     if calendar.parse_day(label) is some(day) {
       if drawing.dated.has(day) { fail line.mistake("{label} is drawn twice") }
       drawing.dated[day] = parse_marks(line, hours, legend)
@@ -87,6 +87,11 @@ pub fn parse(heading: Line, lines: [Line], legend: Legend) -> Drawing {
   }
 
   drawing
+}
+
+// This counts characters as `parse_marks` does, so that each is either in the label or a mark.
+fn left_of(column: Size, line: Line) -> Str {
+  line.text.first_bytes(line.text.char_list().first_items(column).sum(c => c.utf8_size()))
 }
 
 const label_hint = "left of the ruler, expected only a day such as Mon, Mon-Fri or 2027-03-15"

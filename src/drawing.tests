@@ -63,3 +63,7 @@ test "a strip needs a day, which ends before the ruler starts" {
   label = each("Mon AAA", "Mon-Fri A", "2027-03-15", "      AA", "Lunes", "Mon-")
   expect refusal("      1 2\n{label}") == "f:3: {label_hint}"
 }
+
+test "a mark that's left of the ruler is refused, however many bytes its letter takes" {
+  expect refusal("     1 2\nMon {each("AAA", "ÑÑÑ", "Ñ")}") == "f:3: {label_hint}"
+}
