@@ -53,3 +53,8 @@ test "a client needs one narrow letter, a name and a zone" {
     each("", "B", "B Bo", "B in London", "Bo Bo in London", "~ Bo in London", "木 Bo in London")
   expect refusal_of_more("client {rest}") == "f:4: {client_hint}"
 }
+
+test "a client's bar with no day is refused, and isn't taken for a comment" {
+  expect refusal_of_more("Mon ..\n    {each("####", "#.#")}").starts_with("f:5: left of the ruler")
+  expect refusal_of_more("Mon ..\n    # Closed on Mondays.") == "accepted"
+}

@@ -11,7 +11,7 @@ pub data Mistake { message: Text }
 pub fn File.lines(self) -> List<Line> {
   var lines = List<Line>()
   for index, text in @text.trim_prefix("\u{feff}").lines() {
-    if text.is_blank() or text.trim_start().starts_with("#") { continue }
+    if text.is_blank() or is_comment(text) { continue }
     line = Line { file: @name, number: index + 1, text: text.trim_end() }
 
     // Names are printed, so they mustn't be able to control the terminal.
@@ -25,6 +25,13 @@ pub fn File.lines(self) -> List<Line> {
   lines
 }
 
+// Clients draw with `#` too. An indented line that has only their marks is a strip that has lost
+// its day, and skipping it would hide the hours that it asks for.
+fn is_comment(text: Str) -> Bool {
+  if text.starts_with("#") { return true }
+  text.trim_start().starts_with("#") and not text.bytes.all(c => c is '#' | '.' or c.is_space())
+}
+
 pub fn Line.words(self) -> List<Str> { @text.words().list() }
 
 pub fn Line.mistake(self, message: Str) -> Mistake {
@@ -34,6 +41,15 @@ pub fn Line.mistake(self, message: Str) -> Mistake {
 test "a file from Windows reads the same, and lines keep their numbers" {
   file = File { name: "f", text: "\u{feff}# note\r\n\r\n  0  1 \r\n" }
   expect file.lines() == [Line { file: "f", number: 3, text: "  0  1" }]
+}
+
+test is_comment {
+  "# note"     => true
+  "########"   => true
+  "  # note"   => true
+  "Mon ##"     => false
+  "  ##..# ##" => false
+  "\t#"        => false
 }
 
 test "a control character is refused" {
