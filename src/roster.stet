@@ -133,6 +133,12 @@ fn parse_assistants(
     (name, zone_name) = name_and_zone(words[1..])
     if name.is_empty() { fail heading.mistake("expected `assistant NAME`") }
 
+    // Otherwise `Jo in New York` would be a name, and Jo's hours would be put on the agency's
+    // clock.
+    if zone_name is none and words.has("in") {
+      fail heading.mistake("expected `assistant NAME in ZONE`, where the zone is one word")
+    }
+
     // With two drawings, one person could be in two places, and their rests would be missed.
     if not names.add(unicode.name_key(name)) { fail heading.mistake("{name} is drawn twice") }
 

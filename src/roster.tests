@@ -58,3 +58,10 @@ test "a client's bar with no day is refused, and isn't taken for a comment" {
   expect refusal_of_more("Mon ..\n    {each("####", "#.#")}").starts_with("f:5: left of the ruler")
   expect refusal_of_more("Mon ..\n    # Closed on Mondays.") == "accepted"
 }
+
+test "an assistant's zone is never taken for part of their name" {
+  expect refusal_of_more("assistant Jo in{each("", " New York", " London # part time")}\n    9 10")
+    == "f:4: expected `assistant NAME in ZONE`, where the zone is one word"
+  expect refusal_of_more("assistant {each("Jae in in Manila", "Jae-in", "Park In Bee")}\n    9 10")
+    == "accepted"
+}
