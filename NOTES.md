@@ -31,7 +31,8 @@ SPEC.md is a short brief, so these were decided without the owner.
   enough.
 - A local view covers the same minutes as the report, so a client's first and last days may be part
   days. Its columns are half hours, and one with any uncovered minute shows `!`.
-- Two times get their offsets if the clock changes between them, or shows either of them twice.
+- Two times get their offsets if the clock changes between them, or shows either of them twice. An
+  end time goes by the minute before it, so a shift that ends as the clock skips 02:00 ends at 02:00.
 - With `--client`, the exit code is only about that client's uncovered periods.
 - A drawing has one ruler. It reaches one step past its last hour, and 24 hours at most. A mark
   beyond it is refused, and so is a day that's drawn twice.

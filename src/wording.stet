@@ -15,7 +15,7 @@ pub fn span_text(zone: Zone, span: Span, window: Span) -> Text {
   end_offset = zone.offset_at(last)
   var start = calendar.reading_text(span.start + start_offset)
   var end = end_text(calendar.day_of(span.start + start_offset), span.end + end_offset)
-  if start_offset != end_offset or zone.is_repeated(span.start) or zone.is_repeated(last) {
+  if zone.changes_during(span) or zone.is_repeated(span.start) or zone.is_repeated(last) {
     start.add(" ({calendar.offset_text(start_offset)})")
     end.add(" ({calendar.offset_text(end_offset)})")
   }

@@ -67,6 +67,10 @@ pub fn Zone.start_of_day(self, day: Int) -> Int? {
   max(reached.span.start, midnight - reached.offset)
 }
 
+pub fn Zone.changes_during(self, span: Span) -> Bool {
+  @stretches[1..].any(stretch => span.start < stretch.span.start < span.end)
+}
+
 // Returns whether the clock also shows this minute's reading at some other minute.
 pub fn Zone.is_repeated(self, minute: Int) -> Bool {
   reading = minute + @offset_at(minute)
