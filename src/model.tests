@@ -1,118 +1,12 @@
 // Makes up rosters and clock changes, and compares every length that the report prints with a slow
 // count. The count is written from the rules, and shares no code with the program.
-import random
-import time
 import ./clock_table
 import ./findings { Findings }
 import ./period { Period }
 import ./report
 import ./roster
-import ./samples { dates, file, utc }
-
-// Everything here happens on a quarter hour, so the model takes that as its tick.
-const tick = 15
-
-// Each change is a minute and the new offset.
-data WallClock { name: Text, first_offset: Int, changes: List<(Int, Int)> }
-
-// `strips` are by their labels, and `spacing` is how many columns there are in six hours.
-data Sheet { clock: WallClock, first_hour: Int, spacing: Int, strips: Map<Text, Text> }
-
-data World { clocks: List<WallClock>, clients: List<Sheet>, assistants: List<Sheet> }
-
-const day_names: [Str; 7] = ["Mon", "Tue", "Wed", "Thu", "Fri", "Sat", "Sun"]
-
-fn random_clock(edit rng: random.Rng, name: Str) -> WallClock {
-  first_offset = (rng.below(97) - 48) * tick
-  var changes = List<(Int, Int)>(), minute = utc("2027-03-12 00:00"), offset = first_offset
-  for _ in 0..rng.below(4) {
-    minute += (1 + rng.below(160)) * tick
-    offset += [-120, -60, -30, 30, 60, 120][rng.below(6)]
-    changes.push((minute, offset))
-  }
-
-  WallClock { name, first_offset, changes }
-}
-
-fn random_sheet(edit rng: random.Rng, clocks: [WallClock], marks: Str) -> Sheet {
-  spacing = [3, 6, 12, 24][rng.below(4)]
-  var strips = Map<Text, Text>()
-  for label in ["Thu", "Fri", "Sat", "Sun", "Mon", "Tue", "2027-03-14"] {
-    if rng.below(4) == 0 { continue }
-    var strip = ""
-    for _ in 0..rng.below(8) {
-      strip.add("{Char(marks[rng.below(marks.size)])}".repeat(1 + rng.below(2 * spacing)))
-    }
-
-    strips[label] = strip.first_bytes(4 * spacing)
-  }
-
-  Sheet { clock: clocks[rng.below(clocks.size)], first_hour: rng.below(24), spacing, strips }
-}
-
-fn random_world(seed: u64) -> World {
-  var rng = random.new(seed)
-  clocks = ["Home", "East", "West"].map(name => random_clock(edit rng, name))
-  clients = ["A.", "B."].map(marks => random_sheet(edit rng, clocks, marks))
-  assistants = List.filled_by(3, _ => random_sheet(edit rng, clocks, "AAB~.."))
-  World { clocks, clients, assistants }
-}
-
-fn signed(offset: Int) -> Text {
-  sign = if offset < 0 { "-" } else { "+" }
-  "{sign}{(offset.abs() / 60).zero_pad(2)}:{(offset.abs() % 60).zero_pad(2)}"
-}
-
-fn World.table_text(self) -> Text {
-  var text = "dates 2027-03-01 to 2027-03-31\n"
-  for clock in @clocks {
-    text.add("zone {clock.name} {signed(clock.first_offset)}\n")
-    for (minute, offset) in clock.changes {
-      old_clock = time.format(Moment.from_seconds((minute + clock.offset(minute - 1)) * 60))
-      text.add("{old_clock[..10]} {old_clock[11..16]} {signed(offset)}\n")
-    }
-  }
-
-  text
-}
-
-fn Sheet.text(self, heading: Str) -> Text {
-  var text = "{heading} in {@clock.name}\n{" ".repeat(11)}"
-  for step in 0..4 {
-    text.add("{(@first_hour + 6 * step) % 24}".pad_end(@spacing))
-  }
-
-  for label, strip in @strips { text.add("\n{label.pad_end(11)}{strip}") }
-  text + "\n"
-}
-
-fn World.roster_text(self) -> Text {
-  var text = "agency Home\n" + @clients[0].text("client A Acme") + @clients[1].text("client B Bo")
-  for number, sheet in @assistants { text.add(sheet.text("assistant No{number}")) }
-  text
-}
-
-fn WallClock.offset(self, minute: Int) -> Int {
-  @changes.last_where(change => change.0 <= minute).map(change => change.1) else @first_offset
-}
-
-// Returns the first minute at which the clock has reached a date.
-fn WallClock.start_of(self, date: Str) -> Int {
-  midnight = utc("{date} 00:00")
-  var minute = midnight - 1440
-  while minute + @offset(minute) < midnight { minute += tick }
-  minute
-}
-
-// Returns the character that's drawn under a local time.
-fn Sheet.under(self, local: Int) -> u8 {
-  from_start = local - @first_hour * 60
-  date = time.date(Moment.from_seconds(from_start * 60))
-  strip = @strips.get("{date}") else @strips.get(day_names[date.weekday() - 1]) else return '.'
-  strip.get(from_start % 1440 * @spacing / 360) else '.'
-}
-
-fn Sheet.at(self, minute: Int) -> u8 { @under(minute + @clock.offset(minute)) }
+import ./samples { dates, file }
+import ./worlds { World, random_world, tick }
 
 // Returns the ticks of each unbroken run for which `holds` is true.
 fn runs_where(start: Int, end: Int, holds: fn(Int) -> Bool) -> List<List<Int>> {
