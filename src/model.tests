@@ -1,84 +1,207 @@
-// Makes up rosters and clock changes, and compares every length that the report prints with a slow
-// count. The count is written from the rules, and shares no code with the program.
+// Writes out the report for made-up rosters and clocks, a quarter hour at a time, and compares the
+// program's with it. It's written from the rules, and shares no code with the program.
+import time
 import ./clock_table
 import ./findings { Findings }
 import ./period { Period }
 import ./report
 import ./roster
 import ./samples { dates, file }
-import ./worlds { World, random_world, tick }
+import ./worlds { WallClock, World, day_names, random_world, signed, tick }
 
-// Returns the ticks of each unbroken run for which `holds` is true.
-fn runs_where(start: Int, end: Int, holds: fn(Int) -> Bool) -> List<List<Int>> {
-  var runs = List<List<Int>>()
-  for minute in start..end by tick {
+// The report's dates are the minutes from `start` up to `end`. A shift or a gap is followed beyond
+// them, as far as `earliest` and `latest`.
+data Model { world: World, start: Int, end: Int, earliest: Int, latest: Int, least_rest: Int }
+
+fn Model.new(world: World, least_rest: Int) -> Model {
+  start = world.clocks[0].start_of("2027-03-13")
+  end = world.clocks[0].start_of("2027-03-16")
+  Model {
+    world,
+    start,
+    end,
+    earliest: start - max(least_rest, 1440),
+    latest: end + 1440,
+    least_rest,
+  }
+}
+
+fn Model.agency(self) -> WallClock { @world.clocks[0] }
+
+// An unbroken run of minutes.
+data Run { start: Int, end: Int }
+
+fn Run.ticks(self) -> List<Int> {
+  List.filled_by((@end - @start) / tick, at => @start + at * tick)
+}
+
+// Returns each run for which `holds` is true, and that has a minute in the report's dates.
+fn Model.runs_where(self, holds: fn(Int) -> Bool) -> List<Run> {
+  var runs = List<Run>()
+  for minute in @earliest..@latest by tick {
     if not holds(minute) { continue }
-    if minute == start or not holds(minute - tick) { runs.push([]) }
-    runs[runs.size - 1].push(minute)
+    if runs.last()?.end != minute { runs.push(Run { start: minute, end: minute }) }
+    runs[runs.size - 1].end += tick
   }
 
-  runs
+  runs.filter(run => @start < run.end and run.start < @end)
 }
 
-// Returns the lengths in each row of a section of the report, as ticks.
-fn printed(text: Str, heading: Str) -> List<List<Int>> {
-  section = text.split_text("\n\n").first_where(part => part.starts_with(heading))
-    else panic("the report has every section")
-  lines = section.lines()
-  lines[min(2, lines.size)..].map(line => line.words().filter_map(word => parse_ticks(word)))
+// Returns for how long `holds` is true, during the part of `run` that's in the report's dates.
+fn Model.counted(self, run: Run, holds: fn(Int) -> Bool) -> Text {
+  length(tick * run.ticks().count(minute => @start <= minute < @end and holds(minute)))
 }
 
-fn parse_ticks(word: Str) -> Int? {
-  (hours, rest) = word.cut('h')
-  ((try hours.to_int()) * 60 + (try (try rest).to_int())) / tick
+fn Model.total(self, holds: fn(Int) -> Bool) -> Text {
+  @counted(Run { start: @start, end: @end }, holds)
 }
 
-fn check_clients(world: World, start: Int, end: Int, text: Str) {
-  var gaps = List<List<Int>>(), totals = List<List<Int>>()
-  ticks = List.filled_by((end - start) / tick, at => start + at * tick)
-  for at, client in world.clients {
+fn Model.edge_note(self, run: Run) -> Text {
+  if run.start < @start or run.end > @end { "(in these dates)" } else { "" }
+}
+
+fn length(minutes: Int) -> Text { "{minutes / 60}h{(minutes % 60).zero_pad(2)}" }
+
+fn hours(minutes: Int) -> Text { "{(minutes / 60).zero_pad(2)}:{(minutes % 60).zero_pad(2)}" }
+
+// As in "Sun 2027-03-14".
+fn day_of(local: Int) -> Text {
+  date = time.date(Moment.from_seconds(local * 60))
+  "{day_names[date.weekday() - 1]} {date}"
+}
+
+fn day_and_time(local: Int) -> Text { "{day_of(local)} {hours(local % 1440)}" }
+
+// Writes a run as it is on one clock.
+fn Model.times(self, clock: WallClock, run: Run) -> Text {
+  last = run.end - tick
+  var start = day_and_time(clock.local(run.start))
+  var end = hours(clock.local(last) % 1440 + tick)
+  match clock.local(last) / 1440 - clock.local(run.start) / 1440 {
+    0 => {}
+    1 => end = "{day_of(clock.local(last))[..3]} {end}"
+    else => end = "{day_of(clock.local(last))} {end}"
+  }
+
+  changes = run.ticks().any(minute => clock.offset(minute) != clock.offset(run.start))
+  if changes or clock.shows_twice(run.start) or clock.shows_twice(last) {
+    start.add(" ({signed(clock.offset(run.start))})")
+    end.add(" ({signed(clock.offset(last))})")
+  }
+
+  if run.start == @earliest { start.add(" or earlier") }
+  if run.end == @latest { end.add(" or later") }
+  "{start} to {end}"
+}
+
+fn section(name: Str, headings: List<Text>, rows: List<List<Text>>) -> Text {
+  if rows.is_empty() { return "{name}: none\n" }
+  lines = [headings] + rows
+  var text = "{name}\n"
+  for cells in lines {
+    var line = ""
+    for column, cell in cells {
+      width = lines.filter_map(other => (try other.get(column)).size).max() else 0
+      line.add("  {cell.pad_end(width)}")
+    }
+
+    text.add("{line.trim_end()}\n")
+  }
+
+  text
+}
+
+fn Model.gaps(self) -> Text {
+  var rows = List<(Int, List<Text>)>()
+  for at, client in @world.clients {
     letter = "AB"[at]
-    staffed =
-      Set.of(ticks.filter(minute => world.assistants.any(sheet => sheet.at(minute) == letter)))
-    needed = Set.of(ticks.filter(minute => client.at(minute) == letter))
-    for gap in runs_where(start, end, minute => needed.has(minute) and not staffed.has(minute)) {
-      due_to_clocks = gap.count(minute => {
-        unchanged = minute + client.clock.offset(minute) - client.clock.offset(start)
-        world.assistants.any(sheet => sheet.under(unchanged + sheet.clock.offset(start)) == letter)
+    gaps = @runs_where(minute => client.at(minute) == letter and not @is_staffed(letter, minute))
+    for gap in gaps {
+      due_to_clocks = @counted(gap, minute => {
+        unchanged = client.clock.local(minute) - client.clock.offset(@start)
+        @world.assistants.any(
+          sheet => sheet.under(unchanged + sheet.clock.offset(@start)) == letter
+        )
       })
 
-      gaps.push([gap.size, due_to_clocks])
+      cells: List<Text> = [
+        client.name,
+        @times(@agency(), gap),
+        @times(client.clock, gap),
+        @counted(gap, _ => true),
+        due_to_clocks,
+        @edge_note(gap),
+      ]
+      rows.push((gap.start, cells))
     }
-
-    covered = needed.intersection(staffed).size
-    totals.push([needed.size, covered, needed.size - covered, staffed.size - covered])
   }
 
-  // The report has its gaps in order of time, and the model has them by client.
-  expect printed(text, "Uncovered periods").sorted() == gaps.sorted()
-  expect printed(text, "Clients' totals") == totals
+  headings: List<Text> = ["client", "agency's time", "client's time", "length", "due to clocks"]
+  section("Uncovered periods", headings, rows.sorted_by(row => row.0).map(row => row.1))
 }
 
-fn check_assistants(world: World, start: Int, end: Int, least_rest: Int, text: Str) {
-  var shifts = List<List<Int>>(), rests = List<List<Int>>(), totals = List<List<Int>>()
-  for sheet in world.assistants {
-    var total = 0
-    for shift in runs_where(start, end, minute => sheet.at(minute) != '.') {
-      breaks = shift.count(minute => sheet.at(minute) == '~')
-      shifts.push([shift.size - breaks, breaks])
-      total += shift.size - breaks
+fn Model.is_staffed(self, letter: u8, minute: Int) -> Bool {
+  @world.assistants.any(sheet => sheet.at(minute) == letter)
+}
 
+fn Model.rests(self) -> Text {
+  var rows = List<List<Text>>()
+  for sheet in @world.assistants {
+    for minute in @start..@end by tick {
+      if sheet.at(minute) == '.' { continue }
       var rested = 0
-      while rested < least_rest and sheet.at(shift[0] - rested - tick) == '.' { rested += tick }
-      if 0 < rested < least_rest { rests.push([rested / tick]) }
+      while rested < @least_rest and sheet.at(minute - rested - tick) == '.' { rested += tick }
+      if 0 < rested < @least_rest {
+        rest = Run { start: minute - rested, end: minute }
+        rows.push([sheet.name, @times(@agency(), rest), length(rested)])
+      }
     }
-
-    totals.push([total])
   }
 
-  expect printed(text, "Shifts") == shifts
-  expect printed(text, "Rests under") == rests
-  expect printed(text, "Assistants' totals") == totals
+  section("Rests under {length(@least_rest)}", ["assistant", "agency's time", "length"], rows)
+}
+
+fn Model.shifts(self) -> Text {
+  var rows = List<List<Text>>()
+  for sheet in @world.assistants {
+    for shift in @runs_where(minute => sheet.at(minute) != '.') {
+      rows.push([
+        sheet.name,
+        @times(@agency(), shift),
+        @counted(shift, minute => sheet.at(minute) != '~'),
+        @counted(shift, minute => sheet.at(minute) == '~'),
+        @edge_note(shift),
+      ])
+    }
+  }
+
+  section("Shifts", ["assistant", "agency's time", "worked", "breaks"], rows)
+}
+
+fn Model.clients_totals(self) -> Text {
+  var rows = List<List<Text>>()
+  for at, client in @world.clients {
+    letter = "AB"[at]
+    rows.push([
+      client.name,
+      @total(minute => client.at(minute) == letter),
+      @total(minute => client.at(minute) == letter and @is_staffed(letter, minute)),
+      @total(minute => client.at(minute) == letter and not @is_staffed(letter, minute)),
+      @total(minute => client.at(minute) != letter and @is_staffed(letter, minute)),
+    ])
+  }
+
+  headings: List<Text> = ["client", "needed", "covered", "uncovered", "staffed but not needed"]
+  section("Clients' totals", headings, rows)
+}
+
+fn Model.assistants_totals(self) -> Text {
+  var rows = List<List<Text>>()
+  for sheet in @world.assistants {
+    rows.push([sheet.name, @total(minute => sheet.at(minute) is 'A' | 'B')])
+  }
+
+  section("Assistants' totals", ["assistant", "worked"], rows)
 }
 
 type Hours = Int where 0 <= it <= 40
@@ -88,10 +211,15 @@ test "the report agrees with counting each quarter hour" (seed: u64, least_rest:
   world = random_world(seed)
   agency = roster.parse([file(world.roster_text())], clock_table.parse(file(world.table_text())))
   period = Period.of(agency, dates("2027-03-13", "2027-03-15"), least_rest * 60)
-  text = report.everything(Findings.of(agency, period))
+  printed = report.everything(Findings.of(agency, period)).split_text("\n\n").list()
 
-  start = world.clocks[0].start_of("2027-03-13")
-  end = world.clocks[0].start_of("2027-03-16")
-  check_clients(world, start, end, text)
-  check_assistants(world, start, end, least_rest * 60, text)
+  model = Model(world, least_rest * 60)
+  expected = [
+    model.gaps(),
+    model.rests(),
+    model.shifts(),
+    model.clients_totals(),
+    model.assistants_totals(),
+  ]
+  for at, text in expected { expect "{printed[2 + at]}\n" == text }
 }

@@ -10,7 +10,13 @@ pub const tick = 15
 pub data WallClock { name: Text, first_offset: Int, changes: List<(Int, Int)> }
 
 // `strips` are by their labels, and `spacing` is how many columns there are in six hours.
-pub data Sheet { clock: WallClock, first_hour: Int, spacing: Int, strips: Map<Text, Text> }
+pub data Sheet {
+  name: Text,
+  clock: WallClock,
+  first_hour: Int,
+  spacing: Int,
+  strips: Map<Text, Text>,
+}
 
 pub data World { clocks: List<WallClock>, clients: List<Sheet>, assistants: List<Sheet> }
 
@@ -28,7 +34,7 @@ fn random_clock(edit rng: random.Rng, name: Str) -> WallClock {
   WallClock { name, first_offset, changes }
 }
 
-fn random_sheet(edit rng: random.Rng, clocks: [WallClock], marks: Str) -> Sheet {
+fn random_sheet(edit rng: random.Rng, name: Str, clocks: [WallClock], marks: Str) -> Sheet {
   spacing = [3, 6, 12, 24][rng.below(4)]
   var strips = Map<Text, Text>()
   for label in ["Thu", "Fri", "Sat", "Sun", "Mon", "Tue", "2027-03-14"] {
@@ -41,14 +47,16 @@ fn random_sheet(edit rng: random.Rng, clocks: [WallClock], marks: Str) -> Sheet 
     strips[label] = strip.first_bytes(4 * spacing)
   }
 
-  Sheet { clock: clocks[rng.below(clocks.size)], first_hour: rng.below(24), spacing, strips }
+  Sheet { name, clock: clocks[rng.below(clocks.size)], first_hour: rng.below(24), spacing, strips }
 }
 
 pub fn random_world(seed: u64) -> World {
   var rng = random.new(seed)
   clocks = ["Home", "East", "West"].map(name => random_clock(edit rng, name))
-  clients = ["A.", "B."].map(marks => random_sheet(edit rng, clocks, marks))
-  assistants = List.filled_by(3, _ => random_sheet(edit rng, clocks, "AAB~.."))
+  clients = [("Acme", "A."), ("Bo", "B.")].map(
+    ((name, marks)) => random_sheet(edit rng, name, clocks, marks)
+  )
+  assistants = List.filled_by(3, number => random_sheet(edit rng, "No{number}", clocks, "AAB~.."))
   World { clocks, clients, assistants }
 }
 
@@ -71,7 +79,7 @@ pub fn World.table_text(self) -> Text {
 }
 
 fn Sheet.text(self, heading: Str) -> Text {
-  var text = "{heading} in {@clock.name}\n{" ".repeat(11)}"
+  var text = "{heading} {@name} in {@clock.name}\n{" ".repeat(11)}"
   for step in 0..4 {
     text.add("{(@first_hour + 6 * step) % 24}".pad_end(@spacing))
   }
@@ -81,8 +89,8 @@ fn Sheet.text(self, heading: Str) -> Text {
 }
 
 pub fn World.roster_text(self) -> Text {
-  var text = "agency Home\n" + @clients[0].text("client A Acme") + @clients[1].text("client B Bo")
-  for number, sheet in @assistants { text.add(sheet.text("assistant No{number}")) }
+  var text = "agency Home\n" + @clients[0].text("client A") + @clients[1].text("client B")
+  for sheet in @assistants { text.add(sheet.text("assistant")) }
   text
 }
 
@@ -90,11 +98,19 @@ pub fn WallClock.offset(self, minute: Int) -> Int {
   @changes.last_where(change => change.0 <= minute).map(change => change.1) else @first_offset
 }
 
+pub fn WallClock.local(self, minute: Int) -> Int { minute + @offset(minute) }
+
+// Returns whether the clock, at some other offset, also shows this minute's time.
+pub fn WallClock.shows_twice(self, minute: Int) -> Bool {
+  offsets = [@first_offset] + @changes.map(change => change.1)
+  offsets.any(other => other != @offset(minute) and @offset(@local(minute) - other) == other)
+}
+
 // Returns the first minute at which the clock has reached a date.
 pub fn WallClock.start_of(self, date: Str) -> Int {
   midnight = utc("{date} 00:00")
   var minute = midnight - 1440
-  while minute + @offset(minute) < midnight { minute += tick }
+  while @local(minute) < midnight { minute += tick }
   minute
 }
 
@@ -106,4 +122,4 @@ pub fn Sheet.under(self, local: Int) -> u8 {
   strip.get(from_start % 1440 * @spacing / 360) else '.'
 }
 
-pub fn Sheet.at(self, minute: Int) -> u8 { @under(minute + @clock.offset(minute)) }
+pub fn Sheet.at(self, minute: Int) -> u8 { @under(@clock.local(minute)) }
