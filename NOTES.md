@@ -29,6 +29,8 @@ SPEC.md is a short brief, so these were decided without the owner.
   before it if that's longer, says "or earlier" or "or later".
 - A short rest is in the report in which the next shift starts. A rest of exactly `--rest` is long
   enough.
+- `drawn` means the clocks as that date starts at the agency. Clock changes are listed for the
+  roster's zones, in the report's dates and between those and `drawn`, whether it's earlier or later.
 - A local view covers the same minutes as the report, so a client's first and last days may be part
   days. Its columns are half hours, and one with any uncovered minute shows `!`.
 - Two times get their offsets if the clock changes between them, or shows either of them twice. An

@@ -48,6 +48,29 @@ test "gaps appear when the client's clock changes" with scenarios {
   })
 }
 
+// Returns the zone of each clock change that's listed for the week of Monday, June 7.
+fn changes_in_june() -> List<Text> {
+  changes = strips("--from 2027-06-07").stdout.split_text("\n\n").list()[1]
+  changes.lines().filter(line => line.contains(", to ")).map(line => line.words().list()[0])
+}
+
+test "clock changes are listed as far as the date that the roster was drawn" with scenarios {
+  // New York changes on March 14 and November 7, and London on March 28 and October 31. Nobody is
+  // in the table's other zones.
+  (drawn, zones) = each(
+    ("2027-03-14", "New_York London"),
+    ("2027-03-15", "London"),
+    ("2027-03-29", ""),
+    ("2027-10-31", ""),
+    ("2027-11-01", "London"),
+    ("2027-11-08", "London New_York"),
+  )
+
+  with_roster("drawn {drawn}\n{night_shift}\nassistant Jo in London\n    9 10", () => {
+    expect changes_in_june().join(" ") == zones
+  })
+}
+
 test "a gap across the report's edge is shown whole, but its minutes are shared out"
     with scenarios {
   with_roster("client A Acme in New_York\n    9   13\nSun #####", () => {

@@ -6,24 +6,28 @@ import ./findings { Findings }
 import ./period { Period }
 import ./report
 import ./roster
-import ./samples { dates, file }
-import ./worlds { WallClock, World, day_names, random_world, signed, tick }
+import ./samples { dates, file, utc }
+import ./worlds { WallClock, World, day_names, march, random_world, signed, tick }
 
 // The report's dates are the minutes from `start` up to `end`. A shift or a gap is followed beyond
-// them, as far as `earliest` and `latest`.
-data Model { world: World, start: Int, end: Int, earliest: Int, latest: Int, least_rest: Int }
+// them, as far as `earliest` and `latest`. The strips were drawn for the clocks at the minute
+// `drawn`.
+data Model {
+  world: World,
+  least_rest: Int,
+  start: Int,
+  end: Int,
+  earliest: Int,
+  latest: Int,
+  drawn: Int,
+}
 
 fn Model.new(world: World, least_rest: Int) -> Model {
-  start = world.clocks[0].start_of("2027-03-13")
-  end = world.clocks[0].start_of("2027-03-16")
-  Model {
-    world,
-    start,
-    end,
-    earliest: start - max(least_rest, 1440),
-    latest: end + 1440,
-    least_rest,
-  }
+  start = world.clocks[0].start_of(world.first)
+  end = world.clocks[0].start_of(world.last + 1)
+  drawn = world.clocks[0].start_of(world.drawn else world.first)
+  earliest = start - max(least_rest, 1440)
+  Model { world, least_rest, start, end, earliest, latest: end + 1440, drawn }
 }
 
 fn Model.agency(self) -> WallClock { @world.clocks[0] }
@@ -111,6 +115,39 @@ fn section(name: Str, headings: List<Text>, rows: List<List<Text>>) -> Text {
   text
 }
 
+fn Model.title(self) -> Text {
+  days = [@world.first, @world.last].map(day => day_of(utc("{march(day)} 00:00")))
+  "{days.join(" to ")} in Home\n"
+}
+
+fn Model.changes(self) -> Text {
+  var clocks: List<WallClock> = [@agency()]
+  for sheet in @world.clients + @world.assistants { clocks.push_unique(sheet.clock) }
+
+  var rows = List<List<Text>>()
+  for minute in min(@start, @drawn)..=max(@end - tick, @drawn) by tick {
+    for clock in clocks {
+      before = clock.offset(minute - tick)
+      after = clock.offset(minute)
+      if after == before { continue }
+      change: Text = if after > before {
+        "forward {length(after - before)}"
+      } else {
+        "back {length(before - after)}"
+      }
+
+      rows.push([
+        clock.name,
+        day_and_time(@agency().local(minute)),
+        day_and_time(minute + before),
+        "{change}, to {signed(after)}",
+      ])
+    }
+  }
+
+  section("Clock changes", ["zone", "agency's time", "old clock", "change"], rows)
+}
+
 fn Model.gaps(self) -> Text {
   var rows = List<(Int, List<Text>)>()
   for at, client in @world.clients {
@@ -118,9 +155,9 @@ fn Model.gaps(self) -> Text {
     gaps = @runs_where(minute => client.at(minute) == letter and not @is_staffed(letter, minute))
     for gap in gaps {
       due_to_clocks = @counted(gap, minute => {
-        unchanged = client.clock.local(minute) - client.clock.offset(@start)
+        unchanged = client.clock.local(minute) - client.clock.offset(@drawn)
         @world.assistants.any(
-          sheet => sheet.under(unchanged + sheet.clock.offset(@start)) == letter
+          sheet => sheet.under(unchanged + sheet.clock.offset(@drawn)) == letter
         )
       })
 
@@ -210,16 +247,18 @@ test "the report agrees with counting each quarter hour" (seed: u64, least_rest:
   set_time_limit(120s)
   world = random_world(seed)
   agency = roster.parse([file(world.roster_text())], clock_table.parse(file(world.table_text())))
-  period = Period.of(agency, dates("2027-03-13", "2027-03-15"), least_rest * 60)
+  period = Period.of(agency, dates(march(world.first), march(world.last)), least_rest * 60)
   printed = report.everything(Findings.of(agency, period)).split_text("\n\n").list()
 
   model = Model(world, least_rest * 60)
   expected = [
+    model.title(),
+    model.changes(),
     model.gaps(),
     model.rests(),
     model.shifts(),
     model.clients_totals(),
     model.assistants_totals(),
   ]
-  for at, text in expected { expect "{printed[2 + at]}\n" == text }
+  for at, text in expected { expect "{printed[at]}\n" == text }
 }

@@ -18,15 +18,25 @@ pub data Sheet {
   strips: Map<Text, Text>,
 }
 
-pub data World { clocks: List<WallClock>, clients: List<Sheet>, assistants: List<Sheet> }
+// The agency has the first clock. `drawn`, and the report's `first` and `last`, are days of March.
+pub data World {
+  clocks: List<WallClock>,
+  clients: List<Sheet>,
+  assistants: List<Sheet>,
+  drawn: Int?,
+  first: Int,
+  last: Int,
+}
+
+pub fn march(day: Int) -> Text { "2027-03-{day.zero_pad(2)}" }
 
 pub const day_names: [Str; 7] = ["Mon", "Tue", "Wed", "Thu", "Fri", "Sat", "Sun"]
 
 fn random_clock(edit rng: random.Rng, name: Str) -> WallClock {
   first_offset = (rng.below(97) - 48) * tick
-  var changes = List<(Int, Int)>(), minute = utc("2027-03-12 00:00"), offset = first_offset
+  var changes = List<(Int, Int)>(), minute = utc("2027-03-11 00:00"), offset = first_offset
   for _ in 0..rng.below(4) {
-    minute += (1 + rng.below(160)) * tick
+    minute += (1 + rng.below([8, 160, 400][rng.below(3)])) * tick
     offset += [-120, -60, -30, 30, 60, 120][rng.below(6)]
     changes.push((minute, offset))
   }
@@ -57,7 +67,9 @@ pub fn random_world(seed: u64) -> World {
     ((name, marks)) => random_sheet(edit rng, name, clocks, marks)
   )
   assistants = List.filled_by(3, number => random_sheet(edit rng, "No{number}", clocks, "AAB~.."))
-  World { clocks, clients, assistants }
+  drawn = if rng.below(3) == 0 { none } else { 9 + rng.below(12) }
+  first = 12 + rng.below(4)
+  World { clocks, clients, assistants, drawn, first, last: first + rng.below(3) }
 }
 
 pub fn signed(offset: Int) -> Text {
@@ -91,6 +103,7 @@ fn Sheet.text(self, heading: Str) -> Text {
 pub fn World.roster_text(self) -> Text {
   var text = "agency Home\n" + @clients[0].text("client A") + @clients[1].text("client B")
   for sheet in @assistants { text.add(sheet.text("assistant")) }
+  if @drawn is some(day) { text.add("drawn {march(day)}\n") }
   text
 }
 
@@ -106,9 +119,9 @@ pub fn WallClock.shows_twice(self, minute: Int) -> Bool {
   offsets.any(other => other != @offset(minute) and @offset(@local(minute) - other) == other)
 }
 
-// Returns the first minute at which the clock has reached a date.
-pub fn WallClock.start_of(self, date: Str) -> Int {
-  midnight = utc("{date} 00:00")
+// Returns the first minute at which the clock has reached a day of March.
+pub fn WallClock.start_of(self, day: Int) -> Int {
+  midnight = utc("{march(day)} 00:00")
   var minute = midnight - 1440
   while @local(minute) < midnight { minute += tick }
   minute
