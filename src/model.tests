@@ -241,6 +241,66 @@ fn Model.assistants_totals(self) -> Text {
   section("Assistants' totals", ["assistant", "worked"], rows)
 }
 
+const view_ruler = "0   2   4   6   8   10  12  14  16  18  20  22  24"
+const view_key = "Key: # covered   ! uncovered   + staffed but not needed   . not needed\n"
+
+fn Model.local_view(self, at: Int) -> Text {
+  client = @world.clients[at]
+  clock = client.clock
+  letter = "AB"[at]
+  var view = "{client.name} ({Char(letter)}), on the clock in {clock.name}\n"
+  ticks = Run { start: @start, end: @end }.ticks()
+  for row in ticks.chunks_by(minute => (clock.local(minute) / 1440, clock.offset(minute))) {
+    label = "  {day_of(clock.local(row[0]))} {signed(clock.offset(row[0]))}  "
+    if row[0] == @start or label.contains("Mon") {
+      view.add("{" ".repeat(label.size)}{view_ruler}\n")
+    }
+
+    var line = label
+    for column in 0..48 {
+      line.push(@symbol(at, row.filter(minute => clock.local(minute) % 1440 / 30 == column)))
+    }
+
+    line.add("  {@who_works(letter, clock, row)}")
+    view.add("{line.trim_end()}\n")
+  }
+
+  view
+}
+
+fn Model.symbol(self, at: Int, ticks: [Int]) -> u8 {
+  letter = "AB"[at]
+  needed = ticks.filter(minute => @world.clients[at].at(minute) == letter)
+  if ticks.is_empty() { return ' ' }
+  if needed.any(minute => not @is_staffed(letter, minute)) { return '!' }
+  if not needed.is_empty() { return '#' }
+  if ticks.any(minute => @is_staffed(letter, minute)) { '+' } else { '.' }
+}
+
+fn Model.who_works(self, letter: u8, clock: WallClock, row: [Int]) -> Text {
+  var entries = Map<Text, Text>()
+  for minute in row {
+    time = clock.local(minute) % 1440
+    for sheet in @world.assistants {
+      if sheet.at(minute) != letter { continue }
+      edit entry = entries.get_or_insert(sheet.name, sheet.name)
+      if minute == row[0] or sheet.at(minute - tick) != letter { entry.add(" {hours(time)}") }
+      if minute == row.last() or sheet.at(minute + tick) != letter {
+        entry.add("-{hours(time + tick)}")
+      }
+    }
+  }
+
+  entries.values().join(", ")
+}
+
+fn Model.problems(self) -> Text { [@title(), @changes(), @gaps(), @rests()].join("\n") }
+
+fn Model.everything(self) -> Text {
+  tables = [@problems(), @shifts(), @clients_totals(), @assistants_totals()].join("\n")
+  "{tables}\n{@local_view(0)}\n{@local_view(1)}\n{view_key}"
+}
+
 type Hours = Int where 0 <= it <= 40
 
 test "the report agrees with counting each quarter hour" (seed: u64, least_rest: Hours) {
@@ -248,17 +308,6 @@ test "the report agrees with counting each quarter hour" (seed: u64, least_rest:
   world = random_world(seed)
   agency = roster.parse([file(world.roster_text())], clock_table.parse(file(world.table_text())))
   period = Period.of(agency, dates(march(world.first), march(world.last)), least_rest * 60)
-  printed = report.everything(Findings.of(agency, period)).split_text("\n\n").list()
-
-  model = Model(world, least_rest * 60)
-  expected = [
-    model.title(),
-    model.changes(),
-    model.gaps(),
-    model.rests(),
-    model.shifts(),
-    model.clients_totals(),
-    model.assistants_totals(),
-  ]
-  for at, text in expected { expect "{printed[at]}\n" == text }
+  expect report.everything(Findings.of(agency, period))
+    == Model(world, least_rest * 60).everything()
 }
