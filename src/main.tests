@@ -1,6 +1,8 @@
 // These tests run the real main on a simulated machine.
-import server/scenarios { CommandResult, run_command }
+import server/scenarios { CommandResult, run_command, write_file }
+import ./model { Hours, Model }
 import ./samples { clocks_text }
+import ./worlds { march, random_world }
 
 // Runs the command with a roster for an agency in Manila.
 fn with_roster(text: Str, scene: fn()) {
@@ -168,6 +170,46 @@ test "--client shows nothing of any other client" with scenarios {
   })
 }
 
+test "a gap just outside the report's dates isn't this report's problem" with scenarios {
+  // The gaps end as Tuesday starts, and start as it ends.
+  acme = "client A Acme in Manila\n    0  12\nMon ...###\nWed ###"
+  with_roster(acme, () => {
+    option = each("", "--problems", "--client A")
+    expect strips("--from 2027-03-02 --to 2027-03-02 {option}").exit_code == 0
+    expect strips("--from 2027-03-01 --to 2027-03-02 {option}").exit_code == 1
+    expect strips("--from 2027-03-02 --to 2027-03-03 {option}").exit_code == 1
+  })
+}
+
+test "an assistant's short rest isn't a client's problem" with scenarios {
+  with_roster(night_shift, () => {
+    expect strips("--from 2027-03-08 --rest 17h --problems").exit_code == 1
+    expect strips("--from 2027-03-08 --rest 17h --client A")
+      == strips("--from 2027-03-08 --client A")
+    expect strips("--from 2027-03-08 --rest 17h --client A").exit_code == 0
+  })
+}
+
+fn printed(stdout: Text, has_problems: Bool) -> CommandResult {
+  CommandResult { exit_code: if has_problems { 1 } else { 0 }, stdout }
+}
+
+test "each option prints what the model does, and exits as it should" (seed: u64, rest: Hours)
+    with scenarios {
+  set_time_limit(120s)
+  world = random_world(seed)
+  slow = Model(world, rest * 60)
+  (table_text, roster_text) = (world.table_text(), world.roster_text())
+  files: List<(Str, [u8])> = [("clocks", table_text.bytes), ("roster", roster_text.bytes)]
+  scenarios.run(main, autostart: false, files: files, () => {
+    options = "--from {march(world.first)} --to {march(world.last)} --rest {rest}h"
+    expect strips(options) == printed(slow.everything(), slow.has_problems())
+    expect strips("{options} --problems") == printed(slow.problems(), slow.has_problems())
+    expect strips("{options} --client A") == printed(slow.for_client(0), slow.has_gaps(0))
+    expect strips("{options} --client B") == printed(slow.for_client(1), slow.has_gaps(1))
+  })
+}
+
 fn refused(message: Str) -> CommandResult {
   CommandResult { exit_code: 2, stderr: "strips: {message}\n" }
 }
@@ -183,6 +225,22 @@ test "input that can't be used is refused" with scenarios {
 
     backward = strips("--from 2027-03-08 --to 2027-03-07")
     expect backward.exit_code == 2 and backward.stderr.contains("--to is before --from")
+  })
+}
+
+test "a date that can't be placed is refused, with the reason" with scenarios {
+  with_roster("drawn 2026-06-01\n{night_shift}", () => {
+    expect strips("--from 2027-03-08") == refused(
+      "the clock table (2027-01-01 to 2027-12-31) has to cover the date that the roster was drawn, with a day to spare"
+    )
+
+    write_file(
+      "clocks",
+      "dates 2011-01-01 to 2012-12-31\nzone Apia -10:00\n2011-12-30 00:00 +14:00",
+    )
+    write_file("roster", "agency Apia\nclient A Acme in Apia\n    9 10")
+    expect strips("--from 2011-12-30 --to 2011-12-30")
+      == refused("the clock in Apia skips 2011-12-30")
   })
 }
 

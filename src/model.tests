@@ -12,7 +12,7 @@ import ./worlds { WallClock, World, day_names, march, random_world, signed, tick
 // The report's dates are the minutes from `start` up to `end`. A shift or a gap is followed beyond
 // them, as far as `earliest` and `latest`. The strips were drawn for the clocks at the minute
 // `drawn`.
-data Model {
+pub data Model {
   world: World,
   least_rest: Int,
   start: Int,
@@ -22,7 +22,7 @@ data Model {
   drawn: Int,
 }
 
-fn Model.new(world: World, least_rest: Int) -> Model {
+pub fn Model.new(world: World, least_rest: Int) -> Model {
   start = world.clocks[0].start_of(world.first)
   end = world.clocks[0].start_of(world.last + 1)
   drawn = world.clocks[0].start_of(world.drawn else world.first)
@@ -294,14 +294,27 @@ fn Model.who_works(self, letter: u8, clock: WallClock, row: [Int]) -> Text {
   entries.values().join(", ")
 }
 
-fn Model.problems(self) -> Text { [@title(), @changes(), @gaps(), @rests()].join("\n") }
+pub fn Model.problems(self) -> Text { [@title(), @changes(), @gaps(), @rests()].join("\n") }
 
-fn Model.everything(self) -> Text {
+pub fn Model.everything(self) -> Text {
   tables = [@problems(), @shifts(), @clients_totals(), @assistants_totals()].join("\n")
   "{tables}\n{@local_view(0)}\n{@local_view(1)}\n{view_key}"
 }
 
-type Hours = Int where 0 <= it <= 40
+pub fn Model.for_client(self, at: Int) -> Text { "{@local_view(at)}\n{view_key}" }
+
+pub fn Model.has_gaps(self, at: Int) -> Bool {
+  letter = "AB"[at]
+  Run { start: @start, end: @end }.ticks().any(minute => {
+    @world.clients[at].at(minute) == letter and not @is_staffed(letter, minute)
+  })
+}
+
+pub fn Model.has_problems(self) -> Bool {
+  @has_gaps(0) or @has_gaps(1) or not @rests().ends_with(": none\n")
+}
+
+pub type Hours = Int where 0 <= it <= 40
 
 test "the report agrees with counting each quarter hour" (seed: u64, least_rest: Hours) {
   set_time_limit(120s)

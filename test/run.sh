@@ -41,5 +41,11 @@ expect_text out 'Mon 2027-03-29 09:00 to 10:00'
 expect_exit 2 "$PROGRAM" missing --clocks clocks --from 2027-03-22
 expect_text err 'no such file or folder'
 
+# A report that was lost mustn't look like one with no problems.
+if [ -w /dev/full ]; then
+  expect_exit 3 sh -c '"$PROGRAM" roster --clocks clocks --from 2027-03-22 > /dev/full'
+  expect_text err 'the output is incomplete'
+fi
+
 expect_exit 0 "$PROGRAM" --help
 expect_text out usage
