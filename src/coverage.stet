@@ -5,10 +5,38 @@ import ./roster { Client, Person }
 import ./timeline { Timeline, is_drawn }
 
 // `worked` has the minutes at which anyone works for the client, whether or not they're needed.
-pub data Coverage { client: Client, needed: Minutes, worked: Minutes, uncovered: Minutes }
+pub type Coverage {
+  pub readonly client: Client,
+  pub readonly needed: Minutes,
+  pub readonly worked: Minutes,
+  pub readonly uncovered: Minutes,
+}
+  claim every minute: Int {
+    @uncovered.has(minute) == (@needed.has(minute) and not @worked.has(minute))
+  }
+
+pub spec fn is_needed(client: Client, minute: Int) -> Bool {
+  is_drawn(client.person, minute, :client(client.letter))
+}
+
+pub spec fn is_staffed(client: Client, assistants: [Person], minute: Int) -> Bool {
+  any assistant in assistants { is_drawn(assistant, minute, :client(client.letter)) }
+}
 
 pub fn Coverage.of(client: Client, assistants: [Timeline], window: Span) -> Coverage {
   proved require every assistant in assistants { assistant.window == window }
+
+  claim identical(result.client, client)
+  claim every minute: Int {
+    result.needed.has(minute) == (window.has(minute) and is_needed(client, minute))
+  }
+
+  claim every minute: Int {
+    result.worked.has(minute)
+      == (window.has(minute) and any assistant in assistants {
+        is_drawn(assistant.person, minute, :client(client.letter))
+      })
+  }
 
   // A minute is uncovered exactly when the client needs it, and nobody has their letter there.
   claim every minute in window.start..window.end {

@@ -24,6 +24,7 @@ pub fn Duty.of(timeline: Timeline, period: Period) -> Duty {
   spec person = timeline.person
   spec window = timeline.window
 
+  claim identical(result.timeline, timeline)
   claim every minute in window.start..window.end {
     result.worked.has(minute) == is_working(person, minute)
       and result.shifts.has(minute) == is_on_duty(person, minute)
@@ -32,6 +33,12 @@ pub fn Duty.of(timeline: Timeline, period: Period) -> Duty {
   // A shift is never split, at midnight or anywhere else.
   claim every shift in result.shifts.runs {
     shift.end == window.end or not is_on_duty(person, shift.end)
+  }
+
+  // It doesn't start late either, and a shift that's found has no time off in it.
+  claim every shift in result.shifts.runs {
+    (shift.start == window.start or not is_on_duty(person, shift.start - 1))
+      and every minute in shift.start..shift.end { is_on_duty(person, minute) }
   }
 
   claim every rest: Span {

@@ -1,6 +1,6 @@
 // Works out all that a report says, for every client and assistant.
 import ./clock_effect
-import ./coverage { Coverage }
+import ./coverage { Coverage, is_needed, is_staffed }
 import ./duty { Duty, is_short_rest }
 import ./minutes { Minutes, Span }
 import ./period { Period }
@@ -18,6 +18,8 @@ pub data Findings {
 }
 
 pub fn Findings.of(roster: Roster, period: Period) -> Findings {
+  claim identical(result.roster, roster) and result.period == period
+
   // Every client's gaps are found, from every assistant's drawing.
   claim result.coverage.size == roster.clients.size
   claim every at, client in roster.clients {
@@ -30,7 +32,21 @@ pub fn Findings.of(roster: Roster, period: Period) -> Findings {
     }
   }
 
+  // The clients' totals and the local views are made from these.
+  claim every at, client in roster.clients { identical(result.coverage[at].client, client) }
+  claim every at, client in roster.clients {
+    every minute in period.window.start..period.window.end {
+      result.coverage[at].needed.has(minute) == is_needed(client, minute)
+        and result.coverage[at].worked.has(minute) == is_staffed(client, roster.assistants, minute)
+    }
+  }
+
   claim result.duties.size == roster.assistants.size
+  claim every at, assistant in roster.assistants {
+    identical(result.duties[at].timeline.person, assistant)
+      and result.duties[at].timeline.window == period.window
+  }
+
   claim every at, assistant in roster.assistants {
     every minute in period.window.start..period.window.end {
       result.duties[at].worked.has(minute) == is_working(assistant, minute)

@@ -69,6 +69,17 @@ fn symbol(span: Span, coverage: Coverage) -> u8 {
   // However short a gap is, it shows.
   claim (result == '!') == any minute in span.start..span.end { coverage.uncovered.has(minute) }
 
+  // A column looks covered only if some of it is needed, and all of that is worked.
+  claim (result == '#')
+    == ((any minute in span.start..span.end { coverage.needed.has(minute) })
+      and every minute in span.start..span.end {
+        if coverage.needed.has(minute) { coverage.worked.has(minute) }
+      })
+
+  claim (result == '+')
+    == ((any minute in span.start..span.end { coverage.worked.has(minute) })
+      and every minute in span.start..span.end { not coverage.needed.has(minute) })
+
   if coverage.uncovered.has_any_of(span) { return '!' }
   if coverage.needed.has_any_of(span) { return '#' }
   if coverage.worked.has_any_of(span) { '+' } else { '.' }
