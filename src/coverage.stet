@@ -52,6 +52,27 @@ pub fn Coverage.of(client: Client, assistants: [Timeline], window: Span) -> Cove
   Coverage { client, needed, worked, uncovered: needed.without(worked) }
 }
 
+// Numbers of minutes. `not_needed` counts those that are worked though they aren't needed.
+pub data Totals { needed: Int, covered: Int, uncovered: Int, not_needed: Int }
+
+pub fn Coverage.totals(self, dates: Span) -> Totals {
+  spec each_minute = range_list(dates.start, dates.end)
+
+  claim result.needed == each_minute.count(minute => @needed.has(minute))
+  claim result.covered == each_minute.count(minute => @needed.has(minute) and @worked.has(minute))
+  claim result.uncovered == each_minute.count(minute => @uncovered.has(minute))
+  claim result.not_needed
+    == each_minute.count(minute => @worked.has(minute) and not @needed.has(minute))
+
+  // No needed minute is lost, or counted as both.
+  claim result.covered + result.uncovered == result.needed
+
+  needed = @needed.count_in(dates)
+  uncovered = @uncovered.count_in(dates)
+  not_needed = @worked.without(@needed).count_in(dates)
+  Totals { needed, covered: needed - uncovered, uncovered, not_needed }
+}
+
 fn worked_for(letter: Char, assistants: [Timeline]) -> Minutes {
   claim every minute: Int {
     result.has(minute) == any assistant in assistants {

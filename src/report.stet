@@ -1,7 +1,7 @@
 // Writes the findings as text.
 import unicode
 import ./calendar
-import ./coverage { Coverage }
+import ./coverage { Coverage, Totals }
 import ./findings { Findings }
 import ./local_view
 import ./minutes { Span }
@@ -129,10 +129,8 @@ fn totals(findings: Findings) -> Text {
   dates = findings.period.span
   var clients = List<List<Text>>()
   for coverage in findings.coverage {
-    needed = coverage.needed.count_in(dates)
-    uncovered = coverage.uncovered.count_in(dates)
-    not_needed = coverage.worked.without(coverage.needed).count_in(dates)
-    lengths = [needed, needed - uncovered, uncovered, not_needed].map(total => length_text(total))
+    Totals { needed, covered, uncovered, not_needed } = coverage.totals(dates)
+    lengths = [needed, covered, uncovered, not_needed].map(total => length_text(total))
     clients.push([coverage.client.person.name] + lengths)
   }
 
