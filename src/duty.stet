@@ -18,6 +18,10 @@ pub spec fn is_short_rest(person: Person, rest: Span, period: Period) -> Bool {
     and every minute in rest.start..rest.end { not is_on_duty(person, minute) }
 }
 
+pub spec fn has_short_rest(person: Person, period: Period) -> Bool {
+  any rest: Span { is_short_rest(person, rest, period) }
+}
+
 pub fn Duty.of(timeline: Timeline, period: Period) -> Duty {
   proved require timeline.window == period.window
 
@@ -45,8 +49,11 @@ pub fn Duty.of(timeline: Timeline, period: Period) -> Duty {
     result.short_rests.has(rest) == is_short_rest(person, rest, period)
   }
 
+  claim (result.short_rests.size > 0) == has_short_rest(person, period)
+
   shifts = timeline.on_duty()
   proof minutes.runs_are_whole(shifts)
   short_rests = rests.short_rests(shifts, period.least_rest, period.span)
+  prove if short_rests.first() is some(rest) { is_short_rest(person, rest, period) }
   Duty { timeline, shifts, worked: timeline.worked(), short_rests }
 }

@@ -1,10 +1,10 @@
 // Works out all that a report says, for every client and assistant.
 import ./clock_effect
 import ./coverage { Coverage, is_needed, is_staffed }
-import ./duty { Duty, is_short_rest }
+import ./duty { Duty, has_short_rest, is_short_rest }
 import ./minutes { Minutes, Span }
 import ./period { Period }
-import ./roster { Roster }
+import ./roster { Client, Roster }
 import ./timeline { Timeline, is_drawn, is_on_duty, is_working }
 
 // `coverage` and `new_gaps` are in the order of the roster's clients, and `duties` in that of its
@@ -60,11 +60,27 @@ pub fn Findings.of(roster: Roster, period: Period) -> Findings {
     }
   }
 
+  // The exit code is decided from these.
+  claim every at, client in roster.clients {
+    result.coverage[at].uncovered.has_any_of(period.span) == has_gap(client, roster, period)
+  }
+
+  claim every at, assistant in roster.assistants {
+    (result.duties[at].short_rests.size > 0) == has_short_rest(assistant, period)
+  }
+
   timelines = roster.assistants.map(assistant => Timeline(assistant, period.window))
   coverage = roster.clients.map(client => Coverage.of(client, timelines, period.window))
   new_gaps = clock_effect.new_gaps(roster, period, coverage)
   duties = timelines.map(timeline => Duty.of(timeline, period))
   Findings { roster, period, coverage, new_gaps, duties }
+}
+
+// In the report's dates, there's a minute that the client needs and nobody works for them.
+pub spec fn has_gap(client: Client, roster: Roster, period: Period) -> Bool {
+  any minute in period.span.start..period.span.end {
+    is_needed(client, minute) and not is_staffed(client, roster.assistants, minute)
+  }
 }
 
 pub fn Findings.has_problems(self) -> Bool {

@@ -5,7 +5,8 @@ import system
 import time
 import ./calendar
 import ./clock_table { ClockTable }
-import ./findings { Findings }
+import ./duty { has_short_rest }
+import ./findings { Findings, has_gap }
 import ./minutes { Span }
 import ./period { Period }
 import ./report
@@ -58,16 +59,34 @@ fn choose_period(options: Options, agency: Roster, clocks: ClockTable) -> Period
   }
 }
 
-fn examine(options: Options) -> Findings {
-  clocks = clock_table.parse(read_file(options.clocks))
-  agency = roster.parse(options.rosters.map(file => read_file(file)), clocks)
-  Findings.of(agency, choose_period(options, agency, clocks))
-}
-
 data Output { text: Text, has_problems: Bool }
 
-fn prepare_output(options: Options) -> Output {
-  found = examine(options)
+fn examine(options: Options) -> Output {
+  clocks = clock_table.parse(read_file(options.clocks))
+  agency = roster.parse(options.rosters.map(file => read_file(file)), clocks)
+  prepare_output(options, agency, choose_period(options, agency, clocks))
+}
+
+fn prepare_output(options: Options, agency: Roster, period: Period) -> Output {
+  claim if options.client is none {
+    succeeds
+      and result.has_problems
+        == ((any client in agency.clients { has_gap(client, agency, period) })
+          or any assistant in agency.assistants { has_short_rest(assistant, period) })
+  }
+
+  // A client is told only of their own gaps, and only of those in the report's dates.
+  claim if options.client is some(letter) {
+    succeeds == any client in agency.clients { "{client.letter}" == letter }
+  }
+
+  claim if succeeds and options.client is some(letter) {
+    any client in agency.clients {
+      "{client.letter}" == letter and result.has_problems == has_gap(client, agency, period)
+    }
+  }
+
+  found = Findings.of(agency, period)
   if options.client is some(letter) {
     coverage = found.coverage.first_where(each => "{each.client.letter}" == letter)
       else fail Mistake { message: "no client has the letter {letter}" }
@@ -80,8 +99,16 @@ fn prepare_output(options: Options) -> Output {
 }
 
 fn main() -> u8 {
+  // Once there's a report, the exit code says whether it has problems, unless it couldn't be
+  // written.
+  claim every prepare_output(_, _, _) returned output {
+    result == 3 or result == if output.has_problems { 1 } else { 0 }
+  }
+
+  claim if (examine failed Mistake) { result == 2 }
+
   options = cli.read<Options>("strips") catch e { return cli.report(e) }
-  output = prepare_output(options) catch mistake {
+  output = examine(options) catch mistake {
     return io.report(2, "strips: {system.unquoted_line(mistake.message)}")
   }
 
