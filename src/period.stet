@@ -14,7 +14,36 @@ pub data Period { days: Span, span: Span, window: Span, least_rest: Size, baseli
 pub type Unplaceable = beyond_table | drawn_beyond_table | no_minutes
 
 pub fn Period.of(roster: Roster, days: Span, least_rest: Size) -> Period {
-  claim if succeeds { are_clocks_known(roster, result.window) }
+  spec zone = roster.zone
+  spec drawn = roster.drawn else days.start
+
+  // A report ends at the minute that the next day's starts, so no minute is in both or in neither.
+  claim if succeeds {
+    zone.starts_day_at(days.start, result.span.start)
+      and zone.starts_day_at(days.end, result.span.end)
+  }
+
+  claim if succeeds { result.days == days and result.least_rest == least_rest }
+  claim if succeeds { zone.starts_day_at(drawn, result.baseline) }
+  claim if succeeds {
+    are_clocks_known(roster, result.window.start, result.window.end)
+  }
+
+  claim if succeeds {
+    are_clocks_known(roster, result.baseline, result.baseline + 1)
+  }
+
+  // Dates aren't refused if the table has all that they need.
+  claim every start: Int, end: Int, baseline: Int {
+    if zone.starts_day_at(days.start, start)
+        and zone.starts_day_at(days.end, end)
+        and zone.starts_day_at(drawn, baseline)
+        and start < end
+        and are_clocks_known(roster, start - max(least_rest, 1440), end + 1440)
+        and are_clocks_known(roster, baseline, baseline + 1) {
+      succeeds
+    }
+  }
 
   start = roster.zone.start_of_day(days.start) else fail Unplaceable.beyond_table
   end = roster.zone.start_of_day(days.end) else fail Unplaceable.beyond_table
@@ -34,14 +63,12 @@ pub fn Period.of(roster: Roster, days: Span, least_rest: Size) -> Period {
   Period { days, span, window, least_rest, baseline }
 }
 
-spec fn are_clocks_known(roster: Roster, window: Span) -> Bool {
-  is_clock_known(roster.zone, window)
-    and (every client in roster.clients { is_clock_known(client.person.zone, window) })
-    and (every assistant in roster.assistants { is_clock_known(assistant.zone, window) })
+spec fn are_clocks_known(roster: Roster, start: Int, end: Int) -> Bool {
+  is_clock_known(roster.zone, start, end)
+    and (every client in roster.clients { is_clock_known(client.person.zone, start, end) })
+    and (every assistant in roster.assistants { is_clock_known(assistant.zone, start, end) })
 }
 
-spec fn is_clock_known(zone: Zone, window: Span) -> Bool {
-  every minute in window.start..window.end {
-    any stretch in zone.stretches { stretch.span.has(minute) }
-  }
+spec fn is_clock_known(zone: Zone, start: Int, end: Int) -> Bool {
+  every minute in start..end { zone.has_clock_at(minute) }
 }

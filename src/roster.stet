@@ -36,6 +36,11 @@ pub fn Roster.zones(self) -> List<Zone> {
   claim result.has(@zone)
   claim every client in @clients { result.has(client.person.zone) }
   claim every assistant in @assistants { result.has(assistant.zone) }
+  claim every zone in result {
+    zone == @zone
+      or (any client in @clients { zone == client.person.zone })
+      or any assistant in @assistants { zone == assistant.zone }
+  }
 
   var zones: List<Zone> = [@zone]
   for client in @clients { zones.push_unique(client.person.zone) }

@@ -31,12 +31,12 @@ pub fn Zone.add_change(edit self, reading: Int, offset: Int) -> Bool {
 
 fn Zone.first_reading(self) -> Int { @stretches[0].span.start + @stretches[0].offset }
 
+pub spec fn Zone.has_clock_at(self, minute: Int) -> Bool {
+  any stretch in @stretches { stretch.span.start <= minute < stretch.span.end }
+}
+
 pub fn Zone.knows(self, window: Span) -> Bool {
-  claim if result {
-    every minute in window.start..window.end {
-      any stretch in @stretches { stretch.span.has(minute) }
-    }
-  }
+  claim result == every minute in window.start..window.end { @has_clock_at(minute) }
 
   @stretches[0].span.start <= window.start
     and window.end <= @stretches[@stretches.size - 1].span.end
@@ -50,6 +50,8 @@ pub fn Zone.stretches_in(self, window: Span) -> List<Stretch> {
 }
 
 pub fn Zone.offset_at(self, minute: Int) -> Int {
+  claim any stretch in @stretches { stretch.span.has(minute) and stretch.offset == result }
+
   at = @stretches.partition_point(stretch => stretch.span.end <= minute)
   if at == @stretches.size or minute < @stretches[at].span.start {
     panic("only minutes that the zone knows are looked up")
@@ -58,13 +60,31 @@ pub fn Zone.offset_at(self, minute: Int) -> Int {
   @stretches[at].offset
 }
 
+// At this minute, the clock shows `day` or a later one.
+pub spec fn Zone.has_reached(self, day: Int, minute: Int) -> Bool {
+  any stretch in @stretches {
+    stretch.span.start <= minute < stretch.span.end and minute + stretch.offset >= day * 1440
+  }
+}
+
+// The table starts no later than `day` does, and `start` is the first minute that has reached it.
+pub spec fn Zone.starts_day_at(self, day: Int, start: Int) -> Bool {
+  @stretches[0].span.start + @stretches[0].offset <= day * 1440
+    and @has_reached(day, start)
+    and every minute in @stretches[0].span.start..start { not @has_reached(day, minute) }
+}
+
 // Returns the first minute at which the clock has reached `day`, even if it skips that midnight or
 // shows it twice. Returns none if the zone doesn't know.
 pub fn Zone.start_of_day(self, day: Int) -> Int? {
+  claim every minute: Int { (result == minute) == @starts_day_at(day, minute) }
+
   midnight = calendar.midnight(day)
   if midnight < @first_reading() { return none }
   reached = try @stretches.first_where(stretch => midnight < stretch.span.end + stretch.offset)
-  max(reached.span.start, midnight - reached.offset)
+  start = max(reached.span.start, midnight - reached.offset)
+  prove @starts_day_at(day, start)
+  start
 }
 
 pub fn Zone.changes_during(self, span: Span) -> Bool {
