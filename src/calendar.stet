@@ -25,10 +25,13 @@ pub fn parse_time(text: Str) -> Int? {
   parsed.hour * 60 + parsed.minute
 }
 
-// Reads an offset from UTC such as -03:30, as minutes.
-pub fn parse_offset(text: Str) -> Int? {
+// How many minutes a clock is ahead of UTC. It's always less than a day.
+pub type Offset = Int where -1440 < it < 1440
+
+// Reads an offset from UTC such as -03:30.
+pub fn parse_offset(text: Str) -> Offset? {
   if text.strip_prefix("-") is some(behind) { return -(try parse_time(behind)) }
-  parse_time(try text.strip_prefix("+"))
+  try parse_time(try text.strip_prefix("+"))
 }
 
 pub fn date_text(day: Int) -> Text { "{time.Date.from_day_number(day)}" }

@@ -3,7 +3,7 @@
 //     dates 2027-01-01 to 2027-12-31
 //     zone New_York -05:00
 //     2027-03-14 02:00 -04:00
-import ./calendar
+import ./calendar { Offset }
 import ./minutes { Span }
 import ./source { File, Line, Mistake }
 import ./zones { Stretch, Zone }
@@ -69,7 +69,7 @@ fn add_change(edit zone: Zone, line: Line) {
   }
 }
 
-fn parse_change(line: Line) -> (Int, Int)? {
+fn parse_change(line: Line) -> (Int, Offset)? {
   [date, time, offset] = line.words() else return none
   reading = calendar.midnight(try calendar.parse_day(date)) + (try calendar.parse_time(time))
   (reading, try calendar.parse_offset(offset))

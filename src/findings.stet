@@ -1,5 +1,5 @@
 // Works out all that a report says, for every client and assistant.
-import ./clock_effect
+import ./clock_effect { would_be_staffed }
 import ./coverage { Coverage, is_needed, is_staffed }
 import ./duty { Duty, has_short_rest, is_short_rest }
 import ./minutes { Minutes, Span }
@@ -38,6 +38,16 @@ pub fn Findings.of(roster: Roster, period: Period) -> Findings {
     every minute in period.window.start..period.window.end {
       result.coverage[at].needed.has(minute) == is_needed(client, minute)
         and result.coverage[at].worked.has(minute) == is_staffed(client, roster.assistants, minute)
+    }
+  }
+
+  // What's "due to clocks" is uncovered, and would be covered if no clock had changed.
+  claim result.new_gaps.size == roster.clients.size
+  claim every at, client in roster.clients {
+    every minute in period.window.start..period.window.end {
+      result.new_gaps[at].has(minute)
+        == (result.coverage[at].uncovered.has(minute)
+          and would_be_staffed(client, roster.assistants, period.baseline, minute))
     }
   }
 

@@ -1,9 +1,9 @@
 // What one place's clock shows at each minute of the timeline.
-import ./calendar
+import ./calendar { Offset }
 import ./minutes { Span }
 
 // A time during which the clock doesn't change, and is `offset` minutes ahead of UTC.
-pub data Stretch { span: Span, offset: Int }
+pub data Stretch { span: Span, offset: Offset }
 
 // A zone knows its clock only from the start of its first stretch to the end of its last.
 pub type Zone { pub readonly name: Text, pub readonly stretches: List<Stretch> }
@@ -16,7 +16,7 @@ pub fn Zone.new(name: Str, stretch: Stretch) -> Zone { Zone { name, stretches: [
 // Changes the clock to `offset` as it reaches `reading`. The zone still ends at the same reading.
 // Returns false unless the change is after the one before, and both clocks' readings are between
 // the zone's first and last.
-pub fn Zone.add_change(edit self, reading: Int, offset: Int) -> Bool {
+pub fn Zone.add_change(edit self, reading: Int, offset: Offset) -> Bool {
   last = @stretches[@stretches.size - 1]
   minute = reading - last.offset
   end = last.span.end + last.offset - offset
@@ -49,8 +49,22 @@ pub fn Zone.stretches_in(self, window: Span) -> List<Stretch> {
   })
 }
 
-pub fn Zone.offset_at(self, minute: Int) -> Int {
+// How far the clock is ahead of UTC, at a minute for which the zone has a clock.
+pub spec fn Zone.ahead_at(self, minute: Int) -> Int {
+  claim every stretch in @stretches {
+    if stretch.span.start <= minute < stretch.span.end { result == stretch.offset }
+  }
+
+  claim -1440 < result < 1440
+
+  found =
+    @stretches.first_where(stretch => stretch.span.start <= minute < stretch.span.end) else return 0
+  found.offset
+}
+
+pub fn Zone.offset_at(self, minute: Int) -> Offset {
   claim any stretch in @stretches { stretch.span.has(minute) and stretch.offset == result }
+  claim result == @ahead_at(minute)
 
   at = @stretches.partition_point(stretch => stretch.span.end <= minute)
   if at == @stretches.size or minute < @stretches[at].span.start {
