@@ -38,8 +38,9 @@ test "a mistake in a zone is refused" {
 
 test "a mistake in a change is refused" {
   start = "dates 2027-01-01 to 2027-12-31\nzone A -05:00\n2027-03-14 02:00 -04:00\n"
-  expect refusal(start + "2027-02-30 02:00 -05:00")
-    == "f:4: expected a zone, or a change such as `2027-03-14 02:00 -04:00`"
+  expect refusal(
+    start + each("2027-02-30 02:00 -05:00", "2027-11-07 02:00", "2027-11-07 2:00 -05:00")
+  ) == "f:4: expected a zone, or a change such as `2027-03-14 02:00 -04:00`"
   expect refusal(start + "2027-11-07 02:00 -04:00")
     == "f:4: A is already at -04:00: give the new offset"
   expect refusal(start + each("2027-03-01", "2028-01-01") + " 02:00 -05:00")

@@ -1,3 +1,4 @@
+import random
 import ./samples { file, utc }
 
 fn drawn(text: Str) -> Drawing {
@@ -66,4 +67,51 @@ test "a strip needs a day, which ends before the ruler starts" {
 
 test "a mark that's left of the ruler is refused, however many bytes its letter takes" {
   expect refusal("     1 2\nMon {each("AAA", "ÑÑÑ", "Ñ")}") == "f:3: {label_hint}"
+}
+
+const day_names: [Str; 7] = ["Mon", "Tue", "Wed", "Thu", "Fri", "Sat", "Sun"]
+
+test "under any ruler, each mark is placed at its hour or the drawing is refused" (seed: u64) {
+  var rng = random.new(seed)
+  (first_hour, step, spacing) = (rng.below(24), 1 + rng.below(12), 3 + rng.below(6))
+  (hour_count, indent) = (2 + rng.below(24 / step), 9 + rng.below(4))
+  var text = " ".repeat(indent)
+  for at in 0..hour_count { text.add("{(first_hour + at * step) % 24}".pad_end(spacing)) }
+
+  // The strip may start a column too soon, or go on for a column too long.
+  width = min(hour_count * spacing, 24 * spacing / step)
+  start = rng.below(5) - 1
+  columns =
+    List.filled_by(max(rng.below(width + 2) - start, 0), _ => ['A', 'Ñ', '~', ' '][rng.below(4)])
+  (first_day, day_count) = (rng.below(7), 1 + rng.below(7))
+  text.add(
+    "\n" + "{day_names[first_day]}-{day_names[(first_day + day_count - 1) % 7]}".pad_end(
+      indent + start
+    )
+  )
+  for c in columns { text.push_char(c) }
+
+  var is_sound = step * 60 % spacing == 0
+  for at, c in columns {
+    if c != ' ' and not (0 <= start + at < width) { is_sound = false }
+  }
+
+  expect (refusal(text) == "accepted") == is_sound
+  if not is_sound { return }
+
+  // Fill in a week, a minute at a time from Monday's midnight.
+  var week = List.filled(7 * 1440, Mark.off)
+  column_minutes = step * 60 / spacing
+  for day in first_day..first_day + day_count {
+    for at, c in columns {
+      if c == ' ' { continue }
+      from = day * 1440 + first_hour * 60 + (start + at) * column_minutes
+      for minute in from..from + column_minutes {
+        week[minute % week.size] = if c == '~' { :on_break } else { :client(c) }
+      }
+    }
+  }
+
+  (drawing, monday) = (drawn(text), utc("2027-03-15 00:00"))
+  for minute, mark in week { expect drawing.stroke_at(monday + minute).mark == mark }
 }
