@@ -7,7 +7,9 @@ SPEC.md is a short brief, so these were decided without the owner.
   otherwise.
 - **Is a bar that's drawn over a repeated hour meant once or twice?** It holds whenever the clock
   shows that time, so both times. A client who needs 01:00 to 01:30 on that night needs two separate
-  half hours. That may report a gap that nobody minds, but it never hides one.
+  half hours, which may report a gap that nobody minds. The same goes for an assistant whose own
+  clock changes. If their night ends at 01:30, they also cover the second 01:00 to 01:30, and that
+  shows as another shift after a short rest. If they go home at the first 01:30, it hides a gap.
 - **Can a client need two assistants at once?** No. One assistant covers a minute, and a second adds
   nothing.
 

@@ -55,6 +55,7 @@ pub fn reading_text(reading: Int) -> Text {
 test parse_offset {
   "+08:00"    => 480
   "-03:30"    => -210
+  "+23:59"    => 1439
   "08:00"     => none
   "+8"        => none
   "+24:00"    => none

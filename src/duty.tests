@@ -29,6 +29,16 @@ test "a night is as long as it really is when the clock changes" {
   expect duty_in("New_York", each("2027-03-14", "2027-11-07"), night).shifts.runs.size == 1
 }
 
+// NOTES.md has an open question about this.
+test "a bar that ends partway through a repeated hour holds again when that hour comes back" {
+  roster =
+    roster_of("client A Acme in London\n0 1\nassistant Jo in New_York\n    22  0   2\nSat AAAAAAA")
+  period = Period.of(roster, dates("2027-11-07", "2027-11-07"), 11 * 60)
+  duty = Duty.of(Timeline(roster.assistants[0], period.window), period)
+  expect in_utc(duty.shifts.runs) == ["11-07 02:00 to 11-07 05:30", "11-07 06:00 to 11-07 06:30"]
+  expect in_utc(duty.short_rests) == ["11-07 05:30 to 11-07 06:00"]
+}
+
 test "a short rest is found between Sunday and Monday, though it began before the report" {
   duty = duty_in("Manila", "2027-03-08", "Sun ....................AA\nMon ......BB")
   expect in_utc(duty.short_rests) == ["03-07 14:00 to 03-07 22:00"]

@@ -73,6 +73,24 @@ test "clock changes are listed as far as the date that the roster was drawn" wit
   })
 }
 
+test "the list of clock changes starts and ends at the right minute" with scenarios {
+  (drawn, change, is_listed) = each(
+    ("", "06-06 23:59", false),
+    ("", "06-07 00:00", true),
+    ("", "06-13 23:59", true),
+    ("", "06-14 00:00", false),
+    ("drawn 2027-06-01", "05-31 23:59", false),
+    ("drawn 2027-06-01", "06-01 00:00", true),
+    ("drawn 2027-06-20", "06-20 00:00", true),
+    ("drawn 2027-06-20", "06-20 00:01", false),
+  )
+
+  with_roster("{drawn}\nclient A Acme in Perth\n    9 10", () => {
+    write_file("clocks", "{clocks_text}\nzone Perth +08:00\n2027-{change} +09:00")
+    expect changes_in_june().has("Perth") == is_listed
+  })
+}
+
 test "a gap across the report's edge is shown whole, but its minutes are shared out"
     with scenarios {
   with_roster("client A Acme in New_York\n    9   13\nSun #####", () => {

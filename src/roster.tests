@@ -48,6 +48,11 @@ test refusal_of_more {
   "assistant Jo\n    9 10\nassistant JO" => "f:6: JO is drawn twice"
 }
 
+test "case matters in a client's letter, but not in an assistant's name" {
+  expect refusal_of_more("client a Apex in London\n    9 10") == "accepted"
+  expect refusal_of_more("assistant Niño\n    9 10\nassistant NIÑO") == "f:6: NIÑO is drawn twice"
+}
+
 test "a client needs one narrow letter, a name and a zone" {
   rest =
     each("", "B", "B Bo", "B in London", "Bo Bo in London", "~ Bo in London", "木 Bo in London")

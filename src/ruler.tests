@@ -30,5 +30,5 @@ test refusal {
 }
 
 test "a 12-hour clock, or a missing hour, is refused" {
-  expect refusal(each("11 12 1  2", "9       5", "1  2  4", "3  3")) == "f:1: {steps_hint}"
+  expect refusal(each("11 12 1  2", "9       5", "12  1", "1  2  4", "3  3")) == "f:1: {steps_hint}"
 }
