@@ -105,6 +105,7 @@ fn main() -> u8 {
     result == 3 or result == if output.has_problems { 1 } else { 0 }
   }
 
+  claim if result == 3 and (examine returned _) { io.with_stdout never returned _ }
   claim if (examine failed Mistake) { result == 2 }
 
   options = cli.read<Options>("strips") catch e { return cli.report(e) }
