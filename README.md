@@ -76,21 +76,44 @@ the old clock as it changes, and the new offset. `dates` says when the table is 
 cover the report, with about two days to spare on each side.
 
 ## What's proved and what's tested
-Once the files have been read, these are proved for all drawings and clocks:
+Once the files and options have been read, these are proved for all drawings and clocks:
 
 - A minute is found uncovered exactly when the client's clock shows a time that they need, and no
   assistant's strip has their letter at that minute. Someone who's on a break or with another client
   never has.
+- A client's totals count exactly the minutes that are needed, covered, uncovered, and staffed but
+  not needed. Covered and uncovered add up to needed.
+- An uncovered minute is put down to the clocks exactly when that local time would be covered if
+  every clock had stayed as it was on the `drawn` date.
 - An assistant's worked minutes are exactly the real minutes at which their clock shows a time that
   has a client's letter, and counting them counts each once. That holds through repeated and skipped
   hours.
-- A shift is never split while its assistant is on duty, at midnight or anywhere else.
+- A shift has no time off in it, and is never split while its assistant is on duty, at midnight or
+  anywhere else. It's only followed for a day past the report's edges, or for `--rest` before them
+  if that's longer.
 - The short rests that are found are exactly those that are too short and end in the report's dates.
-- Dates are accepted only if the table gives everyone's clock for every minute that's examined.
+- A report starts at the first minute that the agency's clock reaches its first date, and ends where
+  the next day's report would start.
+- Dates are accepted exactly when the table gives everyone's clock for every minute that's examined
+  and for the start of the `drawn` date, unless the agency's clock skips all of them.
+- If the report is written, the exit code is 1 when its dates have an uncovered minute or a short
+  rest, and otherwise 0. With `--client`, only that client's uncovered minutes count.
+- The symbol for a local view's column is `!` exactly when one of its minutes is uncovered. It's `#`
+  when some are needed and all of those are covered, and `+` when some are staffed and none is
+  needed.
 
-Only tested: reading the rulers, strips and clock table, where the report's dates start and end,
-"due to clocks", the exit code, and printing the tables, totals and local views. The tests have
-examples, and compare the lengths in the gaps, rests, shifts and totals with a slow count, on
-made-up rosters and clocks. Nothing checks that your clock table is true.
+The proofs are about runs that finish. They don't rule out a panic, or running out of memory.
+
+These are only tested:
+
+- **Reading** the rulers, strips, clock table and options, and refusing those that can't be placed.
+  There are examples, and a test that checks every minute of a week under made-up rulers.
+- **Printing.** That includes whose name and which clock a row has, which dates its lengths are
+  counted over, which clock changes are listed, which minutes a local view's column stands for, and
+  that `--client` names no other client. A slow model writes out the whole report for made-up
+  rosters and clocks, and the command has to match it to the character, with and without
+  `--problems` and `--client`. The model works in quarter hours, on reports of up to three days.
+
+Nothing checks that your clock table is true.
 
 Ten years for 200 assistants and 52 clients takes a few seconds, and about 400 MB.
