@@ -32,11 +32,11 @@ SPEC.md is a short brief, so these were decided without the owner.
 - A short rest is in the report in which the next shift starts. A rest of exactly `--rest` is long
   enough.
 - `drawn` means the clocks as that date starts at the agency. Clock changes are listed for the
-  roster's zones, in the report's dates and between those and `drawn`, whether it's earlier or later.
+  roster's zones, in the report's dates and between those and `drawn`, be it earlier or later.
 - A local view covers the same minutes as the report, so a client's first and last days may be part
   days. Its columns are half hours, and one with any uncovered minute shows `!`.
 - Two times get their offsets if the clock changes between them, or shows either of them twice. An
-  end time goes by the minute before it, so a shift that ends as the clock skips 02:00 ends at 02:00.
+  end time goes by the minute before it, so a shift that ends as 02:00 is skipped ends at 02:00.
 - With `--client`, the exit code is only about that client's uncovered periods.
 - A drawing has one ruler. It reaches one step past its last hour, and 24 hours at most. A mark
   beyond it is refused, and so is a day that's drawn twice.

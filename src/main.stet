@@ -106,7 +106,14 @@ fn main() -> u8 {
   }
 
   claim if result == 3 and (examine returned _) { io.with_stdout never returned _ }
-  claim if (examine failed Mistake) { result == 2 }
+
+  // Options that can be read lead either to a refusal or to a report.
+  claim cli.read called
+  claim after cli.read(_, _, _, _, _) returned _ {
+    examine failed Mistake or (prepare_output returned _ and io.with_stdout called)
+  }
+
+  claim result == 2 or examine never failed Mistake
 
   options = cli.read<Options>("strips") catch e { return cli.report(e) }
   output = examine(options) catch mistake {
