@@ -29,14 +29,25 @@ test "a night is as long as it really is when the clock changes" {
   expect duty_in("New_York", each("2027-03-14", "2027-11-07"), night).shifts.runs.size == 1
 }
 
-// NOTES.md has an open question about this.
-test "a bar that ends partway through a repeated hour holds again when that hour comes back" {
-  roster =
-    roster_of("client A Acme in London\n0 1\nassistant Jo in New_York\n    22  0   2\nSat AAAAAAA")
+// A column is half an hour from 22:00 on Saturday. At 06:00 UTC, 02:00 becomes 01:00.
+fn long_night(strip: Str) -> Duty {
+  acme = "client A Acme in London\n    0 1"
+  roster = roster_of("{acme}\nassistant Jo in New_York\n    22  0   2\nSat {strip}")
   period = Period.of(roster, dates("2027-11-07", "2027-11-07"), 11 * 60)
-  duty = Duty.of(Timeline(roster.assistants[0], period.window), period)
-  expect in_utc(duty.shifts.runs) == ["11-07 02:00 to 11-07 05:30", "11-07 06:00 to 11-07 06:30"]
-  expect in_utc(duty.short_rests) == ["11-07 05:30 to 11-07 06:00"]
+  Duty.of(Timeline(roster.assistants[0], period.window), period)
+}
+
+test "a bar that ends partway through a repeated hour is one shift, and is counted once" {
+  duty = long_night("AAAAAAA")
+  expect in_utc(duty.shifts.runs) == ["11-07 02:00 to 11-07 05:30"]
+  expect minutes_worked(duty) == 210
+  expect duty.short_rests == []
+}
+
+test "a bar that starts partway through a repeated hour is one shift" {
+  duty = long_night(".......AAA")
+  expect in_utc(duty.shifts.runs) == ["11-07 05:30 to 11-07 08:00"]
+  expect duty.short_rests == []
 }
 
 test "a short rest is found between Sunday and Monday, though it began before the report" {

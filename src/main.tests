@@ -50,6 +50,17 @@ test "gaps appear when the client's clock changes" with scenarios {
   })
 }
 
+test "an assistant who has gone home doesn't cover an hour that repeats" with scenarios {
+  acme = "client A Acme in New_York\n    22  0   2\nSat #######"
+  with_roster("{acme}\nassistant Jo in New_York\n    22  0   2\nSat AAAAAAA", () => {
+    result = strips("--from 2027-11-07 --to 2027-11-07 --problems")
+    expect result.exit_code == 1
+    expect result.stdout.ends_with(
+      "Sun 2027-11-07 01:00 (-05:00) to 01:30 (-05:00)  0h30    0h30\n\nRests under 11h00: none\n"
+    )
+  })
+}
+
 // Returns the zone of each clock change that's listed for the week of Monday, June 7.
 fn changes_in_june() -> List<Text> {
   changes = strips("--from 2027-06-07").stdout.split_text("\n\n").list()[1]
