@@ -57,3 +57,20 @@ pub fn Duty.of(timeline: Timeline, period: Period) -> Duty {
   prove if short_rests.first() is some(rest) { is_short_rest(person, rest, period) }
   Duty { timeline, shifts, worked: timeline.worked(), short_rests }
 }
+
+// A bar holds from the minute that the clock first gets to its start, until the minute that it
+// first gets to its end, and so does time off. So a clock that goes back never splits a shift, and
+// never calls back someone who has gone home.
+pub proof fn a_bar_is_one_shift(person: Person, readings: Span, minute: Int) {
+  require person.zone.has_clock_at(minute)
+  require person.zone.has_got_to(readings.start, minute)
+  require not person.zone.has_got_to(readings.end, minute)
+
+  claim if every at in readings.start..readings.end { person.drawing.mark_at(at) != :off } {
+    is_on_duty(person, minute)
+  }
+
+  claim if every at in readings.start..readings.end { person.drawing.mark_at(at) == :off } {
+    not is_on_duty(person, minute)
+  }
+}

@@ -1,4 +1,8 @@
-import ./samples { dates, in_utc, roster_of }
+import random
+import time
+import ./clock_table
+import ./samples { dates, file, in_utc, roster_of }
+import ./worlds { random_world }
 
 // A column is an hour, and a strip runs from midnight. The report is for `date` alone.
 fn duty_in(zone: Str, date: Str, strips: Str) -> Duty {
@@ -48,6 +52,27 @@ test "a bar that starts partway through a repeated hour is one shift" {
   duty = long_night(".......AAA")
   expect in_utc(duty.shifts.runs) == ["11-07 05:30 to 11-07 08:00"]
   expect duty.short_rests == []
+}
+
+test "one bar is never two shifts, whatever the clock does" (seed: u64) {
+  world = random_world(seed)
+  clocks = clock_table.parse(file(world.table_text()))
+  var rng = random.new(seed)
+  for clock in world.clocks {
+    for (minute, _) in clock.changes {
+      // A column is a quarter hour, and the change is about six hours into the strip.
+      start = Moment.from_seconds((clock.local(minute) / 60 - 6) * 3600)
+      hour = time.time_of_day(start).hour
+      hours = [0, 6, 12].map(later => "{(hour + later) % 24}".pad_end(24)).join("")
+      strip = ".".repeat(rng.below(36)) + "A".repeat(1 + rng.below(36))
+      drawing = "{" ".repeat(11)}{hours}\n{time.date(start)} {strip}"
+      people = "client A Acme in Home\n    0 1\nassistant Jo in {clock.name}\n{drawing}"
+      agency = roster.parse([file("agency Home\n{people}")], clocks)
+      period = Period.of(agency, dates("2027-03-09", "2027-03-26"), 11 * 60)
+      duty = Duty.of(Timeline(agency.assistants[0], period.window), period)
+      expect duty.shifts.runs.size <= 1 and duty.short_rests == []
+    }
+  }
 }
 
 test "a short rest is found between Sunday and Monday, though it began before the report" {

@@ -74,6 +74,15 @@ pub fn Zone.offset_at(self, minute: Int) -> Offset {
   @stretches[at].offset
 }
 
+// At this minute or an earlier one, the clock has shown `reading` or a later one.
+pub spec fn Zone.has_got_to(self, reading: Int, minute: Int) -> Bool {
+  any stretch in @stretches {
+    any shown in stretch.span.start..stretch.span.end {
+      shown <= minute and shown + stretch.offset >= reading
+    }
+  }
+}
+
 // At this minute, the clock shows `day` or a later one.
 pub spec fn Zone.has_reached(self, day: Int, minute: Int) -> Bool {
   any stretch in @stretches {
