@@ -5,11 +5,12 @@ SPEC.md is a short brief, so these were decided without the owner.
 
 - **How short is a short rest?** SPEC.md gives no figure. It's under 11 hours, unless `--rest` says
   otherwise.
-- **Is a bar that's drawn over a repeated hour meant once or twice?** It holds whenever the clock
-  shows that time, so both times. A client who needs 01:00 to 01:30 on that night needs two separate
-  half hours, which may report a gap that nobody minds. The same goes for an assistant whose own
-  clock changes. If their night ends at 01:30, they also cover the second 01:00 to 01:30, and that
-  shows as another shift after a short rest. If they go home at the first 01:30, it hides a gap.
+- **Does a client need a repeated time once or twice?** Twice. A client who needs 01:00 to 01:30 on
+  that night needs two separate half hours, which may report a gap that nobody minds. The
+  alternative is to read their bars once, as an assistant's are.
+- **Which 01:30 does an assistant mean, if their own clock shows it twice?** The first. A night that
+  ends at 01:30 doesn't cover the second 01:00 to 01:30, and one that starts at 01:30 does. A break
+  from 01:30 to 02:00 lasts an hour and a half. The alternative is the second 01:30.
 - **Can a client need two assistants at once?** No. One assistant covers a minute, and a second adds
   nothing.
 

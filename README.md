@@ -59,6 +59,7 @@ It can be one file or several, in any order. A line that starts with `#` is a co
 - **A client** marks what they need with `#` or their letter.
 - **An assistant** draws a client's letter for work, `~` for a break, and a dot or a space for time
   off. The hours are the agency's, unless the line ends with a zone, as in `assistant Jo in London`.
+  If their clock goes back, they carry on with what they were doing until it has caught up.
 - **`drawn`** is the date whose clocks the strips were drawn for. "Due to clocks" is how much of a
   gap would be covered if no clock had changed from that date. Without this line, it's the report's
   first date.
@@ -79,15 +80,16 @@ cover the report, with about two days to spare on each side.
 Once the files and options have been read, these are proved for all drawings and clocks:
 
 - A minute is found uncovered exactly when the client's clock shows a time that they need, and no
-  assistant's strip has their letter at that minute. Someone who's on a break or with another client
-  never has.
+  assistant is working for them. Someone who's on a break or with another client never is.
 - A client's totals count exactly the minutes that are needed, covered, uncovered, and staffed but
   not needed. Covered and uncovered add up to needed.
 - An uncovered minute is put down to the clocks exactly when that local time would be covered if
   every clock had stayed as it was on the `drawn` date.
-- An assistant's worked minutes are exactly the real minutes at which their clock shows a time that
-  has a client's letter, and counting them counts each once. That holds through repeated and skipped
-  hours.
+- An assistant's worked minutes are exactly the real minutes at which the latest time that their
+  clock has reached has a client's letter, and counting them counts each once. That holds through
+  repeated and skipped hours.
+- An assistant is on duty from when their clock first reaches a bar's start until it first reaches
+  its end, and is off between bars. So a clock that goes back never makes one bar two shifts.
 - A shift has no time off in it, and is never split while its assistant is on duty, at midnight or
   anywhere else. It's only followed for a day past the report's edges, or for `--rest` before them
   if that's longer.

@@ -6,7 +6,7 @@ import ./drawing { Mark }
 import ./minutes { Minutes, Span, is_in }
 import ./period { Period }
 import ./roster { Client, Person, Roster }
-import ./timeline { Timeline, is_drawn }
+import ./timeline { Timeline, is_doing, is_drawn }
 import ./zones { Stretch, Zone }
 
 // What the person would be doing at `minute`, if their clock had stayed as it was at `baseline`.
@@ -90,7 +90,7 @@ fn fixed_timelines(people: [Person], baseline: Int, window: Span) -> List<Timeli
   claim every timeline in result { timeline.window == window }
   claim every minute in window.start..window.end {
     every mark: Mark {
-      (any timeline in result { is_drawn(timeline.person, minute, mark) })
+      (any timeline in result { is_doing(timeline.person, minute, mark) })
         == any person in people { fixed_mark(person, baseline, minute) == mark }
     }
   }
@@ -102,6 +102,7 @@ fn with_fixed_clock(person: Person, baseline: Int, window: Span) -> Person {
   claim every minute in window.start..window.end {
     every mark: Mark {
       is_drawn(result, minute, mark) == (fixed_mark(person, baseline, minute) == mark)
+        and is_doing(result, minute, mark) == is_drawn(result, minute, mark)
     }
   }
 

@@ -2,7 +2,7 @@
 import ./drawing { Mark }
 import ./minutes { Minutes, Span, is_in }
 import ./roster { Client, Person }
-import ./timeline { Timeline, is_drawn }
+import ./timeline { Timeline, is_doing, is_drawn }
 
 // `worked` has the minutes at which anyone works for the client, whether or not they're needed.
 pub type Coverage {
@@ -20,7 +20,7 @@ pub spec fn is_needed(client: Client, minute: Int) -> Bool {
 }
 
 pub spec fn is_staffed(client: Client, assistants: [Person], minute: Int) -> Bool {
-  any assistant in assistants { is_drawn(assistant, minute, :client(client.letter)) }
+  any assistant in assistants { is_doing(assistant, minute, :client(client.letter)) }
 }
 
 pub fn Coverage.of(client: Client, assistants: [Timeline], window: Span) -> Coverage {
@@ -34,7 +34,7 @@ pub fn Coverage.of(client: Client, assistants: [Timeline], window: Span) -> Cove
   claim every minute: Int {
     result.worked.has(minute)
       == (window.has(minute) and any assistant in assistants {
-        is_drawn(assistant.person, minute, :client(client.letter))
+        is_doing(assistant.person, minute, :client(client.letter))
       })
   }
 
@@ -43,11 +43,11 @@ pub fn Coverage.of(client: Client, assistants: [Timeline], window: Span) -> Cove
     result.uncovered.has(minute)
       == (is_drawn(client.person, minute, :client(client.letter))
         and not any assistant in assistants {
-          is_drawn(assistant.person, minute, :client(client.letter))
+          is_doing(assistant.person, minute, :client(client.letter))
         })
   }
 
-  needed = Timeline(client.person, window).marked(:client(client.letter))
+  needed = timeline.wherever_drawn(client.person, :client(client.letter), window)
   worked = worked_for(client.letter, assistants)
   Coverage { client, needed, worked, uncovered: needed.without(worked) }
 }
@@ -76,7 +76,7 @@ pub fn Coverage.totals(self, dates: Span) -> Totals {
 fn worked_for(letter: Char, assistants: [Timeline]) -> Minutes {
   claim every minute: Int {
     result.has(minute) == any assistant in assistants {
-      assistant.window.has(minute) and is_drawn(assistant.person, minute, :client(letter))
+      assistant.window.has(minute) and is_doing(assistant.person, minute, :client(letter))
     }
   }
 
@@ -84,7 +84,7 @@ fn worked_for(letter: Char, assistants: [Timeline]) -> Minutes {
   for at, assistant in assistants {
     invariant every minute: Int {
       is_in(minute, spans) == any done in assistants[..at] {
-        done.window.has(minute) and is_drawn(done.person, minute, :client(letter))
+        done.window.has(minute) and is_doing(done.person, minute, :client(letter))
       }
     }
 
@@ -94,10 +94,10 @@ fn worked_for(letter: Char, assistants: [Timeline]) -> Minutes {
   Minutes.of(spans)
 }
 
-// A person has one mark at each minute. So someone who's on a break, or with another client, is
+// An assistant has one mark at each minute. So someone who's on a break, or with another client, is
 // never also counted as working for this one.
 pub proof fn nobody_is_in_two_places(person: Person, minute: Int, mark: Mark, other: Mark) {
-  require is_drawn(person, minute, mark), other != mark
+  require is_doing(person, minute, mark), other != mark
 
-  claim not is_drawn(person, minute, other)
+  claim not is_doing(person, minute, other)
 }

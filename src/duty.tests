@@ -54,6 +54,12 @@ test "a bar that starts partway through a repeated hour is one shift" {
   expect duty.short_rests == []
 }
 
+test "a break in a repeated hour happens once" {
+  duty = long_night("AAAAAA~AA")
+  expect in_utc(duty.shifts.runs) == ["11-07 02:00 to 11-07 07:30"]
+  expect in_utc(duty.worked.runs) == ["11-07 02:00 to 11-07 05:00", "11-07 05:30 to 11-07 07:30"]
+}
+
 test "one bar is never two shifts, whatever the clock does" (seed: u64) {
   world = random_world(seed)
   clocks = clock_table.parse(file(world.table_text()))

@@ -5,7 +5,7 @@ import ./duty { Duty, has_short_rest, is_short_rest }
 import ./minutes { Minutes, Span }
 import ./period { Period }
 import ./roster { Client, Roster }
-import ./timeline { Timeline, is_drawn, is_on_duty, is_working }
+import ./timeline { Timeline, is_doing, is_drawn, is_on_duty, is_working }
 
 // `coverage` and `new_gaps` are in the order of the roster's clients, and `duties` in that of its
 // assistants. `new_gaps` has the uncovered minutes that are due to clock changes.
@@ -27,7 +27,7 @@ pub fn Findings.of(roster: Roster, period: Period) -> Findings {
       result.coverage[at].uncovered.has(minute)
         == (is_drawn(client.person, minute, :client(client.letter))
           and not any assistant in roster.assistants {
-            is_drawn(assistant, minute, :client(client.letter))
+            is_doing(assistant, minute, :client(client.letter))
           })
     }
   }

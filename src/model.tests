@@ -178,16 +178,16 @@ fn Model.gaps(self) -> Text {
 }
 
 fn Model.is_staffed(self, letter: u8, minute: Int) -> Bool {
-  @world.assistants.any(sheet => sheet.at(minute) == letter)
+  @world.assistants.any(sheet => sheet.doing(minute) == letter)
 }
 
 fn Model.rests(self) -> Text {
   var rows = List<List<Text>>()
   for sheet in @world.assistants {
     for minute in @start..@end by tick {
-      if sheet.at(minute) == '.' { continue }
+      if sheet.doing(minute) == '.' { continue }
       var rested = 0
-      while rested < @least_rest and sheet.at(minute - rested - tick) == '.' { rested += tick }
+      while rested < @least_rest and sheet.doing(minute - rested - tick) == '.' { rested += tick }
       if 0 < rested < @least_rest {
         rest = Run { start: minute - rested, end: minute }
         rows.push([sheet.name, @times(@agency(), rest), length(rested)])
@@ -201,12 +201,12 @@ fn Model.rests(self) -> Text {
 fn Model.shifts(self) -> Text {
   var rows = List<List<Text>>()
   for sheet in @world.assistants {
-    for shift in @runs_where(minute => sheet.at(minute) != '.') {
+    for shift in @runs_where(minute => sheet.doing(minute) != '.') {
       rows.push([
         sheet.name,
         @times(@agency(), shift),
-        @counted(shift, minute => sheet.at(minute) != '~'),
-        @counted(shift, minute => sheet.at(minute) == '~'),
+        @counted(shift, minute => sheet.doing(minute) != '~'),
+        @counted(shift, minute => sheet.doing(minute) == '~'),
         @edge_note(shift),
       ])
     }
@@ -235,7 +235,7 @@ fn Model.clients_totals(self) -> Text {
 fn Model.assistants_totals(self) -> Text {
   var rows = List<List<Text>>()
   for sheet in @world.assistants {
-    rows.push([sheet.name, @total(minute => sheet.at(minute) is 'A' | 'B')])
+    rows.push([sheet.name, @total(minute => sheet.doing(minute) is 'A' | 'B')])
   }
 
   section("Assistants' totals", ["assistant", "worked"], rows)
@@ -282,10 +282,10 @@ fn Model.who_works(self, letter: u8, clock: WallClock, row: [Int]) -> Text {
   for minute in row {
     time = clock.local(minute) % 1440
     for sheet in @world.assistants {
-      if sheet.at(minute) != letter { continue }
+      if sheet.doing(minute) != letter { continue }
       edit entry = entries.get_or_insert(sheet.name, sheet.name)
-      if minute == row[0] or sheet.at(minute - tick) != letter { entry.add(" {hours(time)}") }
-      if minute == row.last() or sheet.at(minute + tick) != letter {
+      if minute == row[0] or sheet.doing(minute - tick) != letter { entry.add(" {hours(time)}") }
+      if minute == row.last() or sheet.doing(minute + tick) != letter {
         entry.add("-{hours(time + tick)}")
       }
     }

@@ -1,17 +1,27 @@
 // Places a person's drawing on the timeline that everyone shares.
 //
-// It goes from each real minute to what the local clock shows then, and never the other way. So an
-// hour that the clock shows twice is placed twice, and one that it skips isn't placed at all.
+// It goes from each real minute to a reading of the local clock, and never the other way. So each
+// minute has one mark, and an hour that the clock skips isn't placed at all. Clients and assistants
+// differ only while a clock that has gone back is catching up.
 import ./drawing { Drawing, Mark }
 import ./minutes { Minutes, Span, is_in }
 import ./roster { Person }
+import ./zones { Stretch }
 
-// At this minute, the person's clock shows a time under which they drew `mark`.
+// At this minute, the person's clock shows a time under which they drew `mark`. A client's needs go
+// by this, so a time that's shown twice is needed twice.
 pub spec fn is_drawn(person: Person, minute: Int, mark: Mark) -> Bool {
   any stretch in person.zone.stretches {
     stretch.span.start <= minute < stretch.span.end
       and person.drawing.mark_at(minute + stretch.offset) == mark
   }
+}
+
+// An assistant goes through their drawing once. If their clock goes back, they carry on with what
+// they were doing until it has caught up.
+pub spec fn is_doing(person: Person, minute: Int, mark: Mark) -> Bool {
+  person.zone.has_clock_at(minute)
+    and person.drawing.mark_at(person.zone.furthest_at(minute)) == mark
 }
 
 data Bar { span: Span, mark: Mark }
@@ -20,10 +30,10 @@ spec fn has_bar(bars: [Bar], minute: Int, mark: Mark) -> Bool {
   any bar in bars { bar.mark == mark and bar.span.start <= minute < bar.span.end }
 }
 
-// All that `person` drew for the minutes of `window`.
+// All that an assistant does in the minutes of `window`.
 pub type Timeline { pub readonly person: Person, pub readonly window: Span, bars: List<Bar> }
   claim every minute: Int, mark: Mark {
-    has_bar(@bars, minute, mark) == (@window.has(minute) and is_drawn(@person, minute, mark))
+    has_bar(@bars, minute, mark) == (@window.has(minute) and is_doing(@person, minute, mark))
   }
 
 pub fn Timeline.new(person: Person, window: Span) -> Timeline {
@@ -34,33 +44,57 @@ pub fn Timeline.new(person: Person, window: Span) -> Timeline {
     invariant every minute: Int, mark: Mark {
       has_bar(bars, minute, mark)
         == (window.has(minute) and any done in person.zone.stretches[..at] {
-          done.span.has(minute) and person.drawing.mark_at(minute + done.offset) == mark
+          done.span.has(minute) and person.drawing.mark_at(person.zone.furthest_at(minute)) == mark
         })
     }
 
     if stretch.span.overlap(window) is some(span) {
-      bars.append(place(person.drawing, span, stretch.offset))
+      bars.append(place(person.drawing, span, stretch.offset, person.zone.furthest_as_starts(at)))
     }
   }
 
   Timeline { person, window, bars }
 }
 
-// Places a drawing on a span during which the clock stays at `offset`.
-fn place(drawn: Drawing, span: Span, offset: Int) -> List<Bar> {
+// Returns the minutes of `window` at which the person's clock shows a time that has `mark`.
+pub fn wherever_drawn(person: Person, mark: Mark, window: Span) -> Minutes {
+  claim every minute: Int {
+    result.has(minute) == (window.has(minute) and is_drawn(person, minute, mark))
+  }
+
+  var bars = List<Bar>()
+  stretches = person.zone.stretches_in(window)
+  for at, Stretch { span, offset } in stretches {
+    invariant every minute: Int {
+      has_bar(bars, minute, mark) == any done in stretches[..at] {
+        done.span.has(minute) and person.drawing.mark_at(minute + done.offset) == mark
+      }
+    }
+
+    bars.append(place(person.drawing, span, offset, span.start + offset))
+  }
+
+  Minutes.of(bars.filter(bar => bar.mark == mark).map(bar => bar.span))
+}
+
+// Places a drawing on a span during which the clock stays at `offset`. The mark at the reading
+// `first` holds until the clock gets there.
+fn place(drawn: Drawing, span: Span, offset: Int, first: Int) -> List<Bar> {
   claim every minute: Int, mark: Mark {
-    has_bar(result, minute, mark) == (span.has(minute) and drawn.mark_at(minute + offset) == mark)
+    has_bar(result, minute, mark)
+      == (span.has(minute) and drawn.mark_at(max(first, minute + offset)) == mark)
   }
 
   var bars = List<Bar>(), start = span.start
   while start < span.end {
     invariant every minute: Int, mark: Mark {
       has_bar(bars, minute, mark)
-        == (span.start <= minute < start and drawn.mark_at(minute + offset) == mark)
+        == (span.start <= minute < start and drawn.mark_at(max(first, minute + offset)) == mark)
     }
 
-    stroke = drawn.stroke_at(start + offset)
-    end = min(start + stroke.length, span.end)
+    reading = max(first, start + offset)
+    stroke = drawn.stroke_at(reading)
+    end = min(reading + stroke.length - offset, span.end)
     bars.push(Bar { span: Span { start, end }, mark: stroke.mark })
     start = end
   }
@@ -70,19 +104,19 @@ fn place(drawn: Drawing, span: Span, offset: Int) -> List<Bar> {
 
 pub fn Timeline.marked(self, mark: Mark) -> Minutes {
   claim every minute: Int {
-    result.has(minute) == (@window.has(minute) and is_drawn(@person, minute, mark))
+    result.has(minute) == (@window.has(minute) and is_doing(@person, minute, mark))
   }
 
   Minutes.of(@bars.filter(bar => bar.mark == mark).map(bar => bar.span))
 }
 
 pub spec fn is_working(person: Person, minute: Int) -> Bool {
-  any letter: Char { is_drawn(person, minute, :client(letter)) }
+  any letter: Char { is_doing(person, minute, :client(letter)) }
 }
 
 // A break is part of a shift. It isn't work, but it isn't rest either.
 pub spec fn is_on_duty(person: Person, minute: Int) -> Bool {
-  is_working(person, minute) or is_drawn(person, minute, :on_break)
+  is_working(person, minute) or is_doing(person, minute, :on_break)
 }
 
 pub fn Timeline.worked(self) -> Minutes {

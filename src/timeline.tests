@@ -6,7 +6,7 @@ fn placed(zone: Str, date: Str, strip: Str) -> List<Text> {
   person = roster_of("client A Acme in {zone}\n    22  0   2   4\nSat {strip}").clients[0].person
   midnight = utc("{date} 00:00")
   window = Span { start: midnight - 1440, end: midnight + 1440 }
-  in_utc(Timeline(person, window).marked(:client('A')).runs)
+  in_utc(wherever_drawn(person, :client('A'), window).runs)
 }
 
 test "an ordinary night" {
@@ -19,7 +19,7 @@ test "an hour that's skipped isn't placed" {
   expect placed("New_York", "2027-03-14", "........AA") == []
 }
 
-test "an hour that repeats is placed both times" {
+test "an hour that repeats is needed both times" {
   expect placed("New_York", "2027-11-07", "....AAAAAAAA") == ["11-07 04:00 to 11-07 09:00"]
   expect placed("New_York", "2027-11-07", "......A")
     == ["11-07 05:00 to 11-07 05:30", "11-07 06:00 to 11-07 06:30"]

@@ -135,4 +135,15 @@ pub fn Sheet.under(self, local: Int) -> u8 {
   strip.get(from_start % 1440 * @spacing / 360) else '.'
 }
 
+// A client needs whatever is under the time that their clock shows.
 pub fn Sheet.at(self, minute: Int) -> u8 { @under(@clock.local(minute)) }
+
+// An assistant does what's under the latest time that their clock has shown so far.
+pub fn Sheet.doing(self, minute: Int) -> u8 {
+  var latest = @clock.local(minute)
+  for (changed, _) in @clock.changes {
+    if changed <= minute { latest = max(latest, @clock.local(changed - 1)) }
+  }
+
+  @under(latest)
+}

@@ -83,6 +83,57 @@ pub spec fn Zone.has_got_to(self, reading: Int, minute: Int) -> Bool {
   }
 }
 
+// The furthest that the clock has got by this minute. It's what the clock shows, unless it has gone
+// back and hasn't yet caught up.
+pub spec fn Zone.furthest_at(self, minute: Int) -> Int {
+  claim if @has_clock_at(minute) {
+    every reading: Int { @has_got_to(reading, minute) == (reading <= result) }
+  }
+
+  furthest_in(@stretches, minute, minute + @ahead_at(minute))
+}
+
+// The greatest of `least` and the readings that `stretches` have shown by this minute.
+spec fn furthest_in(stretches: [Stretch], minute: Int, least: Int) -> Int {
+  claim result >= least
+  claim every stretch in stretches {
+    if stretch.span.start <= minute { result >= min(minute, stretch.span.end - 1) + stretch.offset }
+  }
+
+  claim result == least or any stretch in stretches {
+    stretch.span.start <= minute and result == min(minute, stretch.span.end - 1) + stretch.offset
+  }
+
+  last = stretches.last() else return least
+  earlier = furthest_in(stretches[..stretches.size - 1], minute, least)
+  if minute < last.span.start { return earlier }
+  max(earlier, min(minute, last.span.end - 1) + last.offset)
+}
+
+// Returns the furthest that the clock has got as one of its stretches starts.
+pub fn Zone.furthest_as_starts(self, at: Size) -> Int {
+  claim every minute in @stretches[at].span.start..@stretches[at].span.end {
+    @furthest_at(minute) == max(result, minute + @stretches[at].offset)
+  }
+
+  first = @stretches[at].span.start + @stretches[at].offset
+  var furthest = first
+  for done, earlier in @stretches[..at] {
+    invariant furthest >= first
+    invariant every i in 0..done {
+      furthest >= @stretches[i].span.end - 1 + @stretches[i].offset
+    }
+
+    invariant furthest == first or any i in 0..done {
+      furthest == @stretches[i].span.end - 1 + @stretches[i].offset
+    }
+
+    furthest = max(furthest, earlier.span.end - 1 + earlier.offset)
+  }
+
+  furthest
+}
+
 // At this minute, the clock shows `day` or a later one.
 pub spec fn Zone.has_reached(self, day: Int, minute: Int) -> Bool {
   any stretch in @stretches {
