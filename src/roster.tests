@@ -64,6 +64,16 @@ test "a client's bar with no day is refused, and isn't taken for a comment" {
   expect refusal_of_more("Mon ..\n    # Closed on Mondays.") == "accepted"
 }
 
+test "a client's bar isn't taken for a comment, whatever else is on its line" {
+  bar = each("####  Mon-Fri", "##~#", "##AA", "#  Mon")
+  expect refusal_of_more("    {bar}").starts_with("f:4: left of the ruler")
+}
+
+test "a ruler at the margin is refused, since a bar under it would be taken for a comment" {
+  expect refusal_of_more("client B Bo in London\n9   13\n####")
+    == "f:5: indent the ruler, to leave room for a day on its left"
+}
+
 test "an assistant's zone is never taken for part of their name" {
   expect refusal_of_more("assistant Jo in{each("", " New York", " London # part time")}\n    9 10")
     == "f:4: expected `assistant NAME in ZONE`, where the zone is one word"
