@@ -1,3 +1,4 @@
+import random
 import ./clock_table
 import ./samples { clocks_text, file, utc }
 
@@ -72,6 +73,29 @@ test "a client's bar isn't taken for a comment, whatever else is on its line" {
 test "a ruler at the margin is refused, since a bar under it would be taken for a comment" {
   expect refusal_of_more("client B Bo in London\n9   13\n####")
     == "f:5: indent the ruler, to leave room for a day on its left"
+}
+
+test "every # that's drawn under a client's ruler is needed, or the roster is refused" (seed: u64) {
+  var rng = random.new(seed)
+  indent = rng.below(7)
+  label = ["", "Mon"][rng.below(2)]
+
+  // With a column for each hour. A lone # and one space is how a comment starts.
+  var bar = ["#", "..#", " #"][rng.below(3)] + ["#", ".", "A", "~", "  ", " #"][rng.below(6)]
+  for _ in 0..rng.below(6) { bar.push("#.A~ "[rng.below(5)]) }
+  note = ["", " Mon", " # note"][rng.below(3)]
+  line = "{label.pad_end(indent)}{bar}{note}"
+  text = "agency Manila\nclient A Acme in London\n{" ".repeat(indent)}0     6     12\n{line}"
+  if refusal(text) != "accepted" {
+    expect label.is_empty() or indent < 3 or bar.has('~') or not note.is_empty()
+    return
+  }
+
+  drawing = parse_texts([text]).clients[0].person.drawing
+  for column, c in line.char_list() {
+    if c != '#' { continue }
+    expect drawing.stroke_at(utc("2027-03-15 00:00") + (column - indent) * 60).mark == :client('A')
+  }
 }
 
 test "an assistant's zone is never taken for part of their name" {
