@@ -41,8 +41,8 @@ SPEC.md is a short brief, so these were decided without the owner.
 - With `--client`, the exit code is only about that client's uncovered periods.
 - A drawing has one ruler. It reaches one step past its last hour, and 24 hours at most. A mark
   beyond it is refused, and so is a day that's drawn twice.
-- A comment may be indented, unless it has only `#`, dots and spaces. That's taken for a strip with
-  no day, and is refused.
+- A comment may be indented if it starts with one `#`, one space and a word. Any other indented `#`
+  is taken for a strip with no day, and is refused. So is a ruler with no room for a day on its left.
 - A client's letter is any letter that's one column wide, and `A` isn't `a`. Two assistants can't
   have the same name, whatever its case.
 - An assistant whose name has the word `in` needs a zone, so that `Jo in New York` is refused and

@@ -64,6 +64,11 @@ pub fn parse(heading: Line, lines: [Line], legend: Legend) -> Drawing {
   if not ruler.is_ruler(first) { fail first.mistake("expected a ruler of hours") }
   hours = ruler.parse(first)
 
+  // At the margin, a client's bar would be taken for a comment.
+  if hours.indent < "Mon".size {
+    fail first.mistake("indent the ruler, to leave room for a day on its left")
+  }
+
   var drawing = Drawing { scale: hours.scale, weekly: Map(), dated: Map() }
   for line in lines[1..] {
     if ruler.is_ruler(line) { fail line.mistake("a drawing has only one ruler") }

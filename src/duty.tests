@@ -6,7 +6,7 @@ import ./worlds { random_world }
 
 // A column is an hour, and a strip runs from midnight. The report is for `date` alone.
 fn duty_in(zone: Str, date: Str, strips: Str) -> Duty {
-  clients = "client A Acme in London\n0 1\nclient B Bo in London\n0 1"
+  clients = "client A Acme in London\n    0 1\nclient B Bo in London\n    0 1"
   roster = roster_of("{clients}\nassistant Jo in {zone}\n    0     6     12    18\n{strips}")
   period = Period.of(roster, dates(date, date), 11 * 60)
   Duty.of(Timeline(roster.assistants[0], period.window), period)

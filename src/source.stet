@@ -25,11 +25,12 @@ pub fn File.lines(self) -> List<Line> {
   lines
 }
 
-// Clients draw with `#` too. An indented line that has only their marks is a strip that has lost
-// its day, and skipping it would hide the hours that it asks for.
+// Clients draw with `#` too, and skipping a strip that has lost its day would hide the hours that
+// it asks for. So an indented comment has to look like one: a `#`, one space and a word.
 fn is_comment(text: Str) -> Bool {
   if text.starts_with("#") { return true }
-  text.trim_start().starts_with("#") and not text.bytes.all(c => c is '#' | '.' or c.is_space())
+  note = text.trim_start().strip_prefix("# ") else return false
+  note.get(0) is some(first) and first is not '#' | '.' | '~' | ' '
 }
 
 pub fn Line.words(self) -> List<Str> { @text.words().list() }
@@ -50,6 +51,9 @@ test is_comment {
   "Mon ##"     => false
   "  ##..# ##" => false
   "\t#"        => false
+  "  ## Mon"   => false
+  "  #  Mon"   => false
+  "  # ~#"     => false
 }
 
 test "a control character is refused" {
