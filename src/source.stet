@@ -61,3 +61,10 @@ test "a control character is refused" {
     message: "f:1: there's a control character in this line",
   }
 }
+
+test "a comment can't hide a line that follows another kind of line break" {
+  line_break = each("\r", "\u{2028}")
+  expect File { name: "f", text: "# note{line_break}Mon ####" }.lines() fails Mistake {
+    message: "f:1: there's a control character in this line",
+  }
+}
