@@ -68,3 +68,18 @@ test "a comment can't hide a line that follows another kind of line break" {
     message: "f:1: there's a control character in this line",
   }
 }
+
+test "after any of Unicode's line breaks, a strip is read or the file is refused" (
+  before: List<Bool>,
+) {
+  line_break = each("\n", "\r\n", "\r", "\u{b}", "\u{c}", "\u{85}", "\u{2028}", "\u{2029}")
+  start = each("", " ", "#", "# note", "  # note", "Tue ##")
+  earlier = before.map(is_note => if is_note { "# note{line_break}" } else { line_break })
+  text = "{earlier.join("")}{start}{line_break}Mon ####"
+  lines = File { name: "f", text }.lines() catch _ {
+    expect not line_break.ends_with("\n")
+    return
+  }
+
+  expect lines.last()?.text == "Mon ####"
+}
