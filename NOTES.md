@@ -43,6 +43,8 @@ SPEC.md is a short brief, so these were decided without the owner.
   beyond it is refused, and so is a day that's drawn twice.
 - A comment may be indented if it starts with one `#`, one space and a word. Any other indented `#`
   is taken for a strip with no day, and is refused. So is a ruler with no room for a day on its left.
+- Lines end with LF or CR LF. Any other line break, control character or mark that changes the
+  text's direction is refused, even in a comment.
 - A client's letter is any letter that's one column wide, and `A` isn't `a`. Two assistants can't
   have the same name, whatever its case.
 - An assistant whose name has the word `in` needs a zone, so that `Jo in New York` is refused and

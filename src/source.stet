@@ -11,15 +11,16 @@ pub data Mistake { message: Text }
 pub fn File.lines(self) -> List<Line> {
   var lines = List<Line>()
   for index, text in @text.trim_prefix("\u{feff}").lines() {
-    if text.is_blank() or is_comment(text) { continue }
+    if text.is_blank() { continue }
     line = Line { file: @name, number: index + 1, text: text.trim_end() }
 
-    // Names are printed, so they mustn't be able to control the terminal.
+    // Names are printed, so they mustn't be able to control the terminal. And what an editor shows
+    // as a line of its own mustn't be skipped as the rest of a comment.
     if line.text.chars.any(c => c != '\t' and c.is_unsafe_to_print()) {
       fail line.mistake("there's a control character in this line")
     }
 
-    lines.push(line)
+    if not is_comment(text) { lines.push(line) }
   }
 
   lines
