@@ -104,3 +104,16 @@ test "an assistant's zone is never taken for part of their name" {
   expect refusal_of_more("assistant {each("Jae in in Manila", "Jae-in", "Park In Bee")}\n    9 10")
     == "accepted"
 }
+
+test "an assistant who names a zone some other way isn't put on the agency's clock" {
+  heading = each("Jo In London", "Jo (London)", "Jo, new york")
+  expect refusal_of_more("assistant {heading}\n    9 10").starts_with("f:4: this name has a zone")
+}
+
+test "a no-break space in a heading is a space" {
+  start = "agency Manila\nclient A Acme in London\n    9 10"
+  jo = parse_texts(["{start}\nassistant Jo in\u{a0}London\n    9 10"]).assistants[0]
+  expect jo.name == "Jo" and jo.zone.name == "London"
+  expect refusal_of_more("assistant Jo Lim\n    9 10\nassistant Jo\u{a0}Lim\n    9 10")
+    == "f:6: Jo Lim is drawn twice"
+}
