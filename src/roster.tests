@@ -117,3 +117,24 @@ test "a no-break space in a heading is a space" {
   expect refusal_of_more("assistant Jo Lim\n    9 10\nassistant Jo\u{a0}Lim\n    9 10")
     == "f:6: Jo Lim is drawn twice"
 }
+
+test "an assistant whose heading names a zone is on that clock, or is refused" {
+  (zone, spelling) = each(
+    ("London", "London"),
+    ("London", "LONDON"),
+    ("New_York", "New_York"),
+    ("New_York", "new york"),
+    ("New_York", "New-York"),
+  )
+
+  (before, after) =
+    each((" in ", ""), (" In ", ""), (" at ", ""), (", ", ""), (" ", " time"), (" (", ")"))
+  heading = "assistant Jo{before}{spelling}{after}".replace(" ", each(" ", "\u{a0}", "\u{3000}"))
+  text = "agency Manila\n{heading}\n    9 10\nclient A Acme in London\n    9 10"
+  roster = parse_texts([text]) catch _ {
+    expect not (before == " in " and spelling == zone)
+    return
+  }
+
+  expect roster.assistants[0].zone.name == zone
+}
