@@ -48,5 +48,6 @@ SPEC.md is a short brief, so these were decided without the owner.
 - A client's letter is any letter that's one column wide, and `A` isn't `a`. Two assistants can't
   have the same name, whatever its case.
 - An assistant whose name has the word `in` needs a zone, so that `Jo in New York` is refused and
-  isn't taken for a name.
+  isn't taken for a name. So does one with another zone of the table after its first word, as in
+  `Jo (London)`. If the table has Santiago, write `assistant Jose Santiago in Manila`.
 - The exit code is 3 if the output couldn't be written.

@@ -144,6 +144,12 @@ fn parse_assistants(
       fail heading.mistake("expected `assistant NAME in ZONE`, where the zone is one word")
     }
 
+    if zone_name is none and other_zone_in(name, clocks, agency_zone) is some(named) {
+      fail heading.mistake(
+        "this name has a zone in it: end the line with `in {named}` or `in {agency_zone.name}`"
+      )
+    }
+
     // With two drawings, one person could be in two places, and their rests would be missed.
     if not names.add(unicode.name_key(name)) { fail heading.mistake("{name} is drawn twice") }
 
@@ -152,4 +158,23 @@ fn parse_assistants(
   }
 
   assistants
+}
+
+// Finds a zone other than the agency's that comes after the name's first word, however it's
+// spelled, as in `Jo (new york)`.
+fn other_zone_in(name: Str, clocks: ClockTable, agency_zone: Zone) -> Text? {
+  words = "{plain_words(name)} "
+  for known, _ in clocks.zones {
+    if known != agency_zone.name and words.contains(" {plain_words(known)} ") { return known }
+  }
+
+  none
+}
+
+// Leaves out case and punctuation.
+fn plain_words(text: Str) -> Text {
+  unicode
+    .split_where(unicode.name_key(text), c => not (unicode.is_letter(c) or c.is_digit()))
+    .filter(word => not word.is_empty())
+    .join(" ")
 }

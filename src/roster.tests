@@ -110,6 +110,11 @@ test "an assistant who names a zone some other way isn't put on the agency's clo
   expect refusal_of_more("assistant {heading}\n    9 10").starts_with("f:4: this name has a zone")
 }
 
+test "a name that only looks like a zone can still be used" {
+  heading = each("Jose Santiago in Manila", "Santiago Cruz", "Jo Londoner", "Jo Manila")
+  expect refusal_of_more("assistant {heading}\n    9 10") == "accepted"
+}
+
 test "a no-break space in a heading is a space" {
   start = "agency Manila\nclient A Acme in London\n    9 10"
   jo = parse_texts(["{start}\nassistant Jo in\u{a0}London\n    9 10"]).assistants[0]

@@ -1,4 +1,5 @@
 // The lines of an input file, and how to point at a mistake in one.
+import unicode
 
 pub data File { name: Text, text: Text }
 
@@ -34,7 +35,7 @@ fn is_comment(text: Str) -> Bool {
   note.get(0) is some(first) and first is not '#' | '.' | '~' | ' '
 }
 
-pub fn Line.words(self) -> List<Str> { @text.words().list() }
+pub fn Line.words(self) -> List<Str> { unicode.words(@text) }
 
 pub fn Line.mistake(self, message: Str) -> Mistake {
   Mistake { message: "{@file}:{@number}: {message}" }
