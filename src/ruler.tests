@@ -32,3 +32,8 @@ test refusal {
 test "a 12-hour clock, or a missing hour, is refused" {
   expect refusal(each("11 12 1  2", "9       5", "12  1", "1  2  4", "3  3")) == "f:1: {steps_hint}"
 }
+
+test "a ruler can't start at 24, which could be either of its day's midnights" {
+  expect refusal("24  2   4")
+    == "f:1: a ruler can't start at 24: start at 0, and name the day that begins then"
+}
