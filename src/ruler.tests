@@ -37,3 +37,19 @@ test "a ruler can't start at 24, which could be either of its day's midnights" {
   expect refusal("24  2   4")
     == "f:1: a ruler can't start at 24: start at 0, and name the day that begins then"
 }
+
+test "wherever a ruler has 24, that's the end of its day" {
+  (step, before, after) = (each(1..=12), each(0..=24), each(0..=2))
+  if before + after == 0 or (before + after) * step > 24 { return }
+  var text = ""
+  for at in -before..=after {
+    text.add((if at == 0 { "24" } else { "{(at * step).floor_mod(24)}" }).pad_end(3))
+  }
+
+  (start, column_minutes, _, _) = measures(text) catch _ {
+    expect before == 0
+    return
+  }
+
+  expect start + 3 * before * column_minutes == 24 * 60
+}
