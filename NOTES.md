@@ -40,7 +40,8 @@ SPEC.md is a short brief, so these were decided without the owner.
   end time goes by the minute before it, so a shift that ends as 02:00 is skipped ends at 02:00.
 - With `--client`, the exit code is only about that client's uncovered periods.
 - A drawing has one ruler. It reaches one step past its last hour, and 24 hours at most. A mark
-  beyond it is refused, and so is a day that's drawn twice.
+  beyond it is refused, and so is a day that's drawn twice. Midnight is 0 or 24, but a ruler can't
+  start at 24.
 - A comment may be indented if it starts with one `#`, one space and a word. Any other indented `#`
   is taken for a strip with no day, and is refused. So is a ruler with no room for a day on its left.
 - Lines end with LF or CR LF. Any other line break, control character or mark that changes the

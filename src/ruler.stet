@@ -22,6 +22,10 @@ pub fn is_ruler(line: Line) -> Bool {
 pub fn parse(line: Line) -> Ruler {
   labels = parse_labels(line)
   [first, second, ..] = labels else fail line.mistake("a ruler needs at least two hours")
+  if first.hour == 24 {
+    fail line.mistake("a ruler can't start at 24: start at 0, and name the day that begins then")
+  }
+
   spacing = second.column - first.column
   step = hours_between(first, second)
 
@@ -41,7 +45,7 @@ pub fn parse(line: Line) -> Ruler {
 
   column_minutes = step * 60 / spacing
   Ruler {
-    scale: Scale { start: first.hour % 24 * 60, column_minutes },
+    scale: Scale { start: first.hour * 60, column_minutes },
     indent: first.column,
     width: min(labels.size * step, 24) * 60 / column_minutes,
   }
