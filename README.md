@@ -94,8 +94,9 @@ Once the files and options have been read, these are proved for all drawings and
   anywhere else. It's only followed for a day past the report's edges, or for `--rest` before them
   if that's longer.
 - The short rests that are found are exactly those that are too short and end in the report's dates.
-- A report starts at the first minute that the agency's clock reaches its first date, and ends where
-  the next day's report would start.
+- A report is on the whole roster, for the dates and the rest that the options give. It starts at the
+  first minute that the agency's clock reaches its first date, and ends where the next day's report
+  would start.
 - Dates are accepted exactly when the table gives everyone's clock for every minute that's examined
   and for the start of the `drawn` date, unless the agency's clock skips all of them.
 - If the report is written, the exit code is 1 when its dates have an uncovered minute or a short

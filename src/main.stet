@@ -40,6 +40,17 @@ fn read_file(file: cli.File) -> source.File {
 }
 
 fn choose_period(options: Options, agency: Roster, clocks: ClockTable) -> Period {
+  // `--to` is in the report. Without it, there are seven dates.
+  claim before Period.of(whose, days, least_rest) {
+    identical(whose, agency)
+      and days.start == options.from.day_number()
+      and days.end == (if options.to is some(to) { to.day_number() + 1 } else { days.start + 7 })
+      and least_rest * 60 == (options.rest else 11h).seconds()
+  }
+
+  claim succeeds == (Period.of returned _)
+  claim if succeeds { last Period.of returned period and period == result }
+
   first: Int = options.from.day_number()
   last = if options.to is some(to) { Int(to.day_number()) } else { first + 6 }
   Period.of(
@@ -62,6 +73,18 @@ fn choose_period(options: Options, agency: Roster, clocks: ClockTable) -> Period
 data Output { text: Text, has_problems: Bool }
 
 fn examine(options: Options) -> Output {
+  // The report is on the whole of the roster that was read, and the dates that were asked for.
+  claim before prepare_output(given, whose, when) {
+    identical(given, options)
+      and (last roster.parse returned parsed and identical(parsed, whose))
+      and (last choose_period(asked, checked, _) returned chosen
+        and identical(asked, options)
+        and identical(checked, whose)
+        and chosen == when)
+  }
+
+  claim if succeeds { last prepare_output returned output and output == result }
+
   clocks = clock_table.parse(read_file(options.clocks))
   agency = roster.parse(options.rosters.map(file => read_file(file)), clocks)
   prepare_output(options, agency, choose_period(options, agency, clocks))

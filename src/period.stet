@@ -24,6 +24,14 @@ pub fn Period.of(roster: Roster, days: Span, least_rest: Size) -> Period {
   }
 
   claim if succeeds { result.days == days and result.least_rest == least_rest }
+
+  // Shifts and gaps are followed for a day past each edge, and rests for as long as they can be
+  // short.
+  claim if succeeds {
+    result.window.start == result.span.start - max(least_rest, 1440)
+      and result.window.end == result.span.end + 1440
+  }
+
   claim if succeeds { zone.starts_day_at(drawn, result.baseline) }
   claim if succeeds {
     are_clocks_known(roster, result.window.start, result.window.end)
