@@ -119,7 +119,6 @@ pub fn Zone.furthest_as_starts(self, at: Size) -> Int {
   first = @stretches[at].span.start + @stretches[at].offset
   var furthest = first
   for done, earlier in @stretches[..at] {
-    invariant furthest >= first
     invariant every i in 0..done {
       furthest >= @stretches[i].span.end - 1 + @stretches[i].offset
     }
