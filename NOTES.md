@@ -13,6 +13,12 @@ SPEC.md is a short brief, so these were decided without the owner.
   from 01:30 to 02:00 lasts an hour and a half. The alternative is the second 01:30.
 - **Can a client need two assistants at once?** No. One assistant covers a minute, and a second adds
   nothing.
+- **Should `drawn` be required?** It isn't. Without it, a gap is only put down to a clock that
+  changes after the report's first minute. So the week after a change shows its gaps with 0h00 due
+  to clocks, and so does a week that starts on the very minute of one, as a Manila Sunday can with
+  Sydney's.
+- **May two clients have the same name?** Yes. The tables give names and not letters, so only the
+  local views tell the two apart. The alternative is to refuse the second, or to print the letters.
 
 ## Rules that must always hold
 1. Every minute that a client needs and nobody works for them is reported, and no other minute is.
@@ -43,7 +49,8 @@ SPEC.md is a short brief, so these were decided without the owner.
   beyond it is refused, and so is a day that's drawn twice. Midnight is 0 or 24, but a ruler can't
   start at 24.
 - A comment may be indented if it starts with one `#`, one space and a word. Any other indented `#`
-  is taken for a strip with no day, and is refused. So is a ruler with no room for a day on its left.
+  is taken for a strip with no day, and is refused. So is a ruler with no room for a day on its
+  left.
 - Lines end with LF or CR LF. Any other line break, control character or mark that changes the
   text's direction is refused, even in a comment.
 - A client's letter is any letter that's one column wide, and `A` isn't `a`. Two assistants can't

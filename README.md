@@ -94,9 +94,9 @@ Once the files and options have been read, these are proved for all drawings and
   anywhere else. It's only followed for a day past the report's edges, or for `--rest` before them
   if that's longer.
 - The short rests that are found are exactly those that are too short and end in the report's dates.
-- A report is on the whole roster, for the dates and the rest that the options give. It starts at the
-  first minute that the agency's clock reaches its first date, and ends where the next day's report
-  would start.
+- A report is on the whole roster, for the dates and the rest that the options give. It starts at
+  the first minute that the agency's clock reaches its first date, and ends where the next day's
+  report would start.
 - Dates are accepted exactly when the table gives everyone's clock for every minute that's examined
   and for the start of the `drawn` date, unless the agency's clock skips all of them.
 - If the report is written, the exit code is 1 when its dates have an uncovered minute or a short
@@ -110,7 +110,8 @@ The proofs are about runs that finish. They don't rule out a panic, or running o
 These are only tested:
 
 - **Reading** the rulers, strips, clock table and options, and refusing those that can't be placed.
-  There are examples, and a test that checks every minute of a week under made-up rulers.
+  There are examples, and a test that checks every minute of a week under made-up rulers. Others
+  check that a client's bar isn't skipped as a comment, and that a zone isn't taken for a name.
 - **Printing.** That includes whose name and which clock a row has, which dates its lengths are
   counted over, which clock changes are listed, which minutes a local view's column stands for, and
   that `--client` names no other client. A slow model writes out the whole report for made-up
