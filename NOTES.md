@@ -1,24 +1,13 @@
 # Notes
 
 ## Open questions
-SPEC.md is a short brief, so these were decided without the owner.
+The ticket for several drawings leaves these open, so they were decided without the owner.
 
-- **How short is a short rest?** SPEC.md gives no figure. It's under 11 hours, unless `--rest` says
-  otherwise.
-- **Does a client need a repeated time once or twice?** Twice. A client who needs 01:00 to 01:30 on
-  that night needs two separate half hours, which may report a gap that nobody minds. The
-  alternative is to read their bars once, as an assistant's are.
-- **Which 01:30 does an assistant mean, if their own clock shows it twice?** The first. A night that
-  ends at 01:30 doesn't cover the second 01:00 to 01:30, and one that starts at 01:30 does. A break
-  from 01:30 to 02:00 lasts an hour and a half. The alternative is the second 01:30.
-- **Can a client need two assistants at once?** No. One assistant covers a minute, and a second adds
-  nothing.
-- **Should `drawn` be required?** It isn't. Without it, a gap is only put down to a clock that
-  changes after the report's first minute. So the week after a change shows its gaps with 0h00 due
-  to clocks, and so does a week that starts on the very minute of one, as a Manila Sunday can with
-  Sydney's.
-- **May two clients have the same name?** Yes. The tables give names and not letters, so only the
-  local views tell the two apart. The alternative is to refuse the second, or to print the letters.
+- **When does a `from` that stands in for `drawn` start?** As that date starts at the agency, like
+  `drawn`, whatever clock the drawing is on. So hours `from 2027-03-14` in Manila count as drawn for
+  New York's winter clock, which changes that afternoon. The alternative is the first strip's start.
+- **What if that `from` is past the end of the clock table?** It's accepted, and no gap is put down
+  to clocks on that drawing's account. Its date is at least a day after the report ends.
 
 ## Rules that must always hold
 1. Every minute that a client needs and nobody works for them is reported, and no other minute is.
@@ -28,18 +17,47 @@ SPEC.md is a short brief, so these were decided without the owner.
 5. Every rest that's too short is reported, even between Sunday and Monday, or across the start of
    the report.
 6. A drawing or a date that can't be placed for certain is refused, and never guessed at.
+7. No assistant's minute covers two clients or is counted twice, and every clash in the report's
+   dates is reported.
+8. The order of a person's drawings never changes who is covered, on duty or in a clash.
 
 ## Other rules
+- A client needs a repeated time twice, so 01:00 to 01:30 on that night is two separate half hours.
+- If an assistant's clock shows 01:30 twice, their drawing means the first. A night that ends at
+  01:30 doesn't cover the second 01:00 to 01:30, and one that starts at 01:30 does. A break from
+  01:30 to 02:00 lasts an hour and a half.
+- One assistant covers a minute, and a second adds nothing.
+- Two clients may have the same name. The tables give names, so only the local views tell them
+  apart.
+- `hours [from DATE] [to DATE] [in ZONE]` starts a drawing for the person above it in the same file.
+  An `agency` or `drawn` line ends a person, so an `hours` line under one is refused. So is a
+  malformed one, one with no ruler below it, `to` before `from`, an unknown zone, any `in` under a
+  client, and a dated strip outside its drawing's dates.
+- A drawing's dates pick whole strips, by the day that each is drawn for on the drawing's clock.
+  They may lie outside the clock table. A dated strip replaces its weekday in its own drawing only.
+- A client needs a minute if any of their drawings does. For an assistant, time off gives way to any
+  mark, and the same mark counts once. Shifts and rests are the person's.
+- A minute at which an assistant's drawings have different marks is a clash. They cover and staff
+  nobody, and no local view names them. They're on duty, and it's one worked minute.
+- A clash in the report's dates gives exit code 1, and a `Clashes` table after the rests, which is
+  otherwise left out. A row is an unbroken run of the same marks. `--client` prints no clashes.
+- An uncovered minute is due to clocks if one of an assistant's drawings would cover that local
+  time, with no clash, had every clock stayed as on that drawing's date. That's its `from`, if it's
+  later than `drawn` or its default. The dates of a client's drawings play no part in this.
+- The roster's zones include every drawing's and every person's, even if no strip in the report's
+  dates is on that clock.
 - A shift is an unbroken run of work and breaks. Any time off ends it, so a split shift has a rest
   in the middle, which may be too short.
 - A break isn't work or rest, even at the start or end of a shift.
-- A shift or a gap that crosses the report's edge is shown whole, and marked "(in these dates)",
-  since only those minutes are counted. One that goes on for a day past the edge, or for `--rest`
-  before it if that's longer, says "or earlier" or "or later".
+- A shift, a gap or a clash that crosses the report's edge is shown whole, and marked "(in these
+  dates)", since only those minutes are counted. One that goes on for a day past the edge, or for
+  `--rest` before it if that's longer, says "or earlier" or "or later".
 - A short rest is in the report in which the next shift starts. A rest of exactly `--rest` is long
   enough.
 - `drawn` means the clocks as that date starts at the agency. Clock changes are listed for the
   roster's zones, in the report's dates and between those and `drawn`, be it earlier or later.
+- `drawn` isn't required. Without it, a gap is only put down to a clock that changes after the
+  report's first minute, so the week after a change shows its gaps with 0h00 due to clocks.
 - A local view covers the same minutes as the report, so a client's first and last days may be part
   days. Its columns are half hours, and one with any uncovered minute shows `!`.
 - Two times get their offsets if the clock changes between them, or shows either of them twice. An
