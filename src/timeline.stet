@@ -3,7 +3,8 @@
 // It goes from each real minute to a reading of the local clock, and never the other way. So each
 // minute has one mark, and an hour that the clock skips isn't placed at all. Clients and assistants
 // differ only while a clock that has gone back is catching up.
-import ./drawing { Drawing, Mark }
+import ./bars { Bar, has_bar, marked, place }
+import ./drawing { Mark }
 import ./minutes { Minutes, Span, is_in }
 import ./roster { Person }
 import ./zones { Stretch }
@@ -11,7 +12,7 @@ import ./zones { Stretch }
 // At this minute, the person's clock shows a time under which they drew `mark`. A client's needs go
 // by this, so a time that's shown twice is needed twice.
 pub spec fn is_drawn(person: Person, minute: Int, mark: Mark) -> Bool {
-  any stretch in person.zone.stretches {
+  mark != :off and any stretch in person.zone.stretches {
     stretch.span.start <= minute < stretch.span.end
       and person.drawing.mark_at(minute + stretch.offset) == mark
   }
@@ -20,14 +21,9 @@ pub spec fn is_drawn(person: Person, minute: Int, mark: Mark) -> Bool {
 // An assistant goes through their drawing once. If their clock goes back, they carry on with what
 // they were doing until it has caught up.
 pub spec fn is_doing(person: Person, minute: Int, mark: Mark) -> Bool {
-  person.zone.has_clock_at(minute)
+  mark != :off
+    and person.zone.has_clock_at(minute)
     and person.drawing.mark_at(person.zone.furthest_at(minute)) == mark
-}
-
-data Bar { span: Span, mark: Mark }
-
-spec fn has_bar(bars: [Bar], minute: Int, mark: Mark) -> Bool {
-  any bar in bars { bar.mark == mark and bar.span.start <= minute < bar.span.end }
 }
 
 // All that an assistant does in the minutes of `window`.
@@ -43,7 +39,7 @@ pub fn Timeline.new(person: Person, window: Span) -> Timeline {
   for at, stretch in person.zone.stretches {
     invariant every minute: Int, mark: Mark {
       has_bar(bars, minute, mark)
-        == (window.has(minute) and any done in person.zone.stretches[..at] {
+        == (window.has(minute) and mark != :off and any done in person.zone.stretches[..at] {
           done.span.has(minute) and person.drawing.mark_at(person.zone.furthest_at(minute)) == mark
         })
     }
@@ -67,39 +63,16 @@ pub fn wherever_drawn(person: Person, mark: Mark, window: Span) -> Minutes {
   for at, Stretch { span, offset } in stretches {
     invariant every minute: Int {
       has_bar(bars, minute, mark) == any done in stretches[..at] {
-        done.span.has(minute) and person.drawing.mark_at(minute + done.offset) == mark
+        done.span.has(minute)
+          and mark != :off
+          and person.drawing.mark_at(minute + done.offset) == mark
       }
     }
 
     bars.append(place(person.drawing, span, offset, span.start + offset))
   }
 
-  Minutes.of(bars.filter(bar => bar.mark == mark).map(bar => bar.span))
-}
-
-// Places a drawing on a span during which the clock stays at `offset`. The mark at the reading
-// `first` holds until the clock gets there.
-fn place(drawn: Drawing, span: Span, offset: Int, first: Int) -> List<Bar> {
-  claim every minute: Int, mark: Mark {
-    has_bar(result, minute, mark)
-      == (span.has(minute) and drawn.mark_at(max(first, minute + offset)) == mark)
-  }
-
-  var bars = List<Bar>(), start = span.start
-  while start < span.end {
-    invariant every minute: Int, mark: Mark {
-      has_bar(bars, minute, mark)
-        == (span.start <= minute < start and drawn.mark_at(max(first, minute + offset)) == mark)
-    }
-
-    reading = max(first, start + offset)
-    stroke = drawn.stroke_at(reading)
-    end = min(reading + stroke.length - offset, span.end)
-    bars.push(Bar { span: Span { start, end }, mark: stroke.mark })
-    start = end
-  }
-
-  bars
+  marked(bars, mark)
 }
 
 pub fn Timeline.marked(self, mark: Mark) -> Minutes {
@@ -107,7 +80,7 @@ pub fn Timeline.marked(self, mark: Mark) -> Minutes {
     result.has(minute) == (@window.has(minute) and is_doing(@person, minute, mark))
   }
 
-  Minutes.of(@bars.filter(bar => bar.mark == mark).map(bar => bar.span))
+  marked(@bars, mark)
 }
 
 pub spec fn is_working(person: Person, minute: Int) -> Bool {
