@@ -1,49 +1,67 @@
 // Tells the gaps that clock changes have opened from those that were always in the drawings. It
 // does so by placing the drawings again, on clocks that never change.
+import ./bars { Bar, clashing, has_bar, marked, place }
 import ./calendar { minutes_per_day }
-import ./coverage { Coverage, is_needed }
-import ./drawing { Mark }
+import ./coverage { Coverage }
+import ./drawing { Drawing, Mark }
 import ./minutes { Minutes, Span, is_in }
 import ./period { Period }
 import ./roster { Client, Person, Roster }
-import ./timeline { Timeline, is_doing, is_drawn }
-import ./zones { Stretch, Zone }
+import ./zones { Zone }
 
-// What the person would be doing at `minute`, if their clock had stayed as it was at `baseline`.
-spec fn fixed_mark(person: Person, baseline: Int, minute: Int) -> Mark {
-  person.drawing.mark_at(minute + person.zone.ahead_at(baseline))
+// The drawing's mark at `minute`, if its clock had stayed as it was at `baseline`.
+spec fn fixed_mark(drawing: Drawing, baseline: Int, minute: Int) -> Mark {
+  drawing.mark_at(minute + drawing.zone.ahead_at(baseline))
 }
 
-// If every clock had stayed as it was at `baseline`, someone would be working for the client at the
-// local time that the client's real clock shows at `minute`.
-pub spec fn would_be_staffed(
-  client: Client,
-  assistants: [Person],
+// If every clock had stayed as it was at `baseline`, this drawing of the assistant's would have the
+// letter at `minute`, and none of their others would clash with it.
+spec fn would_cover(
+  assistant: Person,
+  drawing: Drawing,
   baseline: Int,
+  letter: Char,
   minute: Int,
 ) -> Bool {
-  zone = client.person.zone
-  unchanged = minute + zone.ahead_at(minute) - zone.ahead_at(baseline)
-  any assistant in assistants {
-    fixed_mark(assistant, baseline, unchanged) == :client(client.letter)
+  fixed_mark(drawing, baseline, minute) == :client(letter) and every other in assistant.drawings {
+    fixed_mark(other, baseline, minute) == :off
+      or fixed_mark(other, baseline, minute) == :client(letter)
   }
+}
+
+// When the zone's clock would show what it really shows at `minute`, if it had stayed as it was at
+// `baseline`.
+spec fn same_local_time(zone: Zone, baseline: Int, minute: Int) -> Int {
+  minute + zone.ahead_at(minute) - zone.ahead_at(baseline)
+}
+
+// If no clock had changed, some drawing would cover the local time that the client's real clock
+// shows at `minute`.
+pub spec fn would_be_staffed(client: Client, roster: Roster, period: Period, minute: Int) -> Bool {
+  unchanged = same_local_time(client.person.zone, period.baseline, minute)
+  any assistant in roster.assistants {
+    any drawing in assistant.drawings {
+      would_cover(assistant, drawing, period.baseline, client.letter, unchanged)
+    }
+  }
+}
+
+// One drawing's bars, and its assistant's clashes, on clocks that stay as they are at `baseline`.
+data Placing { baseline: Int, bars: List<Bar>, clashing: Minutes }
+
+spec fn Placing.covers(self, letter: Char, minute: Int) -> Bool {
+  has_bar(@bars, minute, :client(letter)) and not @clashing.has(minute)
 }
 
 // Returns, for each client, the uncovered minutes whose local times would have been covered if
-// every clock had stayed as it was at the period's baseline.
+// no clock had changed.
 pub fn new_gaps(roster: Roster, period: Period, actual: [Coverage]) -> List<Minutes> {
-  proved require every coverage in actual {
-    every minute in period.window.start..period.window.end {
-      if coverage.uncovered.has(minute) { is_needed(coverage.client, minute) }
-    }
-  }
-
   claim result.size == actual.size
   claim every at, coverage in actual {
     every minute in period.window.start..period.window.end {
       result[at].has(minute)
         == (coverage.uncovered.has(minute)
-          and would_be_staffed(coverage.client, roster.assistants, period.baseline, minute))
+          and would_be_staffed(coverage.client, roster, period, minute))
     }
   }
 
@@ -53,81 +71,85 @@ pub fn new_gaps(roster: Roster, period: Period, actual: [Coverage]) -> List<Minu
     end: period.window.end + 2 * minutes_per_day,
   }
 
-  clients = actual.map(coverage => coverage.client)
-  always_uncovered = gaps_on_fixed_clocks(clients, roster.assistants, period.baseline, window)
-  List.filled_by(actual.size, at => {
-    zone = clients[at].person.zone
-    actual[at].uncovered.without(at_same_local_times(always_uncovered[at], zone, period))
+  var placings = List<Placing>()
+  for assistant in roster.assistants {
+    for drawing in assistant.drawings {
+      placings.push(Placing.of(assistant, drawing, period.baseline, window))
+    }
+  }
+
+  actual.map(coverage => {
+    coverage.uncovered.shared_with(staffed_by(placings, coverage.client, period.window))
   })
 }
 
-// Returns each client's uncovered minutes, on clocks that stay as they are at `baseline`.
-fn gaps_on_fixed_clocks(
-  clients: [Client],
-  assistants: [Person],
-  baseline: Int,
-  window: Span,
-) -> List<Minutes> {
-  claim result.size == clients.size
-  claim every at, client in clients {
-    every minute in window.start..window.end {
-      result[at].has(minute)
-        == (fixed_mark(client.person, baseline, minute) == :client(client.letter)
-          and not any assistant in assistants {
-            fixed_mark(assistant, baseline, minute) == :client(client.letter)
-          })
-    }
-  }
-
-  timelines = fixed_timelines(assistants, baseline, window)
-  clients.map(client => {
-    fixed = Client { ..client, person: with_fixed_clock(client.person, baseline, window) }
-    Coverage.of(fixed, timelines, window).uncovered
-  })
-}
-
-fn fixed_timelines(people: [Person], baseline: Int, window: Span) -> List<Timeline> {
-  claim every timeline in result { timeline.window == window }
+fn Placing.of(assistant: Person, drawing: Drawing, baseline: Int, window: Span) -> Placing {
+  claim result.baseline == baseline
   claim every minute in window.start..window.end {
-    every mark: Mark {
-      (any timeline in result { is_doing(timeline.person, minute, mark) })
-        == any person in people { fixed_mark(person, baseline, minute) == mark }
+    every letter: Char {
+      result.covers(letter, minute) == would_cover(assistant, drawing, baseline, letter, minute)
     }
   }
 
-  people.map(person => Timeline(with_fixed_clock(person, baseline, window), window))
+  every_bar = assistant.drawings.flat_map(each => fixed_bars(each, baseline, window))
+  Placing { baseline, bars: fixed_bars(drawing, baseline, window), clashing: clashing(every_bar) }
 }
 
-fn with_fixed_clock(person: Person, baseline: Int, window: Span) -> Person {
+fn fixed_bars(drawing: Drawing, baseline: Int, window: Span) -> List<Bar> {
+  claim every minute: Int, mark: Mark {
+    has_bar(result, minute, mark)
+      == (window.has(minute) and mark != :off and fixed_mark(drawing, baseline, minute) == mark)
+  }
+
+  offset = drawing.zone.offset_at(baseline)
+  place(drawing, window, offset, window.start + offset)
+}
+
+// Returns the real minutes whose local times are covered in any of the placings.
+fn staffed_by(placings: [Placing], client: Client, window: Span) -> Minutes {
+  spec zone = client.person.zone
+
   claim every minute in window.start..window.end {
-    every mark: Mark {
-      is_drawn(result, minute, mark) == (fixed_mark(person, baseline, minute) == mark)
-        and is_doing(result, minute, mark) == is_drawn(result, minute, mark)
-    }
-  }
-
-  stretch = Stretch { span: window, offset: person.zone.offset_at(baseline) }
-  Person { ..person, zone: Zone(person.zone.name, stretch) }
-}
-
-// Returns the minutes at which the zone's real clock shows what its fixed one shows in `fixed`.
-fn at_same_local_times(fixed: Minutes, zone: Zone, period: Period) -> Minutes {
-  claim every minute in period.window.start..period.window.end {
     result.has(minute)
-      == (zone.has_clock_at(minute)
-        and fixed.has(minute + zone.ahead_at(minute) - zone.ahead_at(period.baseline)))
+      == (zone.has_clock_at(minute) and any placing in placings {
+        placing.covers(client.letter, same_local_time(zone, placing.baseline, minute))
+      })
   }
 
   var spans = List<Span>()
-  stretches = zone.stretches_in(period.window)
+  for at, placing in placings {
+    invariant every minute in window.start..window.end {
+      is_in(minute, spans)
+        == (zone.has_clock_at(minute) and any done in placings[..at] {
+          done.covers(client.letter, same_local_time(zone, done.baseline, minute))
+        })
+    }
+
+    fixed = marked(placing.bars, :client(client.letter)).without(placing.clashing)
+    if fixed.is_empty() { continue }
+    spans.extend(at_same_local_times(fixed, client.person.zone, placing.baseline, window).runs)
+  }
+
+  Minutes.of(spans)
+}
+
+// Returns the minutes at which the zone's real clock shows what its fixed one shows in `fixed`.
+fn at_same_local_times(fixed: Minutes, zone: Zone, baseline: Int, window: Span) -> Minutes {
+  claim every minute in window.start..window.end {
+    result.has(minute)
+      == (zone.has_clock_at(minute) and fixed.has(same_local_time(zone, baseline, minute)))
+  }
+
+  var spans = List<Span>()
+  stretches = zone.stretches_in(window)
   for at, stretch in stretches {
     invariant every minute: Int {
       is_in(minute, spans) == any done in stretches[..at] {
-        done.span.has(minute) and fixed.has(minute + done.offset - zone.ahead_at(period.baseline))
+        done.span.has(minute) and fixed.has(minute + done.offset - zone.ahead_at(baseline))
       }
     }
 
-    ahead = stretch.offset - zone.offset_at(period.baseline)
+    ahead = stretch.offset - zone.offset_at(baseline)
     spans.append(moved_back(fixed, stretch.span, ahead))
   }
 

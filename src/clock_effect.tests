@@ -25,3 +25,10 @@ test "clocks are compared with the date that the roster was drawn, or else the r
   expect new_gaps_of("drawn 2027-01-04", "AAAA", "2027-06-07", "2027-06-07")
     == ["06-07 08:00 to 06-07 09:00"]
 }
+
+test "a gap is due to clocks only if there'd be no clash without the change" {
+  // The break is at 10:00 in London all year.
+  london = "hours in London\n    9   13\nMon .~"
+  expect new_gaps_of("", "AAAA\n{london}", "2027-03-22", "2027-03-29")
+    == ["03-29 08:00 to 03-29 09:00"]
+}

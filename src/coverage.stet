@@ -2,7 +2,7 @@
 import ./drawing { Mark }
 import ./minutes { Minutes, Span, is_in }
 import ./roster { Client, Person }
-import ./timeline { Timeline, is_doing, is_drawn }
+import ./timeline { Timeline, has_mark, is_doing, is_drawn }
 
 // `worked` has the minutes at which anyone works for the client, whether or not they're needed.
 pub type Coverage {
@@ -94,10 +94,10 @@ fn worked_for(letter: Char, assistants: [Timeline]) -> Minutes {
   Minutes.of(spans)
 }
 
-// An assistant has one mark at each minute. So someone who's on a break, or with another client, is
-// never also counted as working for this one.
+// Someone who has a break or another client in any of their drawings is never also counted as
+// working for this one.
 pub proof fn nobody_is_in_two_places(person: Person, minute: Int, mark: Mark, other: Mark) {
-  require is_doing(person, minute, mark), other != mark
+  require has_mark(person, minute, mark), other != mark
 
   claim not is_doing(person, minute, other)
 }

@@ -28,3 +28,16 @@ test "assistants can cover for each other" {
 test "with no assistants, all of the need is uncovered" {
   expect uncovered("2027-03-22", []) == ["03-22 09:00 to 03-22 13:00"]
 }
+
+// Jo has a drawing for each strip, which is as above.
+fn uncovered_by_one(strips: [Str]) -> List<Text> {
+  uncovered("2027-03-22", [strips.join("\nhours\n    16  20\nMon ")])
+}
+
+test "an assistant's drawings add up, and time off gives way" {
+  expect uncovered_by_one([".AA", "..AAA", "....."]) == []
+}
+
+test "an assistant covers nobody during a clash" {
+  expect uncovered_by_one([".AAAA", each("..B", "..~"), "..A"]) == ["03-22 10:00 to 03-22 11:00"]
+}

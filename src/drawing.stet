@@ -1,4 +1,4 @@
-// A week of strips under a ruler, in one person's local time:
+// A week of strips under a ruler, in one zone's local time:
 //
 //                6   8   10  12  14  16
 //     Mon-Fri    ..AAAAAA~~BBBBBB
@@ -6,13 +6,19 @@
 import ./calendar { minutes_per_day, weekday_names }
 import ./ruler { Ruler, Scale }
 import ./source { Line }
+import ./zones { Zone }
 
 // `client` holds a client's letter. It's work for them in an assistant's drawing, and a need in
 // their own.
 pub type Mark = off | on_break | client(Char)
 
 // `weekly` is by weekday and `dated` is by day. Each strip has a mark for each column.
-pub data Drawing { scale: Scale, weekly: Map<Int, List<Mark>>, dated: Map<Int, List<Mark>> }
+pub data Drawing {
+  zone: Zone,
+  scale: Scale,
+  weekly: Map<Int, List<Mark>>,
+  dated: Map<Int, List<Mark>>,
+}
 
 // A strip with a date replaces the one for its weekday.
 fn Drawing.strip(self, day: Int) -> [Mark] {
@@ -59,7 +65,7 @@ pub fn Drawing.stroke_at(self, reading: Int) -> Stroke {
 pub data Legend { marks: Map<Char, Mark>, hint: Text }
 
 // `lines` are the ruler and the strips under `heading`.
-pub fn parse(heading: Line, lines: [Line], legend: Legend) -> Drawing {
+pub fn parse(heading: Line, lines: [Line], legend: Legend, zone: Zone) -> Drawing {
   first = lines.first() else fail heading.mistake("there's no ruler under this line")
   if not ruler.is_ruler(first) { fail first.mistake("expected a ruler of hours") }
   hours = ruler.parse(first)
@@ -69,7 +75,7 @@ pub fn parse(heading: Line, lines: [Line], legend: Legend) -> Drawing {
     fail first.mistake("indent the ruler, to leave room for a day on its left")
   }
 
-  var drawing = Drawing { scale: hours.scale, weekly: Map(), dated: Map() }
+  var drawing = Drawing { zone, scale: hours.scale, weekly: Map(), dated: Map() }
   for line in lines[1..] {
     if ruler.is_ruler(line) { fail line.mistake("a drawing has only one ruler") }
     ruler.refuse_tabs(line)

@@ -1,5 +1,6 @@
-// An assistant's shifts and rests. A shift is an unbroken run of work and breaks, whichever strips
-// and clients it's drawn across.
+// An assistant's shifts and rests. A shift is an unbroken run of work and breaks, whichever
+// drawings, strips and clients it's drawn across.
+import ./drawing { Drawing }
 import ./minutes { Minutes, Span }
 import ./period { Period }
 import ./rests
@@ -58,19 +59,31 @@ pub fn Duty.of(timeline: Timeline, period: Period) -> Duty {
   Duty { timeline, shifts, worked: timeline.worked(), short_rests }
 }
 
-// A bar holds from the minute that the clock first gets to its start, until the minute that it
-// first gets to its end, and so does time off. So a clock that goes back never splits a shift, and
-// never calls back someone who has gone home.
-pub proof fn a_bar_is_one_shift(person: Person, readings: Span, minute: Int) {
-  require person.zone.has_clock_at(minute)
-  require person.zone.has_got_to(readings.start, minute)
-  require not person.zone.has_got_to(readings.end, minute)
+// The drawing's clock has got to the first of `readings`, and hasn't yet got past the last.
+pub spec fn is_going_through(drawing: Drawing, readings: Span, minute: Int) -> Bool {
+  drawing.zone.has_clock_at(minute)
+    and drawing.zone.has_got_to(readings.start, minute)
+    and not drawing.zone.has_got_to(readings.end, minute)
+}
 
-  claim if every at in readings.start..readings.end { person.drawing.mark_at(at) != :off } {
-    is_on_duty(person, minute)
+// A bar holds from the minute that its clock first gets to its start, until the minute that it
+// first gets to its end. So neither a clock that goes back nor another drawing splits a shift.
+pub proof fn a_bar_is_one_shift(person: Person, which: Size, readings: Span, minute: Int) {
+  require which < person.drawings.size
+  require is_going_through(person.drawings[which], readings, minute)
+  require every at in readings.start..readings.end { person.drawings[which].mark_at(at) != :off }
+
+  claim is_on_duty(person, minute)
+}
+
+// Time off holds in the same way, so a clock that goes back never calls back someone who has gone
+// home. `blanks` has some time off from each drawing.
+pub proof fn time_off_is_kept(person: Person, blanks: [Span], minute: Int) {
+  require blanks.size == person.drawings.size
+  require every which, drawing in person.drawings {
+    is_going_through(drawing, blanks[which], minute)
+      and every at in blanks[which].start..blanks[which].end { drawing.mark_at(at) == :off }
   }
 
-  claim if every at in readings.start..readings.end { person.drawing.mark_at(at) == :off } {
-    not is_on_duty(person, minute)
-  }
+  claim not is_on_duty(person, minute)
 }

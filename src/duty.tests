@@ -97,3 +97,18 @@ test "a skipped hour can make a rest too short" {
   expect in_utc(duty_in("New_York", "2027-03-14", strips).short_rests)
     == ["03-14 01:00 to 03-14 11:00"]
 }
+
+const next_drawing = "\nhours\n    0     6     12    18\n"
+
+test "shifts and rests are the person's, whichever drawings they come from" {
+  duty = duty_in("London", "2027-03-08", "Mon AA{next_drawing}Mon .AAB{next_drawing}Mon ......B")
+  expect in_utc(duty.shifts.runs) == ["03-08 00:00 to 03-08 04:00", "03-08 06:00 to 03-08 07:00"]
+  expect in_utc(duty.short_rests) == ["03-08 04:00 to 03-08 06:00"]
+  expect minutes_worked(duty) == 5 * 60
+}
+
+test "a clash is worked once, even if a break is part of it" {
+  duty = duty_in("London", "2027-03-08", "Mon AA~~{next_drawing}Mon B~A~")
+  expect in_utc(duty.shifts.runs) == ["03-08 00:00 to 03-08 04:00"]
+  expect minutes_worked(duty) == 3 * 60
+}

@@ -47,7 +47,7 @@ pub fn Findings.of(roster: Roster, period: Period) -> Findings {
     every minute in period.window.start..period.window.end {
       result.new_gaps[at].has(minute)
         == (result.coverage[at].uncovered.has(minute)
-          and would_be_staffed(client, roster.assistants, period.baseline, minute))
+          and would_be_staffed(client, roster, period, minute))
     }
   }
 

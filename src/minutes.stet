@@ -107,6 +107,12 @@ pub fn Minutes.without(self, other: Minutes) -> Minutes {
   Minutes.of(left)
 }
 
+pub fn Minutes.shared_with(self, other: Minutes) -> Minutes {
+  claim every minute: Int { result.has(minute) == (@has(minute) and other.has(minute)) }
+
+  @without(@without(other))
+}
+
 // Returns the parts of `window` that aren't in the set.
 fn Minutes.missing_from(self, window: Span) -> List<Span> {
   claim every minute: Int {

@@ -1,7 +1,7 @@
 // The part of the timeline that a report is about.
 import ./calendar { minutes_per_day }
 import ./minutes { Span }
-import ./roster { Roster }
+import ./roster { Person, Roster }
 import ./zones { Zone }
 
 // `days` are dates in the agency's zone, and `span` is their minutes. `window` has a margin on each
@@ -73,8 +73,13 @@ pub fn Period.of(roster: Roster, days: Span, least_rest: Size) -> Period {
 
 spec fn are_clocks_known(roster: Roster, start: Int, end: Int) -> Bool {
   is_clock_known(roster.zone, start, end)
-    and (every client in roster.clients { is_clock_known(client.person.zone, start, end) })
-    and (every assistant in roster.assistants { is_clock_known(assistant.zone, start, end) })
+    and (every client in roster.clients { are_own_clocks_known(client.person, start, end) })
+    and (every assistant in roster.assistants { are_own_clocks_known(assistant, start, end) })
+}
+
+spec fn are_own_clocks_known(person: Person, start: Int, end: Int) -> Bool {
+  is_clock_known(person.zone, start, end)
+    and every drawing in person.drawings { is_clock_known(drawing.zone, start, end) }
 }
 
 spec fn is_clock_known(zone: Zone, start: Int, end: Int) -> Bool {

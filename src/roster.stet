@@ -3,11 +3,12 @@ import unicode
 import ./calendar
 import ./clock_table { ClockTable }
 import ./drawing { Drawing, Legend, Mark }
+import ./ruler
 import ./source { File, Line, Mistake }
 import ./zones { Zone }
 
-// The drawing is in the local time of `zone`.
-pub data Person { name: Text, zone: Zone, drawing: Drawing }
+// `zone` is the clock of each drawing that doesn't name another.
+pub data Person { name: Text, zone: Zone, drawings: List<Drawing> }
 
 pub data Client { letter: Char, person: Person }
 
@@ -33,19 +34,30 @@ pub fn parse(files: [File], clocks: ClockTable) -> Roster {
 
 // Returns each zone that the roster uses, once.
 pub fn Roster.zones(self) -> List<Zone> {
-  claim result.has(@zone)
-  claim every client in @clients { result.has(client.person.zone) }
-  claim every assistant in @assistants { result.has(assistant.zone) }
-  claim every zone in result {
-    zone == @zone
-      or (any client in @clients { zone == client.person.zone })
-      or any assistant in @assistants { zone == assistant.zone }
+  claim every zone: Zone {
+    result.has(zone)
+      == (zone == @zone
+        or (any client in @clients { client.person.uses_zone(zone) })
+        or any assistant in @assistants { assistant.uses_zone(zone) })
   }
 
   var zones: List<Zone> = [@zone]
-  for client in @clients { zones.push_unique(client.person.zone) }
-  for assistant in @assistants { zones.push_unique(assistant.zone) }
+  for client in @clients { client.person.add_zones(edit zones) }
+  for assistant in @assistants { assistant.add_zones(edit zones) }
   zones
+}
+
+pub spec fn Person.uses_zone(self, zone: Zone) -> Bool {
+  zone == @zone or any drawing in @drawings { zone == drawing.zone }
+}
+
+fn Person.add_zones(self, edit zones: List<Zone>) {
+  claim every zone: Zone {
+    zones.has(zone) == ((old zones).has(zone) or @uses_zone(zone))
+  }
+
+  zones.push_unique(@zone)
+  for drawing in @drawings { zones.push_unique(drawing.zone) }
 }
 
 fn parse_drawn(line: Line) -> Int {
@@ -60,6 +72,8 @@ fn split_into_sections(file: File) -> List<Section> {
       sections.push(Section { keyword, heading: line, body: [] })
     } else if sections.last() is some(last) and last.keyword is :client | :assistant {
       sections[sections.size - 1].body.push(line)
+    } else if is_hours_line(line) {
+      fail line.mistake("an `hours` line has to be under a client or an assistant")
     } else {
       fail line.mistake("expected a line that starts with agency, drawn, client or assistant")
     }
@@ -91,8 +105,9 @@ const client_hint = "expected `client LETTER NAME in ZONE`"
 
 fn parse_clients(sections: [Section], clocks: ClockTable) -> List<Client> {
   var clients = List<Client>()
-  for Section { keyword, heading, body } in sections {
-    if keyword != :client { continue }
+  for section in sections {
+    if section.keyword != :client { continue }
+    heading = section.heading
     words = heading.words()
     letter = parse_letter(words) else fail heading.mistake(client_hint)
     (name, some(zone_name)) = name_and_zone(words[2..]) else fail heading.mistake(client_hint)
@@ -107,7 +122,7 @@ fn parse_clients(sections: [Section], clocks: ClockTable) -> List<Client> {
     }
 
     zone = find_zone(clocks, zone_name, heading)
-    person = Person { name, zone, drawing: drawing.parse(heading, body, legend) }
+    person = Person { name, zone, drawings: parse_drawings(section, legend, zone, clocks) }
     clients.push(Client { letter, person })
   }
 
@@ -132,8 +147,9 @@ fn parse_assistants(
   legend = Legend { marks, hint: "isn't a client's letter, ~ or a dot" }
 
   var assistants = List<Person>(), names = Set<Text>()
-  for Section { keyword, heading, body } in sections {
-    if keyword != :assistant { continue }
+  for section in sections {
+    if section.keyword != :assistant { continue }
+    heading = section.heading
     words = heading.words()
     (name, zone_name) = name_and_zone(words[1..])
     if name.is_empty() { fail heading.mistake("expected `assistant NAME`") }
@@ -150,14 +166,66 @@ fn parse_assistants(
       )
     }
 
-    // With two drawings, one person could be in two places, and their rests would be missed.
+    // Under two headings, one person's clashes and short rests would be missed.
     if not names.add(unicode.name_key(name)) { fail heading.mistake("{name} is drawn twice") }
 
     zone = find_zone(clocks, zone_name else agency_zone.name, heading)
-    assistants.push(Person { name, zone, drawing: drawing.parse(heading, body, legend) })
+    assistants.push(Person { name, zone, drawings: parse_drawings(section, legend, zone, clocks) })
   }
 
   assistants
+}
+
+fn is_hours_line(line: Line) -> Bool { line.words() is ["hours", ..] }
+
+// Each `hours` line starts a drawing, and the first drawing may do without one.
+fn parse_drawings(
+  person: Section,
+  legend: Legend,
+  zone: Zone,
+  clocks: ClockTable,
+) -> List<Drawing> {
+  var drawings = List<Drawing>(), rest = person.body[..]
+  if not (rest.first() is some(line) and is_hours_line(line)) {
+    lines = until_hours_line(rest)
+    drawings.push(drawing.parse(person.heading, lines, legend, zone))
+    rest = rest[lines.size..]
+  }
+
+  while rest.first() is some(heading) {
+    hours = parse_hours(heading) else fail heading.mistake(hours_hint)
+    if person.keyword == :client and hours.zone is not none {
+      fail heading.mistake("a client's hours are on their own clock, so leave out `in`")
+    }
+
+    clock = find_zone(clocks, hours.zone else zone.name, heading)
+    lines = until_hours_line(rest[1..])
+    if not (lines.first() is some(first) and ruler.is_ruler(first)) {
+      fail heading.mistake("there's no ruler under this line")
+    }
+
+    drawings.push(drawing.parse(heading, lines, legend, clock))
+    rest = rest[1 + lines.size..]
+  }
+
+  drawings
+}
+
+fn until_hours_line(lines: [Line]) -> [Line] {
+  lines[..lines.find_where(line => is_hours_line(line)) else lines.size]
+}
+
+// The parts of an `hours` line.
+data Hours { zone: Text? }
+
+const hours_hint = "expected `hours [in ZONE]`"
+
+fn parse_hours(line: Line) -> Hours? {
+  match line.words()[1..] {
+    [] => Hours { zone: none }
+    ["in", zone] => Hours { zone }
+    else => none
+  }
 }
 
 // Finds a zone other than the agency's that comes after the name's first word, however it's

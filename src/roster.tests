@@ -16,7 +16,7 @@ test "a client can be in a file of their own, after the assistants who work for 
 
   client = roster.clients[0].person
   expect client.name == "Made in Queens" and client.zone.name == "New_York"
-  expect client.drawing.stroke_at(utc(each("2027-03-15 09:00", "2027-03-15 09:30"))).mark
+  expect client.drawings[0].stroke_at(utc(each("2027-03-15 09:00", "2027-03-15 09:30"))).mark
     == :client('A')
 }
 
@@ -91,7 +91,7 @@ test "every # that's drawn under a client's ruler is needed, or the roster is re
     return
   }
 
-  drawing = parse_texts([text]).clients[0].person.drawing
+  drawing = parse_texts([text]).clients[0].person.drawings[0]
   for column, c in line.char_list() {
     if c != '#' { continue }
     expect drawing.stroke_at(utc("2027-03-15 00:00") + (column - indent) * 60).mark == :client('A')
@@ -142,4 +142,41 @@ test "an assistant whose heading names a zone is on that clock, or is refused" {
   }
 
   expect roster.assistants[0].zone.name == zone
+}
+
+test "each `hours` line starts a drawing, which is on the person's clock unless it names one" {
+  first_line = each("", "hours")
+  drawings = "{first_line}\n    9 10\nhours in New_York\n    9 10\nMon A\nhours\n    1 2\nMon A"
+  roster = parse_texts([
+    "agency Manila\nclient A Acme in Manila\n    9 10\nassistant Jo in London\n{drawings}",
+  ])
+  expect roster.assistants[0].drawings.map(drawing => drawing.zone.name)
+    == ["London", "New_York", "London"]
+  expect roster.zones().map(zone => zone.name) == ["Manila", "London", "New_York"]
+}
+
+test "an `hours` line needs a person above it, in the same file" {
+  message = "an `hours` line has to be under a client or an assistant"
+  expect refusal_of_more("drawn 2027-01-04\nhours\n    9 10") == "f:5: {message}"
+  expect parse_texts([
+    "agency Manila\nclient A Acme in London\n    9 10",
+    "hours\n    9 10",
+  ]) fails Mistake { message: "f:1: an `hours` line has to be under a client or an assistant" }
+}
+
+test "an `hours` line needs a ruler below it" {
+  below = each("", "hours\n    9 10", "Mon ##", "assistant Jo\n    9 10")
+  expect refusal_of_more("hours\n{below}") == "f:4: there's no ruler under this line"
+}
+
+test "only an assistant's drawing can name a zone, which has to be in the table" {
+  expect refusal_of_more("hours in {each("London", "Manila")}\n    9 10")
+    == "f:4: a client's hours are on their own clock, so leave out `in`"
+  expect refusal_of_more("assistant Jo\nhours in Paris\n    9 10")
+    == "f:5: the clock table has no zone Paris"
+}
+
+test "a malformed `hours` line is refused" {
+  rest = each("in", "London", "in New York", "In London", "in London in London", "# summer")
+  expect refusal_of_more("assistant Jo\nhours {rest}\n    9 10") == "f:5: {hours_hint}"
 }

@@ -1,78 +1,143 @@
-// Places a person's drawing on the timeline that everyone shares.
+// Places a person's drawings on the timeline that everyone shares, and adds them up.
 //
-// It goes from each real minute to a reading of the local clock, and never the other way. So each
-// minute has one mark, and an hour that the clock skips isn't placed at all. Clients and assistants
-// differ only while a clock that has gone back is catching up.
-import ./bars { Bar, has_bar, marked, place }
-import ./drawing { Mark }
-import ./minutes { Minutes, Span, is_in }
+// It goes from each real minute to a reading of a drawing's clock, and never the other way. So each
+// minute has one mark in each drawing, and an hour that the clock skips isn't placed at all.
+// Clients and assistants differ only while a clock that has gone back is catching up.
+import ./bars { Bar, clashing, has_bar, marked, place }
+import ./drawing { Drawing, Mark }
+import ./minutes { Minutes, Span }
 import ./roster { Person }
 import ./zones { Stretch }
 
-// At this minute, the person's clock shows a time under which they drew `mark`. A client's needs go
+// At this minute, the drawing's clock shows a time under which `mark` is drawn. A client's needs go
 // by this, so a time that's shown twice is needed twice.
-pub spec fn is_drawn(person: Person, minute: Int, mark: Mark) -> Bool {
-  mark != :off and any stretch in person.zone.stretches {
+pub spec fn shows(drawing: Drawing, minute: Int, mark: Mark) -> Bool {
+  mark != :off and any stretch in drawing.zone.stretches {
     stretch.span.start <= minute < stretch.span.end
-      and person.drawing.mark_at(minute + stretch.offset) == mark
+      and drawing.mark_at(minute + stretch.offset) == mark
   }
 }
 
-// An assistant goes through their drawing once. If their clock goes back, they carry on with what
-// they were doing until it has caught up.
-pub spec fn is_doing(person: Person, minute: Int, mark: Mark) -> Bool {
+pub spec fn is_drawn(person: Person, minute: Int, mark: Mark) -> Bool {
+  any drawing in person.drawings { shows(drawing, minute, mark) }
+}
+
+// An assistant goes through each drawing once. If its clock goes back, they carry on with what they
+// were doing until it has caught up.
+pub spec fn calls_for(drawing: Drawing, minute: Int, mark: Mark) -> Bool {
   mark != :off
-    and person.zone.has_clock_at(minute)
-    and person.drawing.mark_at(person.zone.furthest_at(minute)) == mark
+    and drawing.zone.has_clock_at(minute)
+    and drawing.mark_at(drawing.zone.furthest_at(minute)) == mark
+}
+
+pub spec fn has_mark(person: Person, minute: Int, mark: Mark) -> Bool {
+  any drawing in person.drawings { calls_for(drawing, minute, mark) }
+}
+
+pub spec fn is_in_clash(person: Person, minute: Int) -> Bool {
+  any one: Mark, other: Mark {
+    one != other and has_mark(person, minute, one) and has_mark(person, minute, other)
+  }
+}
+
+// In a clash there's no telling where an assistant will be, so none of their marks counts.
+pub spec fn is_doing(person: Person, minute: Int, mark: Mark) -> Bool {
+  has_mark(person, minute, mark) and not is_in_clash(person, minute)
 }
 
 // All that an assistant does in the minutes of `window`.
-pub type Timeline { pub readonly person: Person, pub readonly window: Span, bars: List<Bar> }
+pub type Timeline {
+  pub readonly person: Person,
+  pub readonly window: Span,
+  pub readonly bars: List<Bar>,
+  pub readonly clashing: Minutes,
+}
   claim every minute: Int, mark: Mark {
-    has_bar(@bars, minute, mark) == (@window.has(minute) and is_doing(@person, minute, mark))
+    has_bar(@bars, minute, mark) == (@window.has(minute) and has_mark(@person, minute, mark))
+  }
+
+  claim every minute: Int {
+    @clashing.has(minute) == (@window.has(minute) and is_in_clash(@person, minute))
   }
 
 pub fn Timeline.new(person: Person, window: Span) -> Timeline {
   claim identical(result.person, person) and result.window == window
 
   var bars = List<Bar>()
-  for at, stretch in person.zone.stretches {
+  for at, drawing in person.drawings {
     invariant every minute: Int, mark: Mark {
       has_bar(bars, minute, mark)
-        == (window.has(minute) and mark != :off and any done in person.zone.stretches[..at] {
-          done.span.has(minute) and person.drawing.mark_at(person.zone.furthest_at(minute)) == mark
+        == (window.has(minute)
+          and any done in person.drawings[..at] { calls_for(done, minute, mark) })
+    }
+
+    bars.append(called_for(drawing, window))
+  }
+
+  clashes = clashing(bars)
+  Timeline { person, window, bars, clashing: clashes }
+}
+
+fn called_for(drawing: Drawing, window: Span) -> List<Bar> {
+  claim every minute: Int, mark: Mark {
+    has_bar(result, minute, mark) == (window.has(minute) and calls_for(drawing, minute, mark))
+  }
+
+  var bars = List<Bar>()
+  for at, stretch in drawing.zone.stretches {
+    invariant every minute: Int, mark: Mark {
+      has_bar(bars, minute, mark)
+        == (window.has(minute) and mark != :off and any done in drawing.zone.stretches[..at] {
+          done.span.has(minute) and drawing.mark_at(drawing.zone.furthest_at(minute)) == mark
         })
     }
 
     if stretch.span.overlap(window) is some(span) {
-      bars.append(place(person.drawing, span, stretch.offset, person.zone.furthest_as_starts(at)))
+      bars.append(place(drawing, span, stretch.offset, drawing.zone.furthest_as_starts(at)))
     }
   }
 
-  Timeline { person, window, bars }
+  bars
 }
 
-// Returns the minutes of `window` at which the person's clock shows a time that has `mark`.
+// Returns the minutes of `window` at which any of the person's drawings shows `mark`.
 pub fn wherever_drawn(person: Person, mark: Mark, window: Span) -> Minutes {
   claim every minute: Int {
     result.has(minute) == (window.has(minute) and is_drawn(person, minute, mark))
   }
 
   var bars = List<Bar>()
-  stretches = person.zone.stretches_in(window)
-  for at, Stretch { span, offset } in stretches {
+  for at, drawing in person.drawings {
     invariant every minute: Int {
-      has_bar(bars, minute, mark) == any done in stretches[..at] {
-        done.span.has(minute)
-          and mark != :off
-          and person.drawing.mark_at(minute + done.offset) == mark
-      }
+      has_bar(bars, minute, mark)
+        == (window.has(minute) and any done in person.drawings[..at] { shows(done, minute, mark) })
     }
 
-    bars.append(place(person.drawing, span, offset, span.start + offset))
+    bars.append(shown(drawing, window))
   }
 
   marked(bars, mark)
+}
+
+fn shown(drawing: Drawing, window: Span) -> List<Bar> {
+  claim every minute: Int, mark: Mark {
+    has_bar(result, minute, mark) == (window.has(minute) and shows(drawing, minute, mark))
+  }
+
+  var bars = List<Bar>()
+  stretches = drawing.zone.stretches_in(window)
+  for at, Stretch { span, offset } in stretches {
+    invariant every minute: Int, mark: Mark {
+      has_bar(bars, minute, mark)
+        == (mark != :off and any done in stretches[..at] {
+          done.span.has(minute) and drawing.mark_at(minute + done.offset) == mark
+        })
+    }
+
+    bars.append(place(drawing, span, offset, span.start + offset))
+  }
+
+  bars
 }
 
 pub fn Timeline.marked(self, mark: Mark) -> Minutes {
@@ -80,11 +145,12 @@ pub fn Timeline.marked(self, mark: Mark) -> Minutes {
     result.has(minute) == (@window.has(minute) and is_doing(@person, minute, mark))
   }
 
-  marked(@bars, mark)
+  marked(@bars, mark).without(@clashing)
 }
 
+// A clash counts as work, and not as a break.
 pub spec fn is_working(person: Person, minute: Int) -> Bool {
-  any letter: Char { is_doing(person, minute, :client(letter)) }
+  is_in_clash(person, minute) or any letter: Char { is_doing(person, minute, :client(letter)) }
 }
 
 // A break is part of a shift. It isn't work, but it isn't rest either.
@@ -97,6 +163,7 @@ pub fn Timeline.worked(self) -> Minutes {
     result.has(minute) == (@window.has(minute) and is_working(@person, minute))
   }
 
+  // Every clash has a letter in it.
   Minutes.of(@bars.filter(bar => bar.mark is :client(_)).map(bar => bar.span))
 }
 
@@ -106,4 +173,19 @@ pub fn Timeline.on_duty(self) -> Minutes {
   }
 
   Minutes.of(@worked().runs + @marked(:on_break).runs)
+}
+
+pub proof fn order_of_drawings_is_ignored(person: Person, reordered: Person, minute: Int) {
+  require is_permutation(person.drawings, reordered.drawings)
+
+  claim every mark: Mark {
+    is_drawn(person, minute, mark) == is_drawn(reordered, minute, mark)
+  }
+
+  claim every mark: Mark {
+    is_doing(person, minute, mark) == is_doing(reordered, minute, mark)
+  }
+
+  claim is_on_duty(person, minute) == is_on_duty(reordered, minute)
+  claim is_in_clash(person, minute) == is_in_clash(reordered, minute)
 }

@@ -29,3 +29,8 @@ test "a clock may change by half an hour, or go back into the day before" {
   expect placed("Lord_Howe", "2027-04-04", "....AAAAAAAA") == ["04-03 13:00 to 04-03 17:30"]
   expect placed("Santiago", "2027-04-04", "AAAA") == ["04-04 01:00 to 04-04 04:00"]
 }
+
+test "a client needs a minute if any of their drawings does" {
+  expect placed("Manila", "2027-03-07", "AAAA\nhours\n    23 0\nSat AAAAAA")
+    == ["03-06 14:00 to 03-06 17:00"]
+}
