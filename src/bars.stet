@@ -1,4 +1,5 @@
 // The marks of drawings, once they've been placed on the timeline. Time off has no bar.
+import ./calendar { midnight }
 import ./drawing { Drawing, Mark }
 import ./minutes { Minutes, Span, is_in }
 
@@ -16,8 +17,11 @@ pub fn place(drawn: Drawing, span: Span, offset: Int, first: Int) -> List<Bar> {
       == (span.has(minute) and mark != :off and drawn.mark_at(max(first, minute + offset)) == mark)
   }
 
-  var bars = List<Bar>(), start = span.start
-  while start < span.end {
+  // A person may have a drawing for each week of many years, so don't visit the other weeks.
+  part = within_dates(drawn, span, offset, first) else return []
+  var bars = List<Bar>(), start = part.start
+  while start < part.end {
+    invariant part.start <= start <= part.end
     invariant every minute: Int, mark: Mark {
       has_bar(bars, minute, mark)
         == (span.start <= minute < start
@@ -27,7 +31,7 @@ pub fn place(drawn: Drawing, span: Span, offset: Int, first: Int) -> List<Bar> {
 
     reading = max(first, start + offset)
     stroke = drawn.stroke_at(reading)
-    end = min(reading + stroke.length - offset, span.end)
+    end = min(reading + stroke.length - offset, part.end)
     if stroke.mark != :off {
       bars.push(Bar { span: Span { start, end }, mark: stroke.mark })
     }
@@ -36,6 +40,29 @@ pub fn place(drawn: Drawing, span: Span, offset: Int, first: Int) -> List<Bar> {
   }
 
   bars
+}
+
+// Returns the part of `span` on which `place` would put the strips for the drawing's dates.
+pub fn within_dates(drawn: Drawing, span: Span, offset: Int, first: Int) -> Span? {
+  claim if result is some(part) { span.start <= part.start and part.end <= span.end }
+  claim every minute in span.start..span.end {
+    drawn.mark_at(max(first, minute + offset)) == :off
+      or (result is some(part) and part.has(minute))
+  }
+
+  var start = span.start, end = span.end
+  if drawn.dates.from is some(from) {
+    opens = midnight(from) + drawn.scale.start
+    if first < opens { start = max(start, opens - offset) }
+  }
+
+  if drawn.dates.to is some(to) {
+    closes = midnight(to + 1) + drawn.scale.start
+    if first >= closes { return none }
+    end = min(end, closes - offset)
+  }
+
+  Span.between(start, end)
 }
 
 pub fn marked(bars: [Bar], mark: Mark) -> Minutes {

@@ -1,6 +1,6 @@
 // Tells the gaps that clock changes have opened from those that were always in the drawings. It
 // does so by placing the drawings again, on clocks that never change.
-import ./bars { Bar, clashing, has_bar, marked, place }
+import ./bars { Bar, clashing, has_bar, marked, place, within_dates }
 import ./calendar { minutes_per_day }
 import ./coverage { Coverage }
 import ./drawing { Drawing, Mark }
@@ -91,8 +91,11 @@ fn Placing.of(assistant: Person, drawing: Drawing, baseline: Int, window: Span) 
     }
   }
 
-  every_bar = assistant.drawings.flat_map(each => fixed_bars(each, baseline, window))
-  Placing { baseline, bars: fixed_bars(drawing, baseline, window), clashing: clashing(every_bar) }
+  offset = drawing.zone.offset_at(baseline)
+  span = within_dates(drawing, window, offset, window.start + offset)
+    else return Placing { baseline, bars: [], clashing: Minutes.of([]) }
+  every_bar = assistant.drawings.flat_map(each => fixed_bars(each, baseline, span))
+  Placing { baseline, bars: fixed_bars(drawing, baseline, span), clashing: clashing(every_bar) }
 }
 
 fn fixed_bars(drawing: Drawing, baseline: Int, window: Span) -> List<Bar> {

@@ -12,9 +12,15 @@ import ./zones { Zone }
 // their own.
 pub type Mark = off | on_break | client(Char)
 
+// The first and last days whose strips a drawing has. Either end may be open.
+pub data Dates { from: Int? = none, to: Int? = none }
+
+fn Dates.has(self, day: Int) -> Bool { (@from else day) <= day <= (@to else day) }
+
 // `weekly` is by weekday and `dated` is by day. Each strip has a mark for each column.
 pub data Drawing {
   zone: Zone,
+  dates: Dates,
   scale: Scale,
   weekly: Map<Int, List<Mark>>,
   dated: Map<Int, List<Mark>>,
@@ -22,6 +28,7 @@ pub data Drawing {
 
 // A strip with a date replaces the one for its weekday.
 fn Drawing.strip(self, day: Int) -> [Mark] {
+  if not @dates.has(day) { return [] }
   if @dated.get(day) is some(marks) { return marks }
   if @weekly.get(calendar.weekday(day)) is some(marks) { return marks }
   []
@@ -31,6 +38,8 @@ fn Drawing.strip(self, day: Int) -> [Mark] {
 pub spec fn Drawing.mark_at(self, reading: Int) -> Mark {
   day = (reading - @scale.start).floor_div(1440)
   column = (reading - @scale.start).floor_mod(1440) / @scale.column_minutes
+  if @dates.from is some(from) and day < from { return :off }
+  if @dates.to is some(to) and day > to { return :off }
   if @dated.get(day) is some(strip) { return strip.get(column) else :off }
   strip = @weekly.get((day + 3).floor_mod(7)) else return :off
   strip.get(column) else :off
@@ -65,7 +74,7 @@ pub fn Drawing.stroke_at(self, reading: Int) -> Stroke {
 pub data Legend { marks: Map<Char, Mark>, hint: Text }
 
 // `lines` are the ruler and the strips under `heading`.
-pub fn parse(heading: Line, lines: [Line], legend: Legend, zone: Zone) -> Drawing {
+pub fn parse(heading: Line, lines: [Line], legend: Legend, zone: Zone, dates: Dates) -> Drawing {
   first = lines.first() else fail heading.mistake("there's no ruler under this line")
   if not ruler.is_ruler(first) { fail first.mistake("expected a ruler of hours") }
   hours = ruler.parse(first)
@@ -75,12 +84,13 @@ pub fn parse(heading: Line, lines: [Line], legend: Legend, zone: Zone) -> Drawin
     fail first.mistake("indent the ruler, to leave room for a day on its left")
   }
 
-  var drawing = Drawing { zone, scale: hours.scale, weekly: Map(), dated: Map() }
+  var drawing = Drawing { zone, dates, scale: hours.scale, weekly: Map(), dated: Map() }
   for line in lines[1..] {
     if ruler.is_ruler(line) { fail line.mistake("a drawing has only one ruler") }
     ruler.refuse_tabs(line)
     label = left_of(hours.indent, line).trim()
     if calendar.parse_day(label) is some(day) {
+      if not dates.has(day) { fail line.mistake("{label} is outside this drawing's dates") }
       if drawing.dated.has(day) { fail line.mistake("{label} is drawn twice") }
       drawing.dated[day] = parse_marks(line, hours, legend)
       continue

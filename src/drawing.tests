@@ -4,7 +4,13 @@ import ./samples { clocks, file, utc }
 fn drawn(text: Str) -> Drawing {
   lines = file("heading\n{text}").lines()
   marks = Map.of_pairs([('A', Mark.client('A')), ('Ñ', Mark.client('Ñ')), ('~', Mark.on_break)])
-  parse(lines[0], lines[1..], Legend { marks, hint: "is unknown" }, clocks().zones["London"])
+  parse(
+    lines[0],
+    lines[1..],
+    Legend { marks, hint: "is unknown" },
+    clocks().zones["London"],
+    Dates {},
+  )
 }
 
 // 2027-03-15 is a Monday.

@@ -2,7 +2,7 @@
 import unicode
 import ./calendar
 import ./clock_table { ClockTable }
-import ./drawing { Drawing, Legend, Mark }
+import ./drawing { Dates, Drawing, Legend, Mark }
 import ./ruler
 import ./source { File, Line, Mistake }
 import ./zones { Zone }
@@ -188,12 +188,16 @@ fn parse_drawings(
   var drawings = List<Drawing>(), rest = person.body[..]
   if not (rest.first() is some(line) and is_hours_line(line)) {
     lines = until_hours_line(rest)
-    drawings.push(drawing.parse(person.heading, lines, legend, zone))
+    drawings.push(drawing.parse(person.heading, lines, legend, zone, Dates {}))
     rest = rest[lines.size..]
   }
 
   while rest.first() is some(heading) {
     hours = parse_hours(heading) else fail heading.mistake(hours_hint)
+    if hours.dates.from is some(from) and hours.dates.to is some(to) and to < from {
+      fail heading.mistake("`to` is before `from`")
+    }
+
     if person.keyword == :client and hours.zone is not none {
       fail heading.mistake("a client's hours are on their own clock, so leave out `in`")
     }
@@ -204,7 +208,7 @@ fn parse_drawings(
       fail heading.mistake("there's no ruler under this line")
     }
 
-    drawings.push(drawing.parse(heading, lines, legend, clock))
+    drawings.push(drawing.parse(heading, lines, legend, clock, hours.dates))
     rest = rest[1 + lines.size..]
   }
 
@@ -216,16 +220,25 @@ fn until_hours_line(lines: [Line]) -> [Line] {
 }
 
 // The parts of an `hours` line.
-data Hours { zone: Text? }
+data Hours { dates: Dates = Dates {}, zone: Text? = none }
 
-const hours_hint = "expected `hours [in ZONE]`"
+const hours_hint = "expected `hours [from DATE] [to DATE] [in ZONE]`, with dates such as 2027-03-15"
 
 fn parse_hours(line: Line) -> Hours? {
-  match line.words()[1..] {
-    [] => Hours { zone: none }
-    ["in", zone] => Hours { zone }
-    else => none
+  words = line.words()
+  var hours = Hours {}, rest = words[1..]
+  if rest is ["from", date, ..] {
+    hours.dates.from = try calendar.parse_day(date)
+    rest = rest[2..]
   }
+
+  if rest is ["to", date, ..] {
+    hours.dates.to = try calendar.parse_day(date)
+    rest = rest[2..]
+  }
+
+  if rest is ["in", zone] { return Hours { ..hours, zone } }
+  if rest.is_empty() { hours } else { none }
 }
 
 // Finds a zone other than the agency's that comes after the name's first word, however it's

@@ -177,6 +177,36 @@ test "only an assistant's drawing can name a zone, which has to be in the table"
 }
 
 test "a malformed `hours` line is refused" {
-  rest = each("in", "London", "in New York", "In London", "in London in London", "# summer")
+  rest = each(
+    "in",
+    "London",
+    "in New York",
+    "In London",
+    "in London in London",
+    "# summer",
+    "from",
+    "2027-03-15",
+    "from March",
+    "to 2027-02-30",
+    "from 2027-03-15 to",
+    "from 2027-03-15 from 2027-03-16",
+    "to 2027-03-16 from 2027-03-15",
+    "in London from 2027-03-15",
+  )
+
   expect refusal_of_more("assistant Jo\nhours {rest}\n    9 10") == "f:5: {hours_hint}"
+}
+
+test "a drawing's dates have to be in order, and may be outside the clock table" {
+  expect refusal_of_more("hours from 2027-03-15 to 2027-03-14\n    9 10")
+    == "f:4: `to` is before `from`"
+  dates = each("from 2027-03-15 to 2027-03-15", "from 1900-01-01 to 9999-12-31", "to 2001-01-01")
+  expect refusal_of_more("hours {dates}\n    9 10") == "accepted"
+}
+
+test "a dated strip has to be in its drawing's dates" {
+  drawing = "hours from 2027-03-15 to 2027-03-19\n           9 10"
+  expect refusal_of_more("{drawing}\n2027-03-15 #\n2027-03-19 #") == "accepted"
+  date = each("2027-03-14", "2027-03-20")
+  expect refusal_of_more("{drawing}\n{date}") == "f:6: {date} is outside this drawing's dates"
 }

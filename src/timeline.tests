@@ -34,3 +34,39 @@ test "a client needs a minute if any of their drawings does" {
   expect placed("Manila", "2027-03-07", "AAAA\nhours\n    23 0\nSat AAAAAA")
     == ["03-06 14:00 to 03-06 17:00"]
 }
+
+// Returns when Jo works for Acme in the two weeks around `date`.
+fn worked_around(date: Str, drawings: Str) -> List<Text> {
+  jo = roster_of("client A Acme in Manila\n    0 1\nassistant Jo\n{drawings}").assistants[0]
+  midnight = utc("{date} 00:00")
+  window = Span { start: midnight - 7 * 1440, end: midnight + 7 * 1440 }
+  in_utc(Timeline(jo, window).marked(:client('A')).runs)
+}
+
+test "a drawing's dates pick whole strips, on its own clock" {
+  nights = "hours from 2027-02-02 to 2027-02-03 in New_York\n        22  0   2\nMon-Sun AAAAAAAA"
+  expect worked_around("2027-02-02", nights)
+    == ["02-03 03:00 to 02-03 07:00", "02-04 03:00 to 02-04 07:00"]
+}
+
+test "a dated strip replaces its weekday in its own drawing only" {
+  drawings = """
+    hours to 2027-02-02 in London
+               9   13
+    Tue        AAAA
+    2027-02-02
+    hours from 2027-02-02 to 2027-02-02 in London
+               9   13
+    Tue        ..AA
+    """
+  expect worked_around("2027-02-03", drawings) == ["02-02 11:00 to 02-02 13:00"]
+}
+
+test "a clock that goes back past a drawing's first or last minute doesn't bring it round again" {
+  // At 06:00 UTC, 02:00 becomes 01:00. Each strip has the 24 hours from 01:00.
+  strips = "in New_York\n        1  13\nMon-Sun AAAAAA"
+  expect worked_around("2027-11-07", "hours from 2027-11-06 to 2027-11-06 {strips}")
+    == ["11-06 05:00 to 11-07 05:00"]
+  expect worked_around("2027-11-07", "hours from 2027-11-07 to 2027-11-07 {strips}")
+    == ["11-07 05:00 to 11-08 06:00"]
+}
