@@ -1,14 +1,21 @@
-// An assistant's shifts and rests. A shift is an unbroken run of work and breaks, whichever
-// drawings, strips and clients it's drawn across.
+// An assistant's shifts, rests and clashes. A shift is an unbroken run of work and breaks,
+// whichever drawings, strips and clients it's drawn across.
+import ./clashes { Clash, are_in_order, is_listed, is_whole_clash }
 import ./drawing { Drawing }
 import ./minutes { Minutes, Span }
 import ./period { Period }
 import ./rests
 import ./roster { Person }
-import ./timeline { Timeline, is_on_duty, is_working }
+import ./timeline { Timeline, is_in_clash, is_on_duty, is_working }
 
 // Each run of `shifts` is one shift.
-pub data Duty { timeline: Timeline, shifts: Minutes, worked: Minutes, short_rests: List<Span> }
+pub data Duty {
+  timeline: Timeline,
+  shifts: Minutes,
+  worked: Minutes,
+  short_rests: List<Span>,
+  clashes: List<Clash>,
+}
 
 // The person is off for all of `rest`, and starts work again too soon, in the report's dates.
 pub spec fn is_short_rest(person: Person, rest: Span, period: Period) -> Bool {
@@ -21,6 +28,24 @@ pub spec fn is_short_rest(person: Person, rest: Span, period: Period) -> Bool {
 
 pub spec fn has_short_rest(person: Person, period: Period) -> Bool {
   any rest: Span { is_short_rest(person, rest, period) }
+}
+
+pub spec fn has_clash(person: Person, period: Period) -> Bool {
+  any minute in period.span.start..period.span.end { is_in_clash(person, minute) }
+}
+
+// Each minute of the report's dates that's a clash is in just one of `found`, and no other is in
+// any.
+pub spec fn are_the_clashes(found: [Clash], person: Person, period: Period) -> Bool {
+  are_in_order(found)
+    and (every minute in period.span.start..period.span.end {
+      is_listed(found, minute) == is_in_clash(person, minute)
+    })
+    and every clash in found {
+      is_whole_clash(person, clash, period.window)
+        and clash.span.start < period.span.end
+        and period.span.start < clash.span.end
+    }
 }
 
 pub fn Duty.of(timeline: Timeline, period: Period) -> Duty {
@@ -51,12 +76,20 @@ pub fn Duty.of(timeline: Timeline, period: Period) -> Duty {
   }
 
   claim (result.short_rests.size > 0) == has_short_rest(person, period)
+  claim are_the_clashes(result.clashes, person, period)
+  claim (result.clashes.size > 0) == has_clash(person, period)
 
   shifts = timeline.on_duty()
   proof minutes.runs_are_whole(shifts)
   short_rests = rests.short_rests(shifts, period.least_rest, period.span)
   prove if short_rests.first() is some(rest) { is_short_rest(person, rest, period) }
-  Duty { timeline, shifts, worked: timeline.worked(), short_rests }
+  Duty {
+    timeline,
+    shifts,
+    worked: timeline.worked(),
+    short_rests,
+    clashes: clashes.touching(timeline, period.span),
+  }
 }
 
 // The drawing's clock has got to the first of `readings`, and hasn't yet got past the last.

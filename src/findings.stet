@@ -1,7 +1,7 @@
 // Works out all that a report says, for every client and assistant.
 import ./clock_effect { would_be_staffed }
 import ./coverage { Coverage, is_needed, is_staffed }
-import ./duty { Duty, has_short_rest, is_short_rest }
+import ./duty { Duty, are_the_clashes, has_clash, has_short_rest, is_short_rest }
 import ./minutes { Minutes, Span }
 import ./period { Period }
 import ./roster { Client, Roster }
@@ -70,6 +70,10 @@ pub fn Findings.of(roster: Roster, period: Period) -> Findings {
     }
   }
 
+  claim every at, assistant in roster.assistants {
+    are_the_clashes(result.duties[at].clashes, assistant, period)
+  }
+
   // The exit code is decided from these.
   claim every at, client in roster.clients {
     result.coverage[at].uncovered.has_any_of(period.span) == has_gap(client, roster, period)
@@ -77,6 +81,7 @@ pub fn Findings.of(roster: Roster, period: Period) -> Findings {
 
   claim every at, assistant in roster.assistants {
     (result.duties[at].short_rests.size > 0) == has_short_rest(assistant, period)
+      and (result.duties[at].clashes.size > 0) == has_clash(assistant, period)
   }
 
   timelines = roster.assistants.map(assistant => Timeline(assistant, period.window))
@@ -95,5 +100,5 @@ pub spec fn has_gap(client: Client, roster: Roster, period: Period) -> Bool {
 
 pub fn Findings.has_problems(self) -> Bool {
   @coverage.any(client => client.uncovered.has_any_of(@period.span))
-    or @duties.any(duty => not duty.short_rests.is_empty())
+    or @duties.any(duty => not duty.short_rests.is_empty() or not duty.clashes.is_empty())
 }

@@ -5,7 +5,7 @@ import system
 import time
 import ./calendar
 import ./clock_table { ClockTable }
-import ./duty { has_short_rest }
+import ./duty { has_clash, has_short_rest }
 import ./findings { Findings, has_gap }
 import ./minutes { Span }
 import ./period { Period }
@@ -21,7 +21,7 @@ data Options {
   from: time.Date,   // the report's first date, at the agency
   to: time.Date?,    // its last date, if it isn't to be one week
   rest: Rest?,       // the least rest between two shifts (11h by default)
-  problems: Bool,    // print only the clock changes, uncovered periods and short rests
+  problems: Bool,    // print only the clock changes, uncovered periods, short rests and clashes
   client: Text?,     // print only the local view of the client who has this letter
 }
   where (to else from) >= from, "--to is before --from",
@@ -95,7 +95,9 @@ fn prepare_output(options: Options, agency: Roster, period: Period) -> Output {
     succeeds
       and result.has_problems
         == ((any client in agency.clients { has_gap(client, agency, period) })
-          or any assistant in agency.assistants { has_short_rest(assistant, period) })
+          or any assistant in agency.assistants {
+            has_short_rest(assistant, period) or has_clash(assistant, period)
+          })
   }
 
   // A client is told only of their own gaps, and only of those in the report's dates.

@@ -143,6 +143,17 @@ pub fn Minutes.has_any_of(self, window: Span) -> Bool {
   true
 }
 
+// Returns the longest first part of `window` that's all in the set, or all outside it.
+pub fn Minutes.until_change(self, window: Span) -> Span {
+  claim result.start == window.start and result.end <= window.end
+  claim every minute in result.start..result.end { @has(minute) == @has(window.start) }
+  claim result.end == window.end or @has(result.end) != @has(window.start)
+
+  run = @touching(window).first() else return window
+  end = if run.start > window.start { run.start } else { min(run.end, window.end) }
+  Span { start: window.start, end }
+}
+
 pub fn Minutes.is_empty(self) -> Bool { @runs.is_empty() }
 
 // Returns how many minutes of `window` are in the set.

@@ -2,9 +2,11 @@
 import unicode
 import ./calendar
 import ./coverage { Coverage, Totals }
+import ./drawing { Mark }
 import ./findings { Findings }
 import ./local_view
 import ./minutes { Span }
+import ./roster { Client }
 import ./wording { length_text, span_text }
 
 pub fn everything(findings: Findings) -> Text {
@@ -12,7 +14,9 @@ pub fn everything(findings: Findings) -> Text {
 }
 
 pub fn problems(findings: Findings) -> Text {
-  [title(findings), changes(findings), gaps(findings), rests(findings)].join("\n")
+  var parts: List<Text> = [title(findings), changes(findings), gaps(findings), rests(findings)]
+  if findings.duties.any(duty => not duty.clashes.is_empty()) { parts.push(clashes(findings)) }
+  parts.join("\n")
 }
 
 // This is fit to send to the client.
@@ -103,6 +107,36 @@ fn rests(findings: Findings) -> Text {
 
   name = "Rests under {length_text(period.least_rest)}"
   section(name, ["assistant", "agency's time", "length"], rows)
+}
+
+fn clashes(findings: Findings) -> Text {
+  Findings { roster, period, .. } = findings
+  var rows = List<(Int, List<Text>)>()
+  for duty in findings.duties {
+    for clash in duty.clashes {
+      cells: List<Text> = [
+        duty.timeline.person.name,
+        span_text(roster.zone, clash.span, period.window),
+        marks_text(clash.marks, roster.clients),
+        length_text(inside(clash.span, period.span).length()),
+        edge_note(clash.span, period.span),
+      ]
+      rows.push((clash.span.start, cells))
+    }
+  }
+
+  section("Clashes", ["assistant", "agency's time", "between", "length"], in_time_order(rows))
+}
+
+// As in "Acme Dental, Bright Legal, break".
+fn marks_text(marks: [Mark], clients: [Client]) -> Text {
+  var names = List<Text>()
+  for client in clients {
+    if marks.has(:client(client.letter)) { names.push(client.person.name) }
+  }
+
+  if marks.has(:on_break) { names.push("break") }
+  names.join(", ")
 }
 
 fn shifts(findings: Findings) -> Text {
