@@ -35,13 +35,21 @@ spec fn same_local_time(zone: Zone, baseline: Int, minute: Int) -> Int {
   minute + zone.ahead_at(minute) - zone.ahead_at(baseline)
 }
 
-// If no clock had changed, some drawing would cover the local time that the client's real clock
-// shows at `minute`.
+// Some drawing would cover the local time that the client's real clock shows at `minute`, if every
+// clock had stayed as it was on that drawing's date.
 pub spec fn would_be_staffed(client: Client, roster: Roster, period: Period, minute: Int) -> Bool {
-  unchanged = same_local_time(client.person.zone, period.baseline, minute)
   any assistant in roster.assistants {
     any drawing in assistant.drawings {
-      would_cover(assistant, drawing, period.baseline, client.letter, unchanged)
+      any baseline: Int {
+        period.is_baseline(drawing, roster, baseline)
+          and would_cover(
+            assistant,
+            drawing,
+            baseline,
+            client.letter,
+            same_local_time(client.person.zone, baseline, minute),
+          )
+      }
     }
   }
 }
@@ -54,7 +62,7 @@ spec fn Placing.covers(self, letter: Char, minute: Int) -> Bool {
 }
 
 // Returns, for each client, the uncovered minutes whose local times would have been covered if
-// no clock had changed.
+// no clock had changed since a drawing's date.
 pub fn new_gaps(roster: Roster, period: Period, actual: [Coverage]) -> List<Minutes> {
   claim result.size == actual.size
   claim every at, coverage in actual {
@@ -71,10 +79,12 @@ pub fn new_gaps(roster: Roster, period: Period, actual: [Coverage]) -> List<Minu
     end: period.window.end + 2 * minutes_per_day,
   }
 
+  zones = roster.zones()
   var placings = List<Placing>()
   for assistant in roster.assistants {
     for drawing in assistant.drawings {
-      placings.push(Placing.of(assistant, drawing, period.baseline, window))
+      baseline = period.baseline_of(drawing, roster, zones) else continue
+      placings.push(Placing.of(assistant, drawing, baseline, window))
     }
   }
 

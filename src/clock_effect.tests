@@ -32,3 +32,40 @@ test "a gap is due to clocks only if there'd be no clash without the change" {
   expect new_gaps_of("", "AAAA\n{london}", "2027-03-22", "2027-03-29")
     == ["03-29 08:00 to 03-29 09:00"]
 }
+
+// Maria has these hours from 16:00 in Manila, which in summer is 09:00 in London.
+fn summer_hours(dates: Str) -> Text { "\nhours {dates}\n    16  20\nMon AAAA" }
+
+test "a drawing's `from` stands in for `drawn`, or for the report's first date, if it's later" {
+  (drawn, first) = each(("drawn 2027-01-04", "2027-11-01"), ("", "2027-03-22"))
+  expect new_gaps_of(drawn, summer_hours("from 2027-03-29"), first, "2027-11-01")
+    == ["11-01 12:00 to 11-01 13:00"]
+}
+
+test "a `from` that's earlier than `drawn` changes nothing" {
+  drawn = each("drawn 2027-11-01", "")
+  expect new_gaps_of(drawn, summer_hours("from 2027-03-29"), "2027-11-01", "2027-11-01") == []
+}
+
+test "a drawing's `from` is the clocks as that date starts at the agency" {
+  // London's clock changes at 09:00 on March 28 in Manila.
+  hours = summer_hours("from 2027-03-28")
+  expect new_gaps_of("drawn 2027-01-04", hours, "2027-11-01", "2027-11-01") == []
+}
+
+test "a drawing's `from` stands in for that drawing alone" {
+  // The first drawing has 09:00 in winter, and the second leaves it out in summer.
+  hours = "A\nhours from 2027-03-29\n    16  20\nMon ..AA"
+  expect new_gaps_of("drawn 2027-01-04", hours, "2027-06-07", "2027-06-07")
+    == ["06-07 08:00 to 06-07 09:00"]
+
+  // Hours that would have been right in winter were never meant for it.
+  late = "\nhours from 2027-03-29\n    17  21\nMon AAAA"
+  expect new_gaps_of("drawn 2027-01-04", late, "2027-06-07", "2027-06-07") == []
+}
+
+test "a drawing may start after the clock table ends" {
+  from = each("2027-12-31", "2028-01-01", "2028-01-02", "9999-12-31")
+  hours = "AAAA\nhours from {from} in {each("Lord_Howe", "New_York")}\n    0 1\nMon A"
+  expect new_gaps_of("drawn 2027-06-01", hours, "2027-12-27", "2027-12-29") == []
+}

@@ -1,5 +1,6 @@
 // The part of the timeline that a report is about.
 import ./calendar { minutes_per_day }
+import ./drawing { Drawing }
 import ./minutes { Span }
 import ./roster { Person, Roster }
 import ./zones { Zone }
@@ -7,7 +8,8 @@ import ./zones { Zone }
 // `days` are dates in the agency's zone, and `span` is their minutes. `window` has a margin on each
 // side, so that a shift or a gap that crosses an edge can be shown whole, and so that a rest
 // of under `least_rest` minutes is seen even if it began before the first date. The
-// clocks at the minute `baseline` are those that the strips were drawn for.
+// clocks at the minute `baseline` are those that the strips were drawn for, unless their drawing
+// starts later.
 pub data Period { days: Span, span: Span, window: Span, least_rest: Size, baseline: Int }
   where window.start <= span.start - least_rest, span.end < window.end
 
@@ -69,6 +71,29 @@ pub fn Period.of(roster: Roster, days: Span, least_rest: Size) -> Period {
   }
 
   Period { days, span, window, least_rest, baseline }
+}
+
+// The drawing was made for the clocks at `minute`. Summer hours are drawn for summer clocks, so a
+// `from` that's later than `drawn` stands in for it. If the table ends before that date starts,
+// there's no such minute.
+pub spec fn Period.is_baseline(self, drawing: Drawing, roster: Roster, minute: Int) -> Bool {
+  if drawing.dates.from is some(from) and from > (roster.drawn else @days.start) {
+    roster.zone.starts_day_at(from, minute) and are_clocks_known(roster, minute, minute + 1)
+  } else {
+    minute == @baseline
+  }
+}
+
+// `zones` are the roster's, which take too long to collect again for each drawing.
+pub fn Period.baseline_of(self, drawing: Drawing, roster: Roster, zones: [Zone]) -> Int? {
+  proved require every zone: Zone { zones.has(zone) == roster.uses_zone(zone) }
+
+  claim every minute: Int { (result == minute) == @is_baseline(drawing, roster, minute) }
+
+  from = drawing.dates.from else return @baseline
+  if from <= (roster.drawn else @days.start) { return @baseline }
+  start = try roster.zone.start_of_day(from)
+  if zones.all(zone => zone.knows(Span { start, end: start + 1 })) { start } else { none }
 }
 
 spec fn are_clocks_known(roster: Roster, start: Int, end: Int) -> Bool {

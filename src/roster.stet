@@ -34,12 +34,7 @@ pub fn parse(files: [File], clocks: ClockTable) -> Roster {
 
 // Returns each zone that the roster uses, once.
 pub fn Roster.zones(self) -> List<Zone> {
-  claim every zone: Zone {
-    result.has(zone)
-      == (zone == @zone
-        or (any client in @clients { client.person.uses_zone(zone) })
-        or any assistant in @assistants { assistant.uses_zone(zone) })
-  }
+  claim every zone: Zone { result.has(zone) == @uses_zone(zone) }
 
   var zones: List<Zone> = [@zone]
   for client in @clients { client.person.add_zones(edit zones) }
@@ -47,7 +42,13 @@ pub fn Roster.zones(self) -> List<Zone> {
   zones
 }
 
-pub spec fn Person.uses_zone(self, zone: Zone) -> Bool {
+pub spec fn Roster.uses_zone(self, zone: Zone) -> Bool {
+  zone == @zone
+    or (any client in @clients { client.person.uses_zone(zone) })
+    or any assistant in @assistants { assistant.uses_zone(zone) }
+}
+
+spec fn Person.uses_zone(self, zone: Zone) -> Bool {
   zone == @zone or any drawing in @drawings { zone == drawing.zone }
 }
 
