@@ -1,5 +1,6 @@
 // Writes out the report for made-up rosters and clocks, a quarter hour at a time, and compares the
 // program's with it. It's written from the rules, and shares no code with the program.
+import random
 import time
 import ./clock_table
 import ./findings { Findings }
@@ -122,7 +123,10 @@ fn Model.title(self) -> Text {
 
 fn Model.changes(self) -> Text {
   var clocks: List<WallClock> = [@agency()]
-  for sheet in @world.clients + @world.assistants { clocks.push_unique(sheet.clock) }
+  for someone in @world.clients + @world.assistants {
+    clocks.push_unique(someone.clock)
+    for sheet in someone.sheets { clocks.push_unique(sheet.clock) }
+  }
 
   var rows = List<List<Text>>()
   for minute in min(@start, @drawn)..=max(@end - tick, @drawn) by tick {
@@ -154,13 +158,7 @@ fn Model.gaps(self) -> Text {
     letter = "AB"[at]
     gaps = @runs_where(minute => client.at(minute) == letter and not @is_staffed(letter, minute))
     for gap in gaps {
-      due_to_clocks = @counted(gap, minute => {
-        unchanged = client.clock.local(minute) - client.clock.offset(@drawn)
-        @world.assistants.any(
-          sheet => sheet.under(unchanged + sheet.clock.offset(@drawn)) == letter
-        )
-      })
-
+      due_to_clocks = @counted(gap, minute => @is_due_to_clocks(letter, client.clock, minute))
       cells: List<Text> = [
         client.name,
         @times(@agency(), gap),
@@ -177,20 +175,39 @@ fn Model.gaps(self) -> Text {
   section("Uncovered periods", headings, rows.sorted_by(row => row.0).map(row => row.1))
 }
 
+// Some drawing would cover the client's local time, with no clash, had every clock stayed as on
+// that drawing's date.
+fn Model.is_due_to_clocks(self, letter: u8, clock: WallClock, minute: Int) -> Bool {
+  drawn = @world.drawn else @world.first
+  for assistant in @world.assistants {
+    for at, sheet in assistant.sheets {
+      then = @agency().start_of(max(drawn, sheet.from else drawn))
+      unchanged = clock.local(minute) - clock.offset(then)
+      marks = assistant.sheets.map(each => each.under(unchanged + each.clock.offset(then)))
+      if marks[at] == letter and marks.all(mark => mark == letter or mark == '.') { return true }
+    }
+  }
+
+  false
+}
+
 fn Model.is_staffed(self, letter: u8, minute: Int) -> Bool {
-  @world.assistants.any(sheet => sheet.doing(minute) == letter)
+  @world.assistants.any(assistant => assistant.doing(minute) == letter)
 }
 
 fn Model.rests(self) -> Text {
   var rows = List<List<Text>>()
-  for sheet in @world.assistants {
+  for assistant in @world.assistants {
     for minute in @start..@end by tick {
-      if sheet.doing(minute) == '.' { continue }
+      if assistant.doing(minute) == '.' { continue }
       var rested = 0
-      while rested < @least_rest and sheet.doing(minute - rested - tick) == '.' { rested += tick }
+      while rested < @least_rest and assistant.doing(minute - rested - tick) == '.' {
+        rested += tick
+      }
+
       if 0 < rested < @least_rest {
         rest = Run { start: minute - rested, end: minute }
-        rows.push([sheet.name, @times(@agency(), rest), length(rested)])
+        rows.push([assistant.name, @times(@agency(), rest), length(rested)])
       }
     }
   }
@@ -198,15 +215,48 @@ fn Model.rests(self) -> Text {
   section("Rests under {length(@least_rest)}", ["assistant", "agency's time", "length"], rows)
 }
 
+fn Model.clashes(self) -> Text {
+  var rows = List<(Int, List<Text>)>()
+  for assistant in @world.assistants {
+    for marks in ["AB", "A~", "B~", "AB~"] {
+      between = marks.bytes.map(mark => match mark {
+        'A' => "Acme"
+        'B' => "Bo"
+        else => "break"
+      })
+
+      for clash in @runs_where(minute => assistant.marks(minute) == marks.bytes) {
+        cells: List<Text> = [
+          assistant.name,
+          @times(@agency(), clash),
+          between.join(", "),
+          @counted(clash, _ => true),
+          @edge_note(clash),
+        ]
+        rows.push((clash.start, cells))
+      }
+    }
+  }
+
+  headings: List<Text> = ["assistant", "agency's time", "between", "length"]
+  section("Clashes", headings, rows.sorted_by(row => row.0).map(row => row.1))
+}
+
+fn Model.has_clashes(self) -> Bool {
+  Run { start: @start, end: @end }.ticks().any(minute => {
+    @world.assistants.any(assistant => assistant.doing(minute) == '!')
+  })
+}
+
 fn Model.shifts(self) -> Text {
   var rows = List<List<Text>>()
-  for sheet in @world.assistants {
-    for shift in @runs_where(minute => sheet.doing(minute) != '.') {
+  for assistant in @world.assistants {
+    for shift in @runs_where(minute => assistant.doing(minute) != '.') {
       rows.push([
-        sheet.name,
+        assistant.name,
         @times(@agency(), shift),
-        @counted(shift, minute => sheet.doing(minute) != '~'),
-        @counted(shift, minute => sheet.doing(minute) == '~'),
+        @counted(shift, minute => assistant.doing(minute) != '~'),
+        @counted(shift, minute => assistant.doing(minute) == '~'),
         @edge_note(shift),
       ])
     }
@@ -234,8 +284,8 @@ fn Model.clients_totals(self) -> Text {
 
 fn Model.assistants_totals(self) -> Text {
   var rows = List<List<Text>>()
-  for sheet in @world.assistants {
-    rows.push([sheet.name, @total(minute => sheet.doing(minute) is 'A' | 'B')])
+  for assistant in @world.assistants {
+    rows.push([assistant.name, @total(minute => assistant.doing(minute) is 'A' | 'B' | '!')])
   }
 
   section("Assistants' totals", ["assistant", "worked"], rows)
@@ -281,11 +331,14 @@ fn Model.who_works(self, letter: u8, clock: WallClock, row: [Int]) -> Text {
   var entries = Map<Text, Text>()
   for minute in row {
     time = clock.local(minute) % 1440
-    for sheet in @world.assistants {
-      if sheet.doing(minute) != letter { continue }
-      edit entry = entries.get_or_insert(sheet.name, sheet.name)
-      if minute == row[0] or sheet.doing(minute - tick) != letter { entry.add(" {hours(time)}") }
-      if minute == row.last() or sheet.doing(minute + tick) != letter {
+    for assistant in @world.assistants {
+      if assistant.doing(minute) != letter { continue }
+      edit entry = entries.get_or_insert(assistant.name, assistant.name)
+      if minute == row[0] or assistant.doing(minute - tick) != letter {
+        entry.add(" {hours(time)}")
+      }
+
+      if minute == row.last() or assistant.doing(minute + tick) != letter {
         entry.add("-{hours(time + tick)}")
       }
     }
@@ -294,7 +347,10 @@ fn Model.who_works(self, letter: u8, clock: WallClock, row: [Int]) -> Text {
   entries.values().join(", ")
 }
 
-pub fn Model.problems(self) -> Text { [@title(), @changes(), @gaps(), @rests()].join("\n") }
+pub fn Model.problems(self) -> Text {
+  tables = [@title(), @changes(), @gaps(), @rests()].join("\n")
+  if @has_clashes() { "{tables}\n{@clashes()}" } else { tables }
+}
 
 pub fn Model.everything(self) -> Text {
   tables = [@problems(), @shifts(), @clients_totals(), @assistants_totals()].join("\n")
@@ -311,16 +367,32 @@ pub fn Model.has_gaps(self, at: Int) -> Bool {
 }
 
 pub fn Model.has_problems(self) -> Bool {
-  @has_gaps(0) or @has_gaps(1) or not @rests().ends_with(": none\n")
+  @has_gaps(0) or @has_gaps(1) or @has_clashes() or not @rests().ends_with(": none\n")
 }
 
 pub type Hours = Int where 0 <= it <= 40
 
+fn report_on(world: World, least_rest: Hours) -> Text {
+  agency = roster.parse([file(world.roster_text())], clock_table.parse(file(world.table_text())))
+  period = Period.of(agency, dates(march(world.first), march(world.last)), least_rest * 60)
+  report.everything(Findings.of(agency, period))
+}
+
 test "the report agrees with counting each quarter hour" (seed: u64, least_rest: Hours) {
   set_time_limit(120s)
   world = random_world(seed)
-  agency = roster.parse([file(world.roster_text())], clock_table.parse(file(world.table_text())))
-  period = Period.of(agency, dates(march(world.first), march(world.last)), least_rest * 60)
-  expect report.everything(Findings.of(agency, period))
-    == Model(world, least_rest * 60).everything()
+  expect report_on(world, least_rest) == Model(world, least_rest * 60).everything()
+}
+
+// Two zones' changes at one minute are listed as the roster first names the zones.
+fn after_clock_changes(text: Str) -> Text { text.cut_text("Uncovered periods").1 else text }
+
+test "the order of a person's drawings changes nothing" (seed: u64, least_rest: Hours) {
+  set_time_limit(120s)
+  world = random_world(seed)
+  var shuffled = copy world, rng = random.new(seed)
+  for edit client in shuffled.clients { rng.shuffle(edit client.sheets) }
+  for edit assistant in shuffled.assistants { rng.shuffle(edit assistant.sheets) }
+  expect after_clock_changes(report_on(shuffled, least_rest))
+    == after_clock_changes(report_on(world, least_rest))
 }

@@ -9,20 +9,24 @@ pub const tick = 15
 // Each change is a minute and the new offset.
 pub data WallClock { name: Text, first_offset: Int, changes: List<(Int, Int)> }
 
-// `strips` are by their labels, and `spacing` is how many columns there are in six hours.
+// One drawing. `from` and `to` are days of March, `strips` are by their labels, and `spacing` is
+// how many columns there are in six hours.
 pub data Sheet {
-  name: Text,
   clock: WallClock,
+  from: Int?,
+  to: Int?,
   first_hour: Int,
   spacing: Int,
   strips: Map<Text, Text>,
 }
 
+pub data Someone { name: Text, clock: WallClock, sheets: List<Sheet> }
+
 // The agency has the first clock. `drawn`, and the report's `first` and `last`, are days of March.
 pub data World {
   clocks: List<WallClock>,
-  clients: List<Sheet>,
-  assistants: List<Sheet>,
+  clients: List<Someone>,
+  assistants: List<Someone>,
   drawn: Int?,
   first: Int,
   last: Int,
@@ -44,7 +48,7 @@ fn random_clock(edit rng: random.Rng, name: Str) -> WallClock {
   WallClock { name, first_offset, changes }
 }
 
-fn random_sheet(edit rng: random.Rng, name: Str, clocks: [WallClock], marks: Str) -> Sheet {
+fn random_sheet(edit rng: random.Rng, clock: WallClock, marks: Str) -> Sheet {
   spacing = [3, 6, 12, 24][rng.below(4)]
   var strips = Map<Text, Text>()
   for label in ["Thu", "Fri", "Sat", "Sun", "Mon", "Tue", "2027-03-14"] {
@@ -57,16 +61,52 @@ fn random_sheet(edit rng: random.Rng, name: Str, clocks: [WallClock], marks: Str
     strips[label] = strip.first_bytes(4 * spacing)
   }
 
-  Sheet { name, clock: clocks[rng.below(clocks.size)], first_hour: rng.below(24), spacing, strips }
+  Sheet { clock, from: none, to: none, first_hour: rng.below(24), spacing, strips }
+}
+
+fn Sheet.add_random_dates(edit self, edit rng: random.Rng) {
+  if rng.below(2) == 0 { @from = 10 + rng.below(8) }
+  if rng.below(3) == 0 { @to = (@from else 11) + rng.below(5) }
+  if not @has_date("2027-03-14") { _ = @strips.swap_remove("2027-03-14") }
+}
+
+fn Sheet.has_date(self, date: Str) -> Bool {
+  not (@from is some(from) and date < march(from)) and not (@to is some(to) and date > march(to))
+}
+
+// Only assistants have breaks, and only their drawings may be on other clocks.
+fn random_someone(
+  edit rng: random.Rng,
+  name: Str,
+  clocks: [WallClock],
+  marks: Str,
+  has_hours: Bool,
+) -> Someone {
+  own = clocks[rng.below(clocks.size)]
+  if not has_hours {
+    return Someone { name, clock: own, sheets: [random_sheet(edit rng, own, marks)] }
+  }
+
+  var sheets = List<Sheet>()
+  for _ in 0..=rng.below(3) {
+    clock = if marks.has('~') { clocks[rng.below(clocks.size)] } else { own }
+    var sheet = random_sheet(edit rng, clock, marks)
+    sheet.add_random_dates(edit rng)
+    sheets.push(sheet)
+  }
+
+  Someone { name, clock: own, sheets }
 }
 
 pub fn random_world(seed: u64) -> World {
   var rng = random.new(seed)
   clocks = ["Home", "East", "West"].map(name => random_clock(edit rng, name))
+  has_hours = rng.below(3) != 0
   clients = [("Acme", "A."), ("Bo", "B.")].map(
-    ((name, marks)) => random_sheet(edit rng, name, clocks, marks)
+    ((name, marks)) => random_someone(edit rng, name, clocks, marks, has_hours)
   )
-  assistants = List.filled_by(3, number => random_sheet(edit rng, "No{number}", clocks, "AAB~.."))
+  assistants =
+    List.filled_by(3, number => random_someone(edit rng, "No{number}", clocks, "AAB~..", has_hours))
   drawn = if rng.below(3) == 0 { none } else { 9 + rng.below(12) }
   first = 12 + rng.below(4)
   World { clocks, clients, assistants, drawn, first, last: first + rng.below(3) }
@@ -90,8 +130,22 @@ pub fn World.table_text(self) -> Text {
   text
 }
 
-fn Sheet.text(self, heading: Str) -> Text {
-  var text = "{heading} {@name} in {@clock.name}\n{" ".repeat(11)}"
+fn Someone.text(self, heading: Str) -> Text {
+  var text = "{heading} {@name} in {@clock.name}\n"
+  for at, sheet in @sheets {
+    var line = "hours"
+    if sheet.from is some(day) { line.add(" from {march(day)}") }
+    if sheet.to is some(day) { line.add(" to {march(day)}") }
+    if sheet.clock != @clock { line.add(" in {sheet.clock.name}") }
+    if at > 0 or line != "hours" { text.add("{line}\n") }
+    text.add(sheet.text())
+  }
+
+  text
+}
+
+fn Sheet.text(self) -> Text {
+  var text = " ".repeat(11)
   for step in 0..4 {
     text.add("{(@first_hour + 6 * step) % 24}".pad_end(@spacing))
   }
@@ -102,7 +156,7 @@ fn Sheet.text(self, heading: Str) -> Text {
 
 pub fn World.roster_text(self) -> Text {
   var text = "agency Home\n" + @clients[0].text("client A") + @clients[1].text("client B")
-  for sheet in @assistants { text.add(sheet.text("assistant")) }
+  for assistant in @assistants { text.add(assistant.text("assistant")) }
   if @drawn is some(day) { text.add("drawn {march(day)}\n") }
   text
 }
@@ -131,15 +185,33 @@ pub fn WallClock.start_of(self, day: Int) -> Int {
 pub fn Sheet.under(self, local: Int) -> u8 {
   from_start = local - @first_hour * 60
   date = time.date(Moment.from_seconds(from_start * 60))
+  if not @has_date("{date}") { return '.' }
   strip = @strips.get("{date}") else @strips.get(day_names[date.weekday() - 1]) else return '.'
   strip.get(from_start % 1440 * @spacing / 360) else '.'
 }
 
-// A client needs whatever is under the time that their clock shows.
-pub fn Sheet.at(self, minute: Int) -> u8 { @under(@clock.local(minute)) }
+// A client needs whatever any of their drawings has under the time that their clock shows.
+pub fn Someone.at(self, minute: Int) -> u8 {
+  @sheets.map(sheet => sheet.under(@clock.local(minute))).first_where(mark => mark != '.') else '.'
+}
 
-// An assistant does what's under the latest time that their clock has shown so far.
-pub fn Sheet.doing(self, minute: Int) -> u8 {
+// The different marks that an assistant's drawings have, leaving out time off.
+pub fn Someone.marks(self, minute: Int) -> List<u8> {
+  drawn = @sheets.map(sheet => sheet.doing(minute))
+  "AB~".bytes.filter(mark => drawn.has(mark))
+}
+
+// A clash is `!`.
+pub fn Someone.doing(self, minute: Int) -> u8 {
+  match @marks(minute) {
+    [] => '.'
+    [mark] => mark
+    else => '!'
+  }
+}
+
+// A drawing calls for what's under the latest time that its clock has shown so far.
+fn Sheet.doing(self, minute: Int) -> u8 {
   var latest = @clock.local(minute)
   for (changed, _) in @clock.changes {
     if changed <= minute { latest = max(latest, @clock.local(changed - 1)) }
