@@ -62,7 +62,7 @@ test "a dated strip replaces its weekday in its own drawing only" {
   expect worked_around("2027-02-03", drawings) == ["02-02 11:00 to 02-02 13:00"]
 }
 
-test "a clock that goes back past a drawing's first or last minute doesn't bring it round again" {
+test "a repeated hour at the edge of a drawing's dates goes with the strip that it's in" {
   // At 06:00 UTC, 02:00 becomes 01:00. Each strip has the 24 hours from 01:00.
   strips = "in New_York\n        1  13\nMon-Sun AAAAAA"
   expect worked_around("2027-11-07", "hours from 2027-11-06 to 2027-11-06 {strips}")

@@ -39,3 +39,33 @@ code=0
 [ "$(grep -c '^  Client[0-9]*  *29224h00  *26844h00  *2380h00  *2380h00$' out)" = 52 ]
 [ "$(grep -c '^  Assistant[0-9]*  *29224h00$' out)" = 200 ]
 [ "$(grep -c ' 09:00 to 10:00  1h00    1h00$' out)" = $((52 * 2380)) ]
+
+# Now each assistant has a drawing for every season, which mends the gaps. The first of them also
+# has a break on the clients' clock, which clashes once a week.
+sed '/^assistant/,$d' roster > seasons
+awk 'BEGIN {
+  letters = "ABCDEFGHIJKLMNOPQRSTUVWXYZabcdefghijklmnopqrstuvwxyz"
+  for (i = 0; i < 200; i++) {
+    strip = "################"
+    gsub("#", substr(letters, i % 52 + 1, 1), strip)
+    print "assistant Assistant" i
+    for (year = 2026; year <= 2036; year++) {
+      print "hours from " year "-03-14 to " year "-11-06"
+      print "        21  23  1   3"
+      print "Mon-Sun " strip
+      print "hours from " year "-11-07 to " (year + 1) "-03-13"
+      print "        22  0   2   4"
+      print "Mon-Sun " strip
+    }
+    if (i == 0) print "hours in West\n    9 10\nMon ~"
+  }
+}' >> seasons
+
+code=0
+"$PROGRAM" seasons --clocks clocks --from 2027-01-01 --to 2036-12-31 > out || code=$?
+[ "$code" = 1 ]
+
+# Ten years have 522 Mondays.
+grep -qx 'Uncovered periods: none' out
+[ "$(grep -c '^  Assistant[0-9]*  *29224h00$' out)" = 200 ]
+[ "$(grep -c '^  Assistant0 .* Client1, break  0h30$' out)" = 522 ]
