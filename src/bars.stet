@@ -43,7 +43,7 @@ pub fn place(drawn: Drawing, span: Span, offset: Int, first: Int) -> List<Bar> {
 }
 
 // Returns the part of `span` on which `place` would put the strips for the drawing's dates.
-pub fn within_dates(drawn: Drawing, span: Span, offset: Int, first: Int) -> Span? {
+fn within_dates(drawn: Drawing, span: Span, offset: Int, first: Int) -> Span? {
   claim if result is some(part) { span.start <= part.start and part.end <= span.end }
   claim every minute in span.start..span.end {
     drawn.mark_at(max(first, minute + offset)) == :off
@@ -69,6 +69,17 @@ pub fn marked(bars: [Bar], mark: Mark) -> Minutes {
   claim every minute: Int { result.has(minute) == has_bar(bars, minute, mark) }
 
   Minutes.of(bars.filter(bar => bar.mark == mark).map(bar => bar.span))
+}
+
+// Returns a span that has all of the bars in it.
+pub fn extent(bars: [Bar]) -> Span? {
+  claim every bar in bars {
+    result is some(span) and span.start <= bar.span.start and bar.span.end <= span.end
+  }
+
+  first = try bars.min_by(bar => bar.span.start)
+  last = try bars.max_by(bar => bar.span.end)
+  Span { start: first.span.start, end: last.span.end }
 }
 
 pub spec fn has_two_marks(bars: [Bar], minute: Int) -> Bool {

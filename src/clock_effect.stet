@@ -1,6 +1,6 @@
 // Tells the gaps that clock changes have opened from those that were always in the drawings. It
 // does so by placing the drawings again, on clocks that never change.
-import ./bars { Bar, clashing, has_bar, marked, place, within_dates }
+import ./bars { Bar, clashing, extent, has_bar, marked, place }
 import ./calendar { minutes_per_day }
 import ./coverage { Coverage }
 import ./drawing { Drawing, Mark }
@@ -54,7 +54,8 @@ pub spec fn would_be_staffed(client: Client, roster: Roster, period: Period, min
   }
 }
 
-// One drawing's bars, and its assistant's clashes, on clocks that stay as they are at `baseline`.
+// The bars of an assistant's drawings that were made for the clocks at `baseline`, and where any of
+// their drawings would clash with those, if every clock stayed that way.
 data Placing { baseline: Int, bars: List<Bar>, clashing: Minutes }
 
 spec fn Placing.covers(self, letter: Char, minute: Int) -> Bool {
@@ -80,42 +81,67 @@ pub fn new_gaps(roster: Roster, period: Period, actual: [Coverage]) -> List<Minu
   }
 
   zones = roster.zones()
-  var placings = List<Placing>()
-  for assistant in roster.assistants {
-    for drawing in assistant.drawings {
-      baseline = period.baseline_of(drawing, roster, zones) else continue
-      placings.push(Placing.of(assistant, drawing, baseline, window))
-    }
-  }
+  placings = roster.assistants.flat_map(assistant => {
+    baselines = assistant.drawings.map(drawing => period.baseline_of(drawing, roster, zones))
+    placings_of(assistant, baselines, window)
+  })
 
   actual.map(coverage => {
     coverage.uncovered.shared_with(staffed_by(placings, coverage.client, period.window))
   })
 }
 
-fn Placing.of(assistant: Person, drawing: Drawing, baseline: Int, window: Span) -> Placing {
+// `baselines` has one for each of the assistant's drawings. Those that share one are placed
+// together.
+fn placings_of(assistant: Person, baselines: [Int?], window: Span) -> List<Placing> {
+  distinct = Set.of(baselines.filter_map(baseline => baseline)).keys()
+  distinct.map(baseline => Placing.of(assistant, baselines, baseline, window))
+}
+
+fn Placing.of(assistant: Person, baselines: [Int?], baseline: Int, window: Span) -> Placing {
+  proved require baselines.size == assistant.drawings.size
+
   claim result.baseline == baseline
   claim every minute in window.start..window.end {
     every letter: Char {
-      result.covers(letter, minute) == would_cover(assistant, drawing, baseline, letter, minute)
+      result.covers(letter, minute) == any at, drawing in assistant.drawings {
+        baselines[at] == baseline and would_cover(assistant, drawing, baseline, letter, minute)
+      }
     }
   }
 
-  offset = drawing.zone.offset_at(baseline)
-  span = within_dates(drawing, window, offset, window.start + offset)
-    else return Placing { baseline, bars: [], clashing: Minutes.of([]) }
-  every_bar = assistant.drawings.flat_map(each => fixed_bars(each, baseline, span))
-  Placing { baseline, bars: fixed_bars(drawing, baseline, span), clashing: clashing(every_bar) }
+  bars = fixed_bars(assistant.drawings, baselines.map(each => each == baseline), baseline, window)
+  span = extent(bars) else return Placing { baseline, bars, clashing: Minutes.of([]) }
+  others = fixed_bars(assistant.drawings, baselines.map(each => each != baseline), baseline, span)
+  Placing { baseline, bars, clashing: clashing(bars + others) }
 }
 
-fn fixed_bars(drawing: Drawing, baseline: Int, window: Span) -> List<Bar> {
+// Places the chosen drawings on clocks that stay as they are at `baseline`.
+fn fixed_bars(drawings: [Drawing], is_chosen: [Bool], baseline: Int, window: Span) -> List<Bar> {
+  proved require is_chosen.size == drawings.size
+
   claim every minute: Int, mark: Mark {
     has_bar(result, minute, mark)
-      == (window.has(minute) and mark != :off and fixed_mark(drawing, baseline, minute) == mark)
+      == (window.has(minute) and mark != :off and any at, drawing in drawings {
+        is_chosen[at] and fixed_mark(drawing, baseline, minute) == mark
+      })
   }
 
-  offset = drawing.zone.offset_at(baseline)
-  place(drawing, window, offset, window.start + offset)
+  var bars = List<Bar>()
+  for at, drawing in drawings {
+    invariant every minute: Int, mark: Mark {
+      has_bar(bars, minute, mark)
+        == (window.has(minute) and mark != :off and any done in 0..at {
+          is_chosen[done] and fixed_mark(drawings[done], baseline, minute) == mark
+        })
+    }
+
+    if not is_chosen[at] { continue }
+    offset = drawing.zone.offset_at(baseline)
+    bars.append(place(drawing, window, offset, window.start + offset))
+  }
+
+  bars
 }
 
 // Returns the real minutes whose local times are covered in any of the placings.
