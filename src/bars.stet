@@ -83,6 +83,10 @@ pub fn extent(bars: [Bar]) -> Span? {
 }
 
 pub spec fn has_two_marks(bars: [Bar], minute: Int) -> Bool {
+  claim result == any one: Mark, other: Mark {
+    one != other and has_bar(bars, minute, one) and has_bar(bars, minute, other)
+  }
+
   any one in bars {
     any other in bars {
       one.mark != other.mark and one.span.has(minute) and other.span.has(minute)

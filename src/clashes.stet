@@ -1,5 +1,5 @@
 // Divides the time that an assistant's drawings clash by which marks are clashing.
-import ./bars { Bar, has_bar, marked }
+import ./bars { marked }
 import ./drawing { Mark }
 import ./minutes { Minutes, Span }
 import ./roster { Person }
@@ -36,8 +36,25 @@ pub spec fn is_listed(clashes: [Clash], minute: Int) -> Bool {
 // The minutes at which any of an assistant's drawings has `mark`.
 data Layer { mark: Mark, minutes: Minutes }
 
-spec fn has_layer(layers: [Layer], minute: Int, mark: Mark) -> Bool {
-  any layer in layers { layer.mark == mark and layer.minutes.has(minute) }
+// There's a layer for each mark that the person has in `window`.
+spec fn are_layers_of(layers: [Layer], person: Person, window: Span) -> Bool {
+  (every layer in layers {
+    every minute in window.start..window.end {
+      layer.minutes.has(minute) == has_mark(person, minute, layer.mark)
+    }
+  })
+    and every minute: Int, mark: Mark {
+      if window.has(minute) and has_mark(person, minute, mark) {
+        any layer in layers { layer.mark == mark }
+      }
+    }
+}
+
+// This minute's marks aren't those of the one before, or it's at an edge of `window`.
+spec fn is_boundary(person: Person, minute: Int, window: Span) -> Bool {
+  minute == window.start or minute == window.end or any mark: Mark {
+    has_mark(person, minute - 1, mark) != has_mark(person, minute, mark)
+  }
 }
 
 // Returns the whole of each clash that has a minute in `dates`.
@@ -55,28 +72,74 @@ pub fn touching(timeline: Timeline, dates: Span) -> List<Clash> {
   claim are_in_order(result)
 
   if timeline.clashing.is_empty() { return [] }
-  layers = layers_of(timeline.bars)
+  layers = layers_of(timeline)
   var clashes = List<Clash>(), start = timeline.window.start
   while start < timeline.window.end {
-    span = until_marks_change(layers, Span { start, end: timeline.window.end })
-    if timeline.clashing.has_any_of(span) and span.overlap(dates) is not none {
-      clashes.push(Clash { span, marks: marks_during(layers, span) })
+    invariant timeline.window.start <= start
+      and is_boundary(timeline.person, start, timeline.window)
+    invariant are_in_order(clashes)
+    invariant every clash in clashes {
+      is_whole_clash(timeline.person, clash, timeline.window)
+        and clash.span.start < dates.end
+        and dates.start < clash.span.end <= start
     }
 
-    start = span.end
+    invariant every minute in dates.start..dates.end {
+      is_listed(clashes, minute) == (minute < start and timeline.clashing.has(minute))
+    }
+
+    run = next_run(timeline, layers, start)
+    if timeline.clashing.has_any_of(run.span) and run.span.overlap(dates) is not none {
+      clashes.push(run)
+    }
+
+    start = run.span.end
   }
 
   clashes
 }
 
-fn layers_of(bars: [Bar]) -> List<Layer> {
-  claim result.all_distinct(layer => layer.mark)
-  claim every minute: Int, mark: Mark {
-    has_layer(result, minute, mark) == has_bar(bars, minute, mark)
+fn layers_of(timeline: Timeline) -> List<Layer> {
+  claim are_layers_of(result, timeline.person, timeline.window)
+
+  marks = Set.of(timeline.bars.map(bar => bar.mark)).keys()
+  marks.map(mark => Layer { mark, minutes: marked(timeline.bars, mark) })
+}
+
+// Returns the marks at `start`, and how long they last. It's only a clash if there are several.
+fn next_run(timeline: Timeline, layers: [Layer], start: Int) -> Clash {
+  spec person = timeline.person
+  spec window = timeline.window
+
+  proved require are_layers_of(layers, person, window)
+  proved require window.has(start) and is_boundary(person, start, window)
+
+  claim result.span.start == start and result.span.end <= window.end
+  claim is_boundary(person, result.span.end, window)
+  claim every minute in start..result.span.end {
+    timeline.clashing.has(minute) == timeline.clashing.has(start)
   }
 
-  marks = Set.of(bars.map(bar => bar.mark)).keys()
-  marks.map(mark => Layer { mark, minutes: marked(bars, mark) })
+  claim if timeline.clashing.has(start) { is_whole_clash(person, result, window) }
+
+  span = until_marks_change(layers, Span { start, end: timeline.window.end })
+  marks = layers.filter_map(layer => if layer.minutes.has_any_of(span) { layer.mark } else { none })
+  prove every mark: Mark {
+    marks.has(mark) == any layer in layers { layer.mark == mark and layer.minutes.has(start) }
+  }
+
+  prove has_just(person, start, marks)
+  prove every minute in start..span.end {
+    every mark: Mark {
+      has_mark(person, minute, mark) == has_mark(person, start, mark)
+    }
+  }
+
+  prove every minute in start..span.end {
+    is_in_clash(person, minute) == is_in_clash(person, start)
+  }
+
+  Clash { span, marks }
 }
 
 // Returns the first part of `span`, up to where a mark starts or ends.
@@ -93,10 +156,19 @@ fn until_marks_change(layers: [Layer], span: Span) -> Span {
   }
 
   var part = span
-  for layer in layers { part = layer.minutes.until_change(part) }
-  part
-}
+  for at, layer in layers {
+    invariant part.start == span.start and part.end <= span.end
+    invariant every done in layers[..at] {
+      every minute in part.start..part.end {
+        done.minutes.has(minute) == done.minutes.has(span.start)
+      }
+    }
 
-fn marks_during(layers: [Layer], span: Span) -> List<Mark> {
-  layers.filter_map(layer => if layer.minutes.has_any_of(span) { layer.mark } else { none })
+    invariant part.end == span.end
+      or any done in layers[..at] { done.minutes.has(part.end) != done.minutes.has(span.start) }
+
+    part = layer.minutes.until_change(part)
+  }
+
+  part
 }

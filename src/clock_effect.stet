@@ -2,7 +2,7 @@
 // does so by placing the drawings again, on clocks that never change.
 import ./bars { Bar, clashing, extent, has_bar, marked, place }
 import ./calendar { minutes_per_day }
-import ./coverage { Coverage }
+import ./coverage { Coverage, is_needed }
 import ./drawing { Drawing, Mark }
 import ./minutes { Minutes, Span, is_in }
 import ./period { Period }
@@ -35,21 +35,37 @@ spec fn same_local_time(zone: Zone, baseline: Int, minute: Int) -> Int {
   minute + zone.ahead_at(minute) - zone.ahead_at(baseline)
 }
 
+// One of the assistant's drawings was made for the clocks at `baseline`, and on those it would
+// cover `minute`.
+spec fn is_planned(
+  assistant: Person,
+  roster: Roster,
+  period: Period,
+  baseline: Int,
+  letter: Char,
+  minute: Int,
+) -> Bool {
+  opaque
+  any drawing in assistant.drawings {
+    period.is_baseline(drawing, roster, baseline)
+      and would_cover(assistant, drawing, baseline, letter, minute)
+  }
+}
+
 // Some drawing would cover the local time that the client's real clock shows at `minute`, if every
 // clock had stayed as it was on that drawing's date.
 pub spec fn would_be_staffed(client: Client, roster: Roster, period: Period, minute: Int) -> Bool {
-  any assistant in roster.assistants {
-    any drawing in assistant.drawings {
-      any baseline: Int {
-        period.is_baseline(drawing, roster, baseline)
-          and would_cover(
-            assistant,
-            drawing,
-            baseline,
-            client.letter,
-            same_local_time(client.person.zone, baseline, minute),
-          )
-      }
+  zone = client.person.zone
+  any baseline: Int {
+    any assistant in roster.assistants {
+      is_planned(
+        assistant,
+        roster,
+        period,
+        baseline,
+        client.letter,
+        same_local_time(zone, baseline, minute),
+      )
     }
   }
 }
@@ -62,9 +78,21 @@ spec fn Placing.covers(self, letter: Char, minute: Int) -> Bool {
   has_bar(@bars, minute, :client(letter)) and not @clashing.has(minute)
 }
 
+spec fn is_covered(placings: [Placing], baseline: Int, letter: Char, minute: Int) -> Bool {
+  any placing in placings {
+    placing.baseline == baseline and placing.covers(letter, minute)
+  }
+}
+
 // Returns, for each client, the uncovered minutes whose local times would have been covered if
 // no clock had changed since a drawing's date.
 pub fn new_gaps(roster: Roster, period: Period, actual: [Coverage]) -> List<Minutes> {
+  proved require every coverage in actual {
+    every minute in period.window.start..period.window.end {
+      if coverage.uncovered.has(minute) { is_needed(coverage.client, minute) }
+    }
+  }
+
   claim result.size == actual.size
   claim every at, coverage in actual {
     every minute in period.window.start..period.window.end {
@@ -80,21 +108,82 @@ pub fn new_gaps(roster: Roster, period: Period, actual: [Coverage]) -> List<Minu
     end: period.window.end + 2 * minutes_per_day,
   }
 
-  zones = roster.zones()
-  placings = roster.assistants.flat_map(assistant => {
-    baselines = assistant.drawings.map(drawing => period.baseline_of(drawing, roster, zones))
-    placings_of(assistant, baselines, window)
-  })
-
+  placings = every_placing(roster, period, window)
   actual.map(coverage => {
-    coverage.uncovered.shared_with(staffed_by(placings, coverage.client, period.window))
+    staffed = staffed_by(placings, coverage.client, period.window)
+    spec zone = coverage.client.person.zone
+    prove every minute in period.window.start..period.window.end {
+      every baseline: Int { window.has(same_local_time(zone, baseline, minute)) }
+    }
+
+    prove every minute in period.window.start..period.window.end {
+      staffed.has(minute)
+        == (zone.has_clock_at(minute) and would_be_staffed(coverage.client, roster, period, minute))
+    }
+
+    prove every minute in period.window.start..period.window.end {
+      if coverage.uncovered.has(minute) { zone.has_clock_at(minute) }
+    }
+
+    coverage.uncovered.shared_with(staffed)
   })
 }
 
-// `baselines` has one for each of the assistant's drawings. Those that share one are placed
-// together.
-fn placings_of(assistant: Person, baselines: [Int?], window: Span) -> List<Placing> {
+fn every_placing(roster: Roster, period: Period, window: Span) -> List<Placing> {
+  claim every minute in window.start..window.end {
+    every baseline: Int, letter: Char {
+      is_covered(result, baseline, letter, minute) == any assistant in roster.assistants {
+        is_planned(assistant, roster, period, baseline, letter, minute)
+      }
+    }
+  }
+
+  zones = roster.zones()
+  var placings = List<Placing>()
+  for at, assistant in roster.assistants {
+    invariant every minute in window.start..window.end {
+      every baseline: Int, letter: Char {
+        is_covered(placings, baseline, letter, minute) == any done in roster.assistants[..at] {
+          is_planned(done, roster, period, baseline, letter, minute)
+        }
+      }
+    }
+
+    placings.append(placings_of(assistant, roster, period, zones, window))
+  }
+
+  placings
+}
+
+// Drawings that were made for the same clocks are placed together.
+fn placings_of(
+  assistant: Person,
+  roster: Roster,
+  period: Period,
+  zones: [Zone],
+  window: Span,
+) -> List<Placing> {
+  proved require every zone: Zone { zones.has(zone) == roster.uses_zone(zone) }
+
+  claim every minute in window.start..window.end {
+    every baseline: Int, letter: Char {
+      is_covered(result, baseline, letter, minute)
+        == is_planned(assistant, roster, period, baseline, letter, minute)
+    }
+  }
+
+  baselines = assistant.drawings.map(drawing => period.baseline_of(drawing, roster, zones))
+  prove every at, drawing in assistant.drawings {
+    every baseline: Int {
+      (baselines[at] == baseline) == period.is_baseline(drawing, roster, baseline)
+    }
+  }
+
   distinct = Set.of(baselines.filter_map(baseline => baseline)).keys()
+  prove every each in baselines {
+    if each is some(baseline) { distinct.has(baseline) }
+  }
+
   distinct.map(baseline => Placing.of(assistant, baselines, baseline, window))
 }
 
@@ -113,7 +202,16 @@ fn Placing.of(assistant: Person, baselines: [Int?], baseline: Int, window: Span)
   bars = fixed_bars(assistant.drawings, baselines.map(each => each == baseline), baseline, window)
   span = extent(bars) else return Placing { baseline, bars, clashing: Minutes.of([]) }
   others = fixed_bars(assistant.drawings, baselines.map(each => each != baseline), baseline, span)
-  Placing { baseline, bars, clashing: clashing(bars + others) }
+  every_bar = bars + others
+  prove every minute: Int, mark: Mark {
+    if span.has(minute) and window.has(minute) {
+      has_bar(every_bar, minute, mark)
+        == (mark != :off
+          and any drawing in assistant.drawings { fixed_mark(drawing, baseline, minute) == mark })
+    }
+  }
+
+  Placing { baseline, bars, clashing: clashing(every_bar) }
 }
 
 // Places the chosen drawings on clocks that stay as they are at `baseline`.
@@ -150,8 +248,8 @@ fn staffed_by(placings: [Placing], client: Client, window: Span) -> Minutes {
 
   claim every minute in window.start..window.end {
     result.has(minute)
-      == (zone.has_clock_at(minute) and any placing in placings {
-        placing.covers(client.letter, same_local_time(zone, placing.baseline, minute))
+      == (zone.has_clock_at(minute) and any baseline: Int {
+        is_covered(placings, baseline, client.letter, same_local_time(zone, baseline, minute))
       })
   }
 

@@ -6,7 +6,7 @@ import ./minutes { Minutes, Span }
 import ./period { Period }
 import ./rests
 import ./roster { Person }
-import ./timeline { Timeline, is_in_clash, is_on_duty, is_working }
+import ./timeline { Timeline, calls_for, is_in_clash, is_on_duty, is_working }
 
 // Each run of `shifts` is one shift.
 pub data Duty {
@@ -83,13 +83,16 @@ pub fn Duty.of(timeline: Timeline, period: Period) -> Duty {
   proof minutes.runs_are_whole(shifts)
   short_rests = rests.short_rests(shifts, period.least_rest, period.span)
   prove if short_rests.first() is some(rest) { is_short_rest(person, rest, period) }
-  Duty {
-    timeline,
-    shifts,
-    worked: timeline.worked(),
-    short_rests,
-    clashes: clashes.touching(timeline, period.span),
+  found = clashes.touching(timeline, period.span)
+  prove if found.first() is some(clash) {
+    is_in_clash(person, max(clash.span.start, period.span.start))
   }
+
+  prove every minute in period.span.start..period.span.end {
+    is_listed(found, minute) == is_in_clash(person, minute)
+  }
+
+  Duty { timeline, shifts, worked: timeline.worked(), short_rests, clashes: found }
 }
 
 // The drawing's clock has got to the first of `readings`, and hasn't yet got past the last.
@@ -107,6 +110,9 @@ pub proof fn a_bar_is_one_shift(person: Person, which: Size, readings: Span, min
   require every at in readings.start..readings.end { person.drawings[which].mark_at(at) != :off }
 
   claim is_on_duty(person, minute)
+
+  drawing = person.drawings[which]
+  prove calls_for(drawing, minute, drawing.mark_at(drawing.zone.furthest_at(minute)))
 }
 
 // Time off holds in the same way, so a clock that goes back never calls back someone who has gone

@@ -93,7 +93,25 @@ pub fn Period.baseline_of(self, drawing: Drawing, roster: Roster, zones: [Zone])
   from = drawing.dates.from else return @baseline
   if from <= (roster.drawn else @days.start) { return @baseline }
   start = try roster.zone.start_of_day(from)
+  proof zones_have_every_clock(roster, zones, start, start + 1)
   if zones.all(zone => zone.knows(Span { start, end: start + 1 })) { start } else { none }
+}
+
+proof fn zones_have_every_clock(roster: Roster, zones: [Zone], start: Int, end: Int) {
+  require every zone: Zone { zones.has(zone) == roster.uses_zone(zone) }
+
+  claim are_clocks_known(roster, start, end)
+    == every zone in zones { is_clock_known(zone, start, end) }
+
+  prove zones.has(roster.zone)
+  prove every client in roster.clients {
+    zones.has(client.person.zone)
+      and every drawing in client.person.drawings { zones.has(drawing.zone) }
+  }
+
+  prove every assistant in roster.assistants {
+    zones.has(assistant.zone) and every drawing in assistant.drawings { zones.has(drawing.zone) }
+  }
 }
 
 spec fn are_clocks_known(roster: Roster, start: Int, end: Int) -> Bool {

@@ -11,6 +11,7 @@ import ./zones { Zone }
 pub data Person { name: Text, zone: Zone, drawings: List<Drawing> }
 
 pub data Client { letter: Char, person: Person }
+  where every drawing in person.drawings { drawing.zone == person.zone }
 
 // `zone` is the agency's, and `drawn` is the day whose clocks the strips were drawn for.
 pub data Roster { zone: Zone, drawn: Int?, clients: List<Client>, assistants: List<Person> }

@@ -31,6 +31,10 @@ pub spec fn calls_for(drawing: Drawing, minute: Int, mark: Mark) -> Bool {
 }
 
 pub spec fn has_mark(person: Person, minute: Int, mark: Mark) -> Bool {
+  opaque
+
+  claim if result { mark != :off }
+
   any drawing in person.drawings { calls_for(drawing, minute, mark) }
 }
 
@@ -150,11 +154,16 @@ pub fn Timeline.marked(self, mark: Mark) -> Minutes {
 
 // A clash counts as work, and not as a break.
 pub spec fn is_working(person: Person, minute: Int) -> Bool {
+  // Every clash has a letter in it.
+  claim result == any letter: Char { has_mark(person, minute, :client(letter)) }
+
   is_in_clash(person, minute) or any letter: Char { is_doing(person, minute, :client(letter)) }
 }
 
 // A break is part of a shift. It isn't work, but it isn't rest either.
 pub spec fn is_on_duty(person: Person, minute: Int) -> Bool {
+  claim result == any mark: Mark { has_mark(person, minute, mark) }
+
   is_working(person, minute) or is_doing(person, minute, :on_break)
 }
 
@@ -163,8 +172,12 @@ pub fn Timeline.worked(self) -> Minutes {
     result.has(minute) == (@window.has(minute) and is_working(@person, minute))
   }
 
-  // Every clash has a letter in it.
-  Minutes.of(@bars.filter(bar => bar.mark is :client(_)).map(bar => bar.span))
+  work = Minutes.of(@bars.filter(bar => bar.mark is :client(_)).map(bar => bar.span))
+  prove every minute: Int {
+    work.has(minute) == any letter: Char { has_bar(@bars, minute, :client(letter)) }
+  }
+
+  work
 }
 
 pub fn Timeline.on_duty(self) -> Minutes {
@@ -188,4 +201,16 @@ pub proof fn order_of_drawings_is_ignored(person: Person, reordered: Person, min
 
   claim is_on_duty(person, minute) == is_on_duty(reordered, minute)
   claim is_in_clash(person, minute) == is_in_clash(reordered, minute)
+}
+
+// So a roster with no `hours` line has no clashes, and drawing the same hours again changes
+// nothing.
+pub proof fn like_drawings_never_clash(person: Person, drawing: Drawing, minute: Int) {
+  require person.drawings.size > 0
+  require every each in person.drawings { identical(each, drawing) }
+
+  claim not is_in_clash(person, minute)
+  claim every mark: Mark {
+    is_doing(person, minute, mark) == calls_for(drawing, minute, mark)
+  }
 }
