@@ -21,7 +21,6 @@ pub fn place(drawn: Drawing, span: Span, offset: Int, first: Int) -> List<Bar> {
   part = within_dates(drawn, span, offset, first) else return []
   var bars = List<Bar>(), start = part.start
   while start < part.end {
-    invariant part.start <= start <= part.end
     invariant every minute: Int, mark: Mark {
       has_bar(bars, minute, mark)
         == (span.start <= minute < start

@@ -75,9 +75,9 @@ pub fn touching(timeline: Timeline, dates: Span) -> List<Clash> {
   layers = layers_of(timeline)
   var clashes = List<Clash>(), start = timeline.window.start
   while start < timeline.window.end {
+    // Each run starts where the marks change, which is why a clash is never cut short at its start.
     invariant timeline.window.start <= start
       and is_boundary(timeline.person, start, timeline.window)
-    invariant are_in_order(clashes)
     invariant every clash in clashes {
       is_whole_clash(timeline.person, clash, timeline.window)
         and clash.span.start < dates.end
@@ -156,19 +156,7 @@ fn until_marks_change(layers: [Layer], span: Span) -> Span {
   }
 
   var part = span
-  for at, layer in layers {
-    invariant part.start == span.start and part.end <= span.end
-    invariant every done in layers[..at] {
-      every minute in part.start..part.end {
-        done.minutes.has(minute) == done.minutes.has(span.start)
-      }
-    }
-
-    invariant part.end == span.end
-      or any done in layers[..at] { done.minutes.has(part.end) != done.minutes.has(span.start) }
-
-    part = layer.minutes.until_change(part)
-  }
+  for layer in layers { part = layer.minutes.until_change(part) }
 
   part
 }

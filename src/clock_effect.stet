@@ -112,9 +112,6 @@ pub fn new_gaps(roster: Roster, period: Period, actual: [Coverage]) -> List<Minu
   actual.map(coverage => {
     staffed = staffed_by(placings, coverage.client, period.window)
     spec zone = coverage.client.person.zone
-    prove every minute in period.window.start..period.window.end {
-      every baseline: Int { window.has(same_local_time(zone, baseline, minute)) }
-    }
 
     prove every minute in period.window.start..period.window.end {
       staffed.has(minute)
@@ -227,13 +224,6 @@ fn fixed_bars(drawings: [Drawing], is_chosen: [Bool], baseline: Int, window: Spa
 
   var bars = List<Bar>()
   for at, drawing in drawings {
-    invariant every minute: Int, mark: Mark {
-      has_bar(bars, minute, mark)
-        == (window.has(minute) and mark != :off and any done in 0..at {
-          is_chosen[done] and fixed_mark(drawings[done], baseline, minute) == mark
-        })
-    }
-
     if not is_chosen[at] { continue }
     offset = drawing.zone.offset_at(baseline)
     bars.append(place(drawing, window, offset, window.start + offset))

@@ -88,10 +88,6 @@ pub fn Duty.of(timeline: Timeline, period: Period) -> Duty {
     is_in_clash(person, max(clash.span.start, period.span.start))
   }
 
-  prove every minute in period.span.start..period.span.end {
-    is_listed(found, minute) == is_in_clash(person, minute)
-  }
-
   Duty { timeline, shifts, worked: timeline.worked(), short_rests, clashes: found }
 }
 

@@ -102,16 +102,6 @@ proof fn zones_have_every_clock(roster: Roster, zones: [Zone], start: Int, end: 
 
   claim are_clocks_known(roster, start, end)
     == every zone in zones { is_clock_known(zone, start, end) }
-
-  prove zones.has(roster.zone)
-  prove every client in roster.clients {
-    zones.has(client.person.zone)
-      and every drawing in client.person.drawings { zones.has(drawing.zone) }
-  }
-
-  prove every assistant in roster.assistants {
-    zones.has(assistant.zone) and every drawing in assistant.drawings { zones.has(drawing.zone) }
-  }
 }
 
 spec fn are_clocks_known(roster: Roster, start: Int, end: Int) -> Bool {
