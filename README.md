@@ -2,7 +2,7 @@
 
 `strips` reads working hours that are drawn as bars under hour rulers, each in its author's local
 time. It places them on one timeline, and shows the gaps that open when clients change their clocks.
-It prints uncovered periods, short rests, shifts, totals and each client's local view.
+It prints uncovered periods, short rests, any clashes, shifts, totals and each client's local view.
 
     stet build -o tmp/strips
     tmp/strips example/agency.txt example/clients.txt --clocks example/clocks.txt \
@@ -30,11 +30,11 @@ clock.
 |-|-|
 | `--from DATE`, `--to DATE` | The first and last dates, at the agency. Without `--to`, it's a week. |
 | `--rest 10h30m` | The least rest between two shifts. It's 11 hours by default. |
-| `--problems` | Print only the clock changes, uncovered periods and short rests. |
+| `--problems` | Print only the clock changes, uncovered periods, short rests and clashes. |
 | `--client A` | Print only that client's local view, which names no other client. |
 
-It exits with 0 if all is well, 1 for an uncovered period or a short rest, and 2 if the input can't
-be used.
+It exits with 0 if all is well, 1 for an uncovered period, a short rest or a clash, and 2 if the
+input can't be used.
 
 ## The roster
 It can be one file or several, in any order. A line that starts with `#` is a comment.
@@ -64,6 +64,36 @@ It can be one file or several, in any order. A line that starts with `#` is a co
   gap would be covered if no clock had changed from that date. Without this line, it's the report's
   first date.
 
+### Several drawings
+Under a client or an assistant, `hours [from DATE] [to DATE] [in ZONE]` starts a drawing with its
+own ruler and strips. A person's first drawing may leave the line out.
+
+    assistant Maria
+    hours to 2027-03-12
+            20  22  0   2   4
+    Mon-Fri ....AAAAAAAA
+    hours from 2027-03-15
+            20  22  0   2   4
+    Mon-Fri ..AAAAAAAA
+
+    assistant Jun
+    hours in London
+            8   10  12  14
+    Mon-Wed ..BBBBBBBB
+    hours in New_York
+            8   10  12  14
+    Thu-Fri ..AAAAAAAA
+
+- **`from` and `to`** are inclusive, and pick whole strips. Maria's strip for March 12 runs on into
+  March 13. A dated strip has to be in its drawing's dates, and replaces its weekday only there.
+- **`in`** puts an assistant's drawing on another clock. A client's are all on their own.
+- **Drawings add up.** A client needs a minute if any of theirs does. For an assistant, time off
+  gives way to any mark, and the same mark counts once.
+- **A clash** is a minute at which an assistant's drawings have different marks. It counts as
+  worked, but covers nobody. If the report's dates have any, a `Clashes` table follows the rests.
+- **A `from` that's later than `drawn`** stands in for it, for that drawing, since summer hours are
+  drawn for summer clocks.
+
 ## The clock table
 
     dates 2027-01-01 to 2027-12-31
@@ -79,17 +109,25 @@ cover the report, with about two days to spare on each side.
 ## What's proved and what's tested
 Once the files and options have been read, these are proved for all drawings and clocks:
 
-- A minute is found uncovered exactly when the client's clock shows a time that they need, and no
-  assistant is working for them. Someone who's on a break or with another client never is.
+- A minute is found uncovered exactly when the client's clock shows a time that one of their
+  drawings needs, and no assistant is working for them. Someone who has a break or another client in
+  any of their drawings never is.
 - A client's totals count exactly the minutes that are needed, covered, uncovered, and staffed but
   not needed. Covered and uncovered add up to needed.
-- An uncovered minute is put down to the clocks exactly when that local time would be covered if
-  every clock had stayed as it was on the `drawn` date.
-- An assistant's worked minutes are exactly the real minutes at which the latest time that their
-  clock has reached has a client's letter, and counting them counts each once. That holds through
-  repeated and skipped hours.
-- An assistant is on duty from when their clock first reaches a bar's start until it first reaches
-  its end, and is off between bars. So a clock that goes back never makes one bar two shifts.
+- An uncovered minute is put down to the clocks exactly when some drawing would cover that local
+  time, with no clash, if every clock had stayed as it was on that drawing's date. That's `drawn`,
+  or a later `from`. A `from` whose start is past the end of the table explains no gap.
+- An assistant's worked minutes are exactly the real minutes at which one of their drawings has a
+  client's letter, under the latest time that its clock has reached. Counting them counts each once.
+  That holds through clashes, and through repeated and skipped hours.
+- An assistant is on duty from when a drawing's clock first reaches a bar's start until it first
+  reaches its end, and is off when all of their drawings are between bars. So a clock that goes back
+  never makes one bar two shifts.
+- Every minute of the report's dates at which an assistant's marks differ is in just one of the
+  clashes that are found, and no other minute of those dates is in any. Each has exactly the marks
+  that are drawn there, and lasts as long as they do. It's followed past the edges as a shift is.
+- The order of a person's drawings never changes what they need, who they're working for, or whether
+  they're on duty or in a clash. Someone with one drawing never has a clash.
 - A shift has no time off in it, and is never split while its assistant is on duty, at midnight or
   anywhere else. It's only followed for a day past the report's edges, or for `--rest` before them
   if that's longer.
@@ -99,8 +137,8 @@ Once the files and options have been read, these are proved for all drawings and
   report would start.
 - Dates are accepted exactly when the table gives everyone's clock for every minute that's examined
   and for the start of the `drawn` date, unless the agency's clock skips all of them.
-- If the report is written, the exit code is 1 when its dates have an uncovered minute or a short
-  rest, and otherwise 0. With `--client`, only that client's uncovered minutes count.
+- If the report is written, the exit code is 1 when its dates have an uncovered minute, a short
+  rest or a clash, and otherwise 0. With `--client`, only that client's uncovered minutes count.
 - The symbol for a local view's column is `!` exactly when one of its minutes is uncovered. It's `#`
   when some are needed and all of those are covered, and `+` when some are staffed and none is
   needed.
@@ -109,15 +147,19 @@ The proofs are about runs that finish. They don't rule out a panic, or running o
 
 These are only tested:
 
-- **Reading** the rulers, strips, clock table and options, and refusing those that can't be placed.
-  There are examples, and a test that checks every minute of a week under made-up rulers. Others
-  check that a client's bar isn't skipped as a comment, and that a zone isn't taken for a name.
+- **Reading** the rulers, strips, `hours` lines, clock table and options, and refusing those that
+  can't be placed. There are examples, and a test that checks every minute of a week under made-up
+  rulers. Others check that a client's bar isn't skipped as a comment, and that a zone isn't taken
+  for a name.
 - **Printing.** That includes whose name and which clock a row has, which dates its lengths are
-  counted over, which clock changes are listed, which minutes a local view's column stands for, and
-  that `--client` names no other client. A slow model writes out the whole report for made-up
-  rosters and clocks, and the command has to match it to the character, with and without
-  `--problems` and `--client`. The model works in quarter hours, on reports of up to three days.
+  counted over, which clock changes are listed, that the clashes which are found get their table,
+  which minutes a local view's column stands for, and that `--client` names no other client. A slow
+  model writes out the whole report for made-up rosters and clocks, and the command has to match it
+  to the character, with and without `--problems` and `--client`. The model works in quarter hours,
+  on reports of up to three days, with up to three drawings for each person.
 
 Nothing checks that your clock table is true.
 
-Ten years for 200 assistants and 52 clients takes a few seconds, and about 400 MB.
+Ten years for 200 assistants and 52 clients takes a few seconds, and about 400 MB, with or
+without a drawing for every season. Drawings whose dates overlap cost more: with 20 each that start
+on different dates and never end, it's about 20 seconds.
