@@ -1,13 +1,16 @@
 # Notes
 
 ## Open questions
-The ticket for several drawings leaves these open, so they were decided without the owner.
+The ticket for leave doesn't settle these, so they were decided without the owner.
 
-- **When does a `from` that stands in for `drawn` start?** As that date starts at the agency, like
-  `drawn`, whatever clock the drawing is on. So hours `from 2027-03-14` in Manila count as drawn for
-  New York's winter clock, which changes that afternoon. The alternative is the first strip's start.
-- **What if that `from` is past the end of the clock table?** It's accepted, and no gap is put down
-  to clocks on that drawing's account. Its date is at least a day after the report ends.
+- **What if a clock change moves a shift onto or off a date of leave?** The real clocks pick the
+  shifts, and "due to clocks" leaves out those same ones, as if they hadn't been drawn. The
+  alternative is to pick them again on the unchanged clocks, but then a shift that leave took away
+  could make a gap "due to clocks".
+- **What if a shift began before the clock table does?** If all of the assistant's drawings are on
+  their own clock, it starts on the date that it's drawn to. If not, that date isn't certain, so by
+  rule 6 the report is refused. That's only if they have leave that early, and the shift goes on
+  into the report's dates or the `--rest` before them.
 
 ## Rules that must always hold
 1. Every minute that a client needs and nobody works for them is reported, and no other minute is.
@@ -20,6 +23,7 @@ The ticket for several drawings leaves these open, so they were decided without 
 7. No assistant's minute covers two clients or is counted twice, and every clash in the report's
    dates is reported.
 8. The order of a person's drawings never changes who is covered, on duty or in a clash.
+9. Leave takes away the shifts that start on its dates, and nothing else.
 
 ## Other rules
 - A client needs a repeated time twice, so 01:00 to 01:30 on that night is two separate half hours.
@@ -44,6 +48,18 @@ The ticket for several drawings leaves these open, so they were decided without 
 - An uncovered minute is due to clocks if one of an assistant's drawings would cover that local
   time, with no clash, had every clock stayed as on that drawing's date. That's its `from`, if it's
   later than `drawn` or its default. The dates of a client's drawings play no part in this.
+- A `from` that stands in for `drawn` means the clocks as that date starts at the agency, whatever
+  clock the drawing is on. If that's past the end of the clock table, it's accepted, and no gap is
+  put down to clocks on that drawing's account.
+- `leave DATE [to DATE]` may be anywhere under an assistant's heading, in the same file, and neither
+  starts nor ends a drawing. Its dates are inclusive, may overlap others, and may lie outside the
+  clock table. A malformed one is refused, and so is `to` before the first date, or one that isn't
+  under an assistant. An `agency` or `drawn` line ends the assistant.
+- A shift is taken away if the assistant's own clock shows a date of leave as it starts. It goes
+  whole, with its breaks and clashes, from every drawing, however long before the report it began.
+  One that began before the leave is worked whole, so a shift that never ends is never taken away.
+- A shift that leave takes away makes nothing due to clocks. What's drawn in an hour that the clock
+  skips goes with the shift that it touches, or else by the date on which it's skipped.
 - The roster's zones include every drawing's and every person's, even if no strip in the report's
   dates is on that clock.
 - A shift is an unbroken run of work and breaks. Any time off ends it, so a split shift has a rest
