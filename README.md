@@ -93,6 +93,9 @@ own ruler and strips. A person's first drawing may leave the line out.
   worked, but covers nobody. If the report's dates have any, a `Clashes` table follows the rests.
 - **A `from` that's later than `drawn`** stands in for it, for that drawing, since summer hours are
   drawn for summer clocks.
+- **Summer hours need a `from` that starts, at the agency, after the clock has changed.** New York's
+  changes at 15:00 on 2027-03-14 in Manila, so write `from 2027-03-15`. With `from 2027-03-14`, the
+  hours count as drawn for winter, even under `in New_York`, and "due to clocks" will mislead you.
 
 ## The clock table
 
