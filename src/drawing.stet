@@ -4,6 +4,7 @@
 //     Mon-Fri    ..AAAAAA~~BBBBBB
 //     2027-03-15 ..AAAAAA
 import ./calendar { minutes_per_day, weekday_names }
+import ./minutes { Minutes, Span }
 import ./ruler { Ruler, Scale }
 import ./source { Line }
 import ./zones { Zone }
@@ -17,13 +18,15 @@ pub data Dates { from: Int? = none, to: Int? = none }
 
 fn Dates.has(self, day: Int) -> Bool { (@from else day) <= day <= (@to else day) }
 
-// `weekly` is by weekday and `dated` is by day. Each strip has a mark for each column.
+// `weekly` is by weekday and `dated` is by day. Each strip has a mark for each column. `erased` has
+// the readings that are time off whatever the strips have there.
 pub data Drawing {
   zone: Zone,
   dates: Dates,
   scale: Scale,
   weekly: Map<Int, List<Mark>>,
   dated: Map<Int, List<Mark>>,
+  erased: Minutes = Minutes.of([]),
 }
 
 // A strip with a date replaces the one for its weekday.
@@ -36,6 +39,10 @@ fn Drawing.strip(self, day: Int) -> [Mark] {
 
 // Says what a drawing means: the one mark that's drawn under a reading of the local clock.
 pub spec fn Drawing.mark_at(self, reading: Int) -> Mark {
+  if @erased.has(reading) { :off } else { @strip_mark_at(reading) }
+}
+
+spec fn Drawing.strip_mark_at(self, reading: Int) -> Mark {
   day = (reading - @scale.start).floor_div(1440)
   column = (reading - @scale.start).floor_mod(1440) / @scale.column_minutes
   if @dates.from is some(from) and day < from { return :off }
@@ -52,6 +59,16 @@ pub data Stroke { mark: Mark, length: Int }
 pub fn Drawing.stroke_at(self, reading: Int) -> Stroke {
   claim result.length > 0
   claim every later in reading..reading + result.length { @mark_at(later) == result.mark }
+
+  stroke = @strip_stroke_at(reading)
+  if @erased.is_empty() { return stroke }
+  part = @erased.until_change(Span { start: reading, end: reading + stroke.length })
+  Stroke { mark: if @erased.has_any_of(part) { :off } else { stroke.mark }, length: part.length() }
+}
+
+fn Drawing.strip_stroke_at(self, reading: Int) -> Stroke {
+  claim result.length > 0
+  claim every later in reading..reading + result.length { @strip_mark_at(later) == result.mark }
 
   from_start = reading - @scale.start
   strip = @strip(calendar.day_of(from_start))

@@ -121,3 +121,12 @@ test "under any ruler, each mark is placed at its hour or the drawing is refused
   (drawing, monday) = (drawn(text), utc("2027-03-15 00:00"))
   for minute, mark in week { expect drawing.stroke_at(monday + minute).mark == mark }
 }
+
+test "erased readings are time off, even in the middle of a column" {
+  var drawing = drawn("    6   8   10\nMon AAAAAAAA")
+  six = utc("2027-03-15 06:00")
+  drawing.erased = Minutes.of([Span { start: six + 45, end: six + 120 }])
+  expect drawing.stroke_at(six) == Stroke { mark: :client('A'), length: 45 }
+  expect drawing.stroke_at(six + 45) == Stroke { mark: :off, length: 75 }
+  expect drawing.stroke_at(six + 120) == Stroke { mark: :client('A'), length: 120 }
+}
