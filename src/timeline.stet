@@ -25,9 +25,7 @@ pub spec fn is_drawn(person: Person, minute: Int, mark: Mark) -> Bool {
 // An assistant goes through each drawing once. If its clock goes back, they carry on with what they
 // were doing until it has caught up.
 pub spec fn calls_for(drawing: Drawing, minute: Int, mark: Mark) -> Bool {
-  mark != :off
-    and drawing.zone.has_clock_at(minute)
-    and drawing.mark_at(drawing.zone.furthest_at(minute)) == mark
+  mark != :off and drawing.mark_at(drawing.zone.furthest_at(minute)) == mark
 }
 
 pub spec fn has_mark(person: Person, minute: Int, mark: Mark) -> Bool {
@@ -88,17 +86,15 @@ fn called_for(drawing: Drawing, window: Span) -> List<Bar> {
   }
 
   var bars = List<Bar>()
-  for at, stretch in drawing.zone.stretches {
+  stretches = drawing.zone.stretches_over(window)
+  for at, Stretch { span, offset } in stretches {
     invariant every minute: Int, mark: Mark {
       has_bar(bars, minute, mark)
-        == (window.has(minute) and mark != :off and any done in drawing.zone.stretches[..at] {
-          done.span.has(minute) and drawing.mark_at(drawing.zone.furthest_at(minute)) == mark
-        })
+        == (calls_for(drawing, minute, mark)
+          and any done in stretches[..at] { done.span.has(minute) })
     }
 
-    if stretch.span.overlap(window) is some(span) {
-      bars.append(place(drawing, span, stretch.offset, drawing.zone.furthest_as_starts(at)))
-    }
+    bars.append(place(drawing, span, offset, drawing.zone.furthest(span.start)))
   }
 
   bars

@@ -70,3 +70,9 @@ test "a repeated hour at the edge of a drawing's dates goes with the strip that 
   expect worked_around("2027-11-07", "hours from 2027-11-07 to 2027-11-07 {strips}")
     == ["11-07 05:00 to 11-08 06:00"]
 }
+
+test "an assistant's bar can be followed past either end of the clock table" {
+  nights = "hours in New_York\n        22  0   2\nThu-Fri AAAAAAAA"
+  expect worked_around("2026-12-31", nights)[2] == "01-01 03:00 to 01-01 07:00"
+  expect worked_around("2027-12-31", nights).last() == "01-01 03:00 to 01-01 07:00"
+}

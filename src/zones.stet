@@ -49,7 +49,38 @@ pub fn Zone.stretches_in(self, window: Span) -> List<Stretch> {
   })
 }
 
-// How far the clock is ahead of UTC, at a minute for which the zone has a clock.
+// Returns stretches for all of `window`, even where it's outside the table.
+pub fn Zone.stretches_over(self, window: Span) -> List<Stretch> {
+  claim every minute: Int {
+    window.has(minute) == any stretch in result { stretch.span.has(minute) }
+  }
+
+  claim every stretch in result { @keeps_to(stretch) }
+
+  first = @stretches[0]
+  last = @stretches[@stretches.size - 1]
+  var stretches = @stretches_in(window)
+  if Span.between(window.start, min(window.end, first.span.start)) is some(span) {
+    stretches.push(Stretch { span, offset: first.offset })
+  }
+
+  if Span.between(max(window.start, last.span.end), window.end) is some(span) {
+    stretches.push(Stretch { span, offset: last.offset })
+  }
+
+  stretches
+}
+
+// The clock runs at the stretch's offset for all of it.
+pub spec fn Zone.keeps_to(self, stretch: Stretch) -> Bool {
+  every minute in stretch.span.start..stretch.span.end {
+    @ahead_at(minute) == stretch.offset
+      and @furthest_at(minute) == max(@furthest_at(stretch.span.start), minute + stretch.offset)
+  }
+}
+
+// How far the clock is ahead of UTC. Outside the table, it's taken to be as it is at the nearer
+// end. A report's own minutes are never there, but the start of a shift may be.
 pub spec fn Zone.ahead_at(self, minute: Int) -> Int {
   claim every stretch in @stretches {
     if stretch.span.start <= minute < stretch.span.end { result == stretch.offset }
@@ -57,8 +88,8 @@ pub spec fn Zone.ahead_at(self, minute: Int) -> Int {
 
   claim -1440 < result < 1440
 
-  found =
-    @stretches.first_where(stretch => stretch.span.start <= minute < stretch.span.end) else return 0
+  last = @stretches[@stretches.size - 1]
+  found = @stretches.first_where(stretch => minute < stretch.span.end) else return last.offset
   found.offset
 }
 
@@ -110,23 +141,12 @@ spec fn furthest_in(stretches: [Stretch], minute: Int, least: Int) -> Int {
   max(earlier, min(minute, last.span.end - 1) + last.offset)
 }
 
-// Returns the furthest that the clock has got as one of its stretches starts.
-pub fn Zone.furthest_as_starts(self, at: Size) -> Int {
-  claim every minute in @stretches[at].span.start..@stretches[at].span.end {
-    @furthest_at(minute) == max(result, minute + @stretches[at].offset)
-  }
+pub fn Zone.furthest(self, minute: Int) -> Int {
+  claim result == @furthest_at(minute)
 
-  first = @stretches[at].span.start + @stretches[at].offset
-  var furthest = first
-  for done, earlier in @stretches[..at] {
-    invariant every i in 0..done {
-      furthest >= @stretches[i].span.end - 1 + @stretches[i].offset
-    }
-
-    invariant furthest == first or any i in 0..done {
-      furthest == @stretches[i].span.end - 1 + @stretches[i].offset
-    }
-
+  later = @stretches.partition_point(stretch => stretch.span.end <= minute)
+  var furthest = minute + @stretches[min(later, @stretches.size - 1)].offset
+  for earlier in @stretches[..later] {
     furthest = max(furthest, earlier.span.end - 1 + earlier.offset)
   }
 

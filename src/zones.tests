@@ -42,3 +42,10 @@ test "a day starts once, even if its midnight is skipped or repeated" {
   expect zone.start_of_day(3) == 4380
   expect zone.start_of_day(each(-1, 10)) is none
 }
+
+test "the furthest reading waits for a clock that has gone back, and goes on outside the table" {
+  var zone = ten_days()
+  expect zone.add_change(120, -60)
+  expect [-5, 119, 120, 179, 180, 20_000].map(minute => zone.furthest(minute))
+    == [-5, 119, 119, 119, 120, 19_940]
+}
