@@ -3,12 +3,14 @@ import unicode
 import ./calendar
 import ./clock_table { ClockTable }
 import ./drawing { Dates, Drawing, Legend, Mark }
+import ./minutes { Span }
 import ./ruler
 import ./source { File, Line, Mistake }
 import ./zones { Zone }
 
-// `zone` is the clock of each drawing that doesn't name another.
-pub data Person { name: Text, zone: Zone, drawings: List<Drawing> }
+// `zone` is the clock of each drawing that doesn't name another. `leave` has runs of days on that
+// clock.
+pub data Person { name: Text, zone: Zone, drawings: List<Drawing>, leave: List<Span> = [] }
 
 pub data Client { letter: Char, person: Person }
   where every drawing in person.drawings { drawing.zone == person.zone }
@@ -18,8 +20,9 @@ pub data Roster { zone: Zone, drawn: Int?, clients: List<Client>, assistants: Li
 
 type Keyword = agency | drawn | client | assistant
 
-// A line that starts with a keyword, and the lines under it.
-data Section { keyword: Keyword, heading: Line, body: List<Line> }
+// A line that starts with a keyword, and the lines under it. Its `leave` lines are kept apart from
+// the rest, since they belong to no drawing.
+data Section { keyword: Keyword, heading: Line, body: List<Line>, leave: List<Line> }
 
 pub fn parse(files: [File], clocks: ClockTable) -> Roster {
   sections = files.flat_map(file => split_into_sections(file))
@@ -71,7 +74,13 @@ fn split_into_sections(file: File) -> List<Section> {
   var sections = List<Section>()
   for line in file.lines() {
     if Keyword.from_name(line.words()[0]) is some(keyword) {
-      sections.push(Section { keyword, heading: line, body: [] })
+      sections.push(Section { keyword, heading: line, body: [], leave: [] })
+    } else if line.words() is ["leave", ..] {
+      if sections.last()?.keyword != :assistant {
+        fail line.mistake("a `leave` line has to be under an assistant")
+      }
+
+      sections[sections.size - 1].leave.push(line)
     } else if sections.last() is some(last) and last.keyword is :client | :assistant {
       sections[sections.size - 1].body.push(line)
     } else if is_hours_line(line) {
@@ -172,10 +181,26 @@ fn parse_assistants(
     if not names.add(unicode.name_key(name)) { fail heading.mistake("{name} is drawn twice") }
 
     zone = find_zone(clocks, zone_name else agency_zone.name, heading)
-    assistants.push(Person { name, zone, drawings: parse_drawings(section, legend, zone, clocks) })
+    leave = section.leave.map(line => parse_leave(line))
+    drawings = parse_drawings(section, legend, zone, clocks)
+    assistants.push(Person { name, zone, drawings, leave })
   }
 
   assistants
+}
+
+const leave_hint = "expected `leave DATE [to DATE]`, with dates such as 2027-03-15"
+
+fn parse_leave(line: Line) -> Span {
+  (from, to) = match line.words() {
+    [_, date] => (date, date)
+    [_, first, "to", last] => (first, last)
+    else => fail line.mistake(leave_hint)
+  }
+
+  first_day = calendar.parse_day(from) else fail line.mistake(leave_hint)
+  last_day = calendar.parse_day(to) else fail line.mistake(leave_hint)
+  Span.between(first_day, last_day + 1) else fail line.mistake("`to` is before the first date")
 }
 
 fn is_hours_line(line: Line) -> Bool { line.words() is ["hours", ..] }

@@ -1,6 +1,6 @@
 import random
 import ./clock_table
-import ./samples { clocks_text, file, utc }
+import ./samples { clocks_text, dates, file, roster_of, utc }
 
 fn parse_texts(texts: [Str]) -> Roster {
   parse(texts.map(text => file(text)), clock_table.parse(file(clocks_text)))
@@ -209,4 +209,70 @@ test "a dated strip has to be in its drawing's dates" {
   expect refusal_of_more("{drawing}\n2027-03-15 #\n2027-03-19 #") == "accepted"
   date = each("2027-03-14", "2027-03-20")
   expect refusal_of_more("{drawing}\n{date}") == "f:6: {date} is outside this drawing's dates"
+}
+
+fn jo_with(lines: [Str]) -> Person {
+  roster_of("client A Acme in London\n    9 10\nassistant Jo\n{lines.join("\n")}").assistants[0]
+}
+
+test "leave has inclusive dates, which may overlap or be outside the clock table" {
+  jo = jo_with(["leave 2027-02-09", "leave 1900-01-01 to 9999-12-31", "    9 10"])
+  expect jo.leave == [dates("2027-02-09", "2027-02-09"), dates("1900-01-01", "9999-12-31")]
+}
+
+test "a `leave` line may be anywhere under its assistant, and changes no drawing" {
+  first_line = each("", "hours to 2027-06-01")
+  lines: List<Str> = [
+    first_line,
+    "    9 10",
+    "Mon A",
+    "Tue ~",
+    "hours in London",
+    "    1 2",
+    "Mon A",
+  ]
+  at = each(0..=lines.size)
+  jo = jo_with(lines[..at] + ["leave 2027-02-09 to 2027-02-09"] + lines[at..])
+  expect jo == Person { ..jo_with(lines), leave: [dates("2027-02-09", "2027-02-09")] }
+}
+
+test "an assistant with leave still needs a ruler" {
+  expect refusal_of_more("assistant Jo\nleave 2027-02-09")
+    == "f:4: there's no ruler under this line"
+}
+
+test "a `leave` line needs an assistant above it, in the same file" {
+  message = "a `leave` line has to be under an assistant"
+  jo = "assistant Jo\n    9 10"
+  expect refusal_of_more("leave 2027-02-09") == "f:4: {message}"
+  expect refusal_of_more(
+    "{jo}\n{each("drawn 2027-01-04", "client B Bo in London")}\nleave 2027-02-09"
+  ) == "f:7: {message}"
+  expect parse_texts([
+    "agency Manila\nclient A Acme in London\n    9 10\n{jo}",
+    "leave 2027-02-09",
+  ]) fails Mistake { message: "f:1: a `leave` line has to be under an assistant" }
+}
+
+test "a malformed `leave` line is refused" {
+  rest = each(
+    "",
+    "Mon",
+    "2027-02-30",
+    "2027-02-09 to",
+    "to 2027-02-09",
+    "from 2027-02-09",
+    "2027-02-09 2027-02-10",
+    "2027-02-09 To 2027-02-10",
+    "2027-02-09 to March",
+    "2027-02-09 in London",
+    "2027-02-09 to 2027-02-10 # wedding",
+  )
+
+  expect refusal_of_more("assistant Jo\n    9 10\nleave {rest}") == "f:6: {leave_hint}"
+}
+
+test "leave can't end before it starts" {
+  expect refusal_of_more("assistant Jo\n    9 10\nleave 2027-02-10 to 2027-02-09")
+    == "f:6: `to` is before the first date"
 }
