@@ -277,20 +277,8 @@ fn at_same_local_times(fixed: Minutes, zone: Zone, baseline: Int, window: Span) 
     }
 
     ahead = stretch.offset - zone.offset_at(baseline)
-    spans.append(moved_back(fixed, stretch.span, ahead))
+    spans.append(fixed.moved_back(stretch.span, ahead))
   }
 
   Minutes.of(spans)
-}
-
-// Returns the minutes of `span` that are `ahead` minutes before one of the set's.
-fn moved_back(set: Minutes, span: Span, ahead: Int) -> List<Span> {
-  claim every minute: Int {
-    is_in(minute, result) == (span.has(minute) and set.has(minute + ahead))
-  }
-
-  runs = set.within(span.moved_by(ahead)).runs
-  moved = runs.map(run => run.moved_by(-ahead))
-  prove every minute: Int { is_in(minute, moved) == is_in(minute + ahead, runs) }
-  moved
 }

@@ -52,6 +52,8 @@ spec fn Drawing.strip_mark_at(self, reading: Int) -> Mark {
   strip.get(column) else :off
 }
 
+pub fn Drawing.erase(edit self, readings: [Span]) { @erased = Minutes.of(@erased.runs + readings) }
+
 // A mark, and for how many minutes it goes on.
 pub data Stroke { mark: Mark, length: Int }
 

@@ -7,6 +7,7 @@ import ./calendar
 import ./clock_table { ClockTable }
 import ./duty { has_clash, has_short_rest }
 import ./findings { Findings, has_gap }
+import ./leave
 import ./minutes { Span }
 import ./period { Period }
 import ./report
@@ -73,21 +74,27 @@ fn choose_period(options: Options, agency: Roster, clocks: ClockTable) -> Period
 data Output { text: Text, has_problems: Bool }
 
 fn examine(options: Options) -> Output {
-  // The report is on the whole of the roster that was read, and the dates that were asked for.
-  claim before prepare_output(given, whose, when) {
-    identical(given, options)
-      and (last roster.parse returned parsed and identical(parsed, whose))
+  // The report is on the whole of the roster that was read, less its leave, and on the dates that
+  // were asked for.
+  claim before leave.apply(whose, when) {
+    (last roster.parse returned parsed and identical(parsed, whose))
       and (last choose_period(asked, checked, _) returned chosen
         and identical(asked, options)
         and identical(checked, whose)
         and chosen == when)
   }
 
+  claim before prepare_output(given, whose, when) {
+    identical(given, options)
+      and (last leave.apply(_, dates) returned left and identical(left, whose) and dates == when)
+  }
+
   claim if succeeds { last prepare_output returned output and output == result }
 
   clocks = clock_table.parse(read_file(options.clocks))
   agency = roster.parse(options.rosters.map(file => read_file(file)), clocks)
-  prepare_output(options, agency, choose_period(options, agency, clocks))
+  period = choose_period(options, agency, clocks)
+  prepare_output(options, leave.apply(agency, period), period)
 }
 
 fn prepare_output(options: Options, agency: Roster, period: Period) -> Output {

@@ -154,6 +154,18 @@ pub fn Minutes.until_change(self, window: Span) -> Span {
   Span { start: window.start, end }
 }
 
+// Returns the minutes of `span` that are `ahead` minutes before one of the set's.
+pub fn Minutes.moved_back(self, span: Span, ahead: Int) -> List<Span> {
+  claim every minute: Int {
+    is_in(minute, result) == (span.has(minute) and @has(minute + ahead))
+  }
+
+  runs = @within(span.moved_by(ahead)).runs
+  moved = runs.map(run => run.moved_by(-ahead))
+  prove every minute: Int { is_in(minute, moved) == is_in(minute + ahead, runs) }
+  moved
+}
+
 pub fn Minutes.is_empty(self) -> Bool { @runs.is_empty() }
 
 // Returns how many minutes of `window` are in the set.

@@ -1,0 +1,78 @@
+// Erases the shifts that start on an assistant's dates of leave from their drawings. The rest of
+// the program sees only what's left, so even on clocks that never change, those shifts aren't
+// drawn.
+import ./calendar { midnight, minutes_per_day }
+import ./minutes { Minutes, Span }
+import ./period { Period }
+import ./roster { Person, Roster }
+import ./timeline { Timeline }
+import ./zones { Zone }
+
+pub fn apply(take roster: Roster, period: Period) -> Roster {
+  for edit assistant in roster.assistants { erase_shifts(edit assistant, period.window) }
+  roster
+}
+
+// On clocks that never change, a local time is less than two days from where it really is. That
+// goes for a client's clock and for a drawing's, so "due to clocks" may look this far off.
+const margin = 4 * minutes_per_day
+
+fn erase_shifts(edit person: Person, window: Span) {
+  first_day = person.leave.map(days => days.start).min() else return
+  start = duty_began(person, window.start - margin, midnight(first_day - 1))
+  away = away_in(person, Span { start, end: window.end + margin })
+  for edit drawing in person.drawings { drawing.erase(readings_reached(drawing.zone, away)) }
+}
+
+// Goes back from `minute` for as long as the person has been on duty, but not past `earliest`.
+fn duty_began(person: Person, minute: Int, earliest: Int) -> Int {
+  var start = minute
+  while start > earliest {
+    // The steps double, since a shift may go on for years.
+    step = max(minute - start, minutes_per_day)
+    before = Span { start: max(start - step, earliest), end: start }
+    shifts = Timeline(person, before).on_duty()
+    shift = shifts.runs.last() else break
+    if shift.end < start { break }
+    start = shift.start
+  }
+
+  start
+}
+
+// A minute that follows one on duty goes with that shift, and any other goes by its own date.
+fn away_in(person: Person, span: Span) -> Minutes {
+  dates = on_leave_in(person, span)
+  shifts = Timeline(person, span).on_duty()
+  missed = shifts.runs.filter(shift => {
+    dates.has_any_of(Span { start: shift.start, end: shift.start + 1 })
+  })
+
+  by_date = dates.without(minutes_after(shifts.runs))
+  Minutes.of(by_date.runs + minutes_after(missed).runs).within(span)
+}
+
+// Returns the minutes that come just after one in `spans`.
+fn minutes_after(spans: [Span]) -> Minutes { Minutes.of(spans.map(span => span.moved_by(1))) }
+
+// Returns the minutes of `window` at which the person's own clock shows a date of leave.
+fn on_leave_in(person: Person, window: Span) -> Minutes {
+  readings = Minutes.of(person.leave.map(days => Span {
+    start: midnight(days.start),
+    end: midnight(days.end),
+  }))
+
+  var spans = List<Span>()
+  for stretch in person.zone.stretches_over(window) {
+    spans.append(readings.moved_back(stretch.span, stretch.offset))
+  }
+
+  Minutes.of(spans)
+}
+
+// Returns the readings that the clock first gets to, or skips, at one of the minutes in `set`.
+fn readings_reached(zone: Zone, set: Minutes) -> List<Span> {
+  set.runs.filter_map(run => {
+    Span.between(zone.furthest(run.start - 1) + 1, zone.furthest(run.end - 1) + 1)
+  })
+}
