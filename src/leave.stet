@@ -5,12 +5,32 @@ import ./calendar { midnight, minutes_per_day }
 import ./minutes { Minutes, Span }
 import ./period { Period }
 import ./roster { Person, Roster }
+import ./source { Mistake }
 import ./timeline { Timeline }
 import ./zones { Zone }
 
 pub fn apply(take roster: Roster, period: Period) -> Roster {
+  if roster.assistants.first_where(each => is_start_unknown(each, period)) is some(assistant) {
+    fail Mistake {
+      message: "the clock table has to cover the start of {assistant.name}'s shift, which may be on leave",
+    }
+  }
+
   for edit assistant in roster.assistants { erase_shifts(edit assistant, period.window) }
   roster
+}
+
+// A shift that bears on the report goes back to the start of the table, and so does the person's
+// leave. On their own clock, the strips say on which date it started, but on another they don't.
+fn is_start_unknown(person: Person, period: Period) -> Bool {
+  if person.drawings.all(drawing => drawing.zone == person.zone) { return false }
+  var known = person.zone.first_minute()
+  for drawing in person.drawings { known = max(known, drawing.zone.first_minute()) }
+
+  // A shift that has ended by this minute can't even make a rest too short.
+  rested = period.span.start - period.least_rest
+  person.leave.any(days => midnight(days.start) <= person.zone.furthest(known))
+    and duty_began(person, rested + 1, known) == known
 }
 
 // On clocks that never change, a local time is less than two days from where it really is. That

@@ -76,6 +76,23 @@ test "a shift may start before the clock table does" {
     == ["02-06 16:00 to 02-09 16:00"]
 }
 
+test "a shift from before the table, on another clock, is refused if it may start on leave" {
+  lines = "hours from 2026-12-31 in London\n{hourly}\nMon-Sun {all_day}\nleave"
+  expect shifts_of("New_York", "{lines} 2026-12-30", "2027-02-08", "2027-02-08") fails Mistake {
+    message: "the clock table has to cover the start of Jo's shift, which may be on leave",
+  }
+
+  expect shifts_of("New_York", "{lines} 2027-01-02", "2027-02-08", "2027-02-08")
+    == ["02-06 16:00 to 02-09 16:00"]
+}
+
+test "a shift from before the table isn't refused if it's over before it could matter" {
+  // The report starts at 16:00 UTC on January 2, and a rest is short if it's under 11 hours.
+  lines = "leave 2026-12-20 to 2027-01-05\nhours in London\n{hourly}\nThu-Fri {all_day}\nSat"
+  expect shifts_of("Manila", "{lines}     AAAAA", "2027-01-03", "2027-01-03") == []
+  expect shifts_of("Manila", "{lines}     AAAAAA", "2027-01-03", "2027-01-03") fails Mistake { .. }
+}
+
 test "a shift that has always been going starts on no date" {
   lines = "Mon-Sun {all_day}\nleave 1990-01-01 to 9999-12-31"
   expect shifts_of("London", lines, "2027-02-08", "2027-02-08") == ["02-06 16:00 to 02-09 16:00"]

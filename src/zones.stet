@@ -29,6 +29,8 @@ pub fn Zone.add_change(edit self, reading: Int, offset: Offset) -> Bool {
   true
 }
 
+pub fn Zone.first_minute(self) -> Int { @stretches[0].span.start }
+
 fn Zone.first_reading(self) -> Int { @stretches[0].span.start + @stretches[0].offset }
 
 pub spec fn Zone.has_clock_at(self, minute: Int) -> Bool {
