@@ -4,6 +4,7 @@ import random
 import time
 import ./clock_table
 import ./findings { Findings }
+import ./leave
 import ./period { Period }
 import ./report
 import ./roster
@@ -23,7 +24,8 @@ pub data Model {
   drawn: Int,
 }
 
-pub fn Model.new(world: World, least_rest: Int) -> Model {
+pub fn Model.new(take world: World, least_rest: Int) -> Model {
+  for edit assistant in world.assistants { assistant.take_leave() }
   start = world.clocks[0].start_of(world.first)
   end = world.clocks[0].start_of(world.last + 1)
   drawn = world.clocks[0].start_of(world.drawn else world.first)
@@ -183,7 +185,9 @@ fn Model.is_due_to_clocks(self, letter: u8, clock: WallClock, minute: Int) -> Bo
     for at, sheet in assistant.sheets {
       then = @agency().start_of(max(drawn, sheet.from else drawn))
       unchanged = clock.local(minute) - clock.offset(then)
-      marks = assistant.sheets.map(each => each.under(unchanged + each.clock.offset(then)))
+      marks = assistant.sheets.map(
+        each => assistant.left_under(each, unchanged + each.clock.offset(then))
+      )
       if marks[at] == letter and marks.all(mark => mark == letter or mark == '.') { return true }
     }
   }
@@ -375,7 +379,7 @@ pub type Hours = Int where 0 <= it <= 40
 fn report_on(world: World, least_rest: Hours) -> Text {
   agency = roster.parse([file(world.roster_text())], clock_table.parse(file(world.table_text())))
   period = Period.of(agency, dates(march(world.first), march(world.last)), least_rest * 60)
-  report.everything(Findings.of(agency, period))
+  report.everything(Findings.of(leave.apply(agency, period), period))
 }
 
 test "the report agrees with counting each quarter hour" (seed: u64, least_rest: Hours) {

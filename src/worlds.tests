@@ -20,7 +20,15 @@ pub data Sheet {
   strips: Map<Text, Text>,
 }
 
-pub data Someone { name: Text, clock: WallClock, sheets: List<Sheet> }
+// `leave` has first and last days of March. `away` has the ticks that it takes, once `take_leave`
+// has worked them out.
+pub data Someone {
+  name: Text,
+  clock: WallClock,
+  sheets: List<Sheet>,
+  leave: List<(Int, Int)> = [],
+  away: Set<Int> = Set(),
+}
 
 // The agency has the first clock. `drawn`, and the report's `first` and `last`, are days of March.
 pub data World {
@@ -98,6 +106,11 @@ fn random_someone(
   Someone { name, clock: own, sheets }
 }
 
+fn random_leave(edit rng: random.Rng) -> (Int, Int) {
+  first = 10 + rng.below(8)
+  (first, first + [0, 0, 1, 2][rng.below(4)])
+}
+
 pub fn random_world(seed: u64) -> World {
   var rng = random.new(seed)
   clocks = ["Home", "East", "West"].map(name => random_clock(edit rng, name))
@@ -105,11 +118,18 @@ pub fn random_world(seed: u64) -> World {
   clients = [("Acme", "A."), ("Bo", "B.")].map(
     ((name, marks)) => random_someone(edit rng, name, clocks, marks, has_hours)
   )
-  assistants =
+  var assistants =
     List.filled_by(3, number => random_someone(edit rng, "No{number}", clocks, "AAB~..", has_hours))
   drawn = if rng.below(3) == 0 { none } else { 9 + rng.below(12) }
   first = 12 + rng.below(4)
-  World { clocks, clients, assistants, drawn, first, last: first + rng.below(3) }
+  last = first + rng.below(3)
+  if rng.below(2) == 0 {
+    for edit assistant in assistants {
+      assistant.leave = List.filled_by(rng.below(3), _ => random_leave(edit rng))
+    }
+  }
+
+  World { clocks, clients, assistants, drawn, first, last }
 }
 
 pub fn signed(offset: Int) -> Text {
@@ -139,6 +159,11 @@ fn Someone.text(self, heading: Str) -> Text {
     if sheet.clock != @clock { line.add(" in {sheet.clock.name}") }
     if at > 0 or line != "hours" { text.add("{line}\n") }
     text.add(sheet.text())
+  }
+
+  for (first, last) in @leave {
+    text.add("leave {march(first)}")
+    text.add(if first == last { "\n" } else { " to {march(last)}\n" })
   }
 
   text
@@ -174,15 +199,16 @@ pub fn WallClock.shows_twice(self, minute: Int) -> Bool {
 }
 
 // Returns the first minute at which the clock has reached a day of March.
-pub fn WallClock.start_of(self, day: Int) -> Int {
-  midnight = utc("{march(day)} 00:00")
-  var minute = midnight - 1440
-  while @local(minute) < midnight { minute += tick }
+pub fn WallClock.start_of(self, day: Int) -> Int { @first_reaches(utc("{march(day)} 00:00")) }
+
+fn WallClock.first_reaches(self, local: Int) -> Int {
+  var minute = local - 1440
+  while @local(minute) < local { minute += tick }
   minute
 }
 
 // Returns the character that's drawn under a local time.
-pub fn Sheet.under(self, local: Int) -> u8 {
+fn Sheet.under(self, local: Int) -> u8 {
   from_start = local - @first_hour * 60
   date = time.date(Moment.from_seconds(from_start * 60))
   if not @has_date("{date}") { return '.' }
@@ -195,8 +221,31 @@ pub fn Someone.at(self, minute: Int) -> u8 {
   @sheets.map(sheet => sheet.under(@clock.local(minute))).first_where(mark => mark != '.') else '.'
 }
 
+// Goes through the month, and decides as each shift starts whether the assistant is away for it.
+// That holds for the tick that it ends on too, in case the clock skips the last of what's drawn.
+pub fn Someone.take_leave(edit self) {
+  if @leave.is_empty() { return }
+  var is_away = false, was_on_duty = false
+  for minute in utc("2027-03-01 00:00")..utc("2027-03-25 00:00") by tick {
+    if not was_on_duty {
+      date = "{time.date(Moment.from_seconds(@clock.local(minute) * 60))}"
+      is_away = @leave.any(((first, last)) => march(first) <= date and date <= march(last))
+    }
+
+    if is_away { @away.add(minute) }
+    was_on_duty = @sheets.any(sheet => sheet.doing(minute) != '.')
+  }
+}
+
+// What one of the assistant's drawings has under a local time, if the shifts that they're away for
+// hadn't been drawn.
+pub fn Someone.left_under(self, sheet: Sheet, local: Int) -> u8 {
+  if @away.has(sheet.clock.first_reaches(local)) { '.' } else { sheet.under(local) }
+}
+
 // The different marks that an assistant's drawings have, leaving out time off.
 pub fn Someone.marks(self, minute: Int) -> List<u8> {
+  if @away.has(minute) { return [] }
   drawn = @sheets.map(sheet => sheet.doing(minute))
   "AB~".bytes.filter(mark => drawn.has(mark))
 }
