@@ -69,3 +69,19 @@ code=0
 grep -qx 'Uncovered periods: none' out
 [ "$(grep -c '^  Assistant[0-9]*  *29224h00$' out)" = 200 ]
 [ "$(grep -c '^  Assistant0 .* Client1, break  0h30$' out)" = 522 ]
+
+# Now each assistant also has leave for the first two weeks of every February, and the last has no
+# more shifts after 2027.
+awk '{ print } /^assistant/ {
+  for (year = 2000; year <= 2050; year++) print "leave " year "-02-01 to " year "-02-14"
+  if ($2 == "Assistant199") print "leave 2028-01-01 to 9999-12-31"
+}' seasons > leave
+
+code=0
+"$PROGRAM" leave --clocks clocks --from 2027-01-01 --to 2036-12-31 > out || code=$?
+[ "$code" = 1 ]
+
+# That's 140 shifts of eight hours. The last assistant has 351 shifts, and the end of one from 2026.
+[ "$(grep -c '^  Assistant[0-9]*  *28104h00$' out)" = 199 ]
+grep -q '^  Assistant199  *2814h00$' out
+[ "$(grep -c ' 09:00 to 17:00  8h00    0h00$' out)" = $((52 * 140)) ]
