@@ -2,6 +2,7 @@
 // the program sees only what's left, so even on clocks that never change, those shifts aren't
 // drawn.
 import ./calendar { midnight, minutes_per_day }
+import ./drawing { Drawing }
 import ./minutes { Minutes, Span }
 import ./period { Period }
 import ./roster { Person, Roster }
@@ -40,8 +41,9 @@ const margin = 4 * minutes_per_day
 fn erase_shifts(edit person: Person, window: Span) {
   first_day = person.leave.map(days => days.start).min() else return
   start = duty_began(person, window.start - margin, midnight(first_day - 1))
-  away = away_in(person, Span { start, end: window.end + margin })
-  for edit drawing in person.drawings { drawing.erase(readings_reached(drawing.zone, away)) }
+  span = Span { start, end: window.end + margin }
+  away = away_in(person, span)
+  for edit drawing in person.drawings { erase_reached(edit drawing, away, span) }
 }
 
 // Goes back from `minute` for as long as the person has been on duty, but not past `earliest`.
@@ -90,9 +92,18 @@ fn on_leave_in(person: Person, window: Span) -> Minutes {
   Minutes.of(spans)
 }
 
-// Returns the readings that the clock first gets to, or skips, at one of the minutes in `set`.
-fn readings_reached(zone: Zone, set: Minutes) -> List<Span> {
-  set.runs.filter_map(run => {
-    Span.between(zone.furthest(run.start - 1) + 1, zone.furthest(run.end - 1) + 1)
+// Erases the readings that the drawing's clock first gets to, or skips, at a minute in `away`.
+fn erase_reached(edit drawing: Drawing, away: Minutes, span: Span) {
+  // A person may have a drawing for each week of many years, so don't keep the other weeks' leave.
+  // A strip may run into the next day, and an offset is less than a day.
+  start = if drawing.dates.from is some(from) { midnight(from - 1) } else { span.start }
+  end = if drawing.dates.to is some(to) { midnight(to + 3) } else { span.end }
+  near = Span.between(start, end) else return
+  drawing.erase(readings_reached(drawing.zone, away.touching(near)))
+}
+
+fn readings_reached(zone: Zone, spans: [Span]) -> List<Span> {
+  spans.filter_map(span => {
+    Span.between(zone.furthest(span.start - 1) + 1, zone.furthest(span.end - 1) + 1)
   })
 }
