@@ -62,11 +62,20 @@ pub fn Zone.stretches_over(self, window: Span) -> List<Stretch> {
   first = @stretches[0]
   last = @stretches[@stretches.size - 1]
   var stretches = @stretches_in(window)
+  prove every minute: Int {
+    (window.has(minute) and @has_clock_at(minute))
+      == any stretch in stretches { stretch.span.has(minute) }
+  }
+
+  prove every minute in first.span.start..last.span.end { @has_clock_at(minute) }
+  prove every stretch in stretches { @keeps_to(stretch) } by { keeps_its_offset(self, stretch) }
   if Span.between(window.start, min(window.end, first.span.start)) is some(span) {
+    proof keeps_its_offset(self, Stretch { span, offset: first.offset })
     stretches.push(Stretch { span, offset: first.offset })
   }
 
   if Span.between(max(window.start, last.span.end), window.end) is some(span) {
+    proof keeps_its_offset(self, Stretch { span, offset: last.offset })
     stretches.push(Stretch { span, offset: last.offset })
   }
 
@@ -81,11 +90,26 @@ pub spec fn Zone.keeps_to(self, stretch: Stretch) -> Bool {
   }
 }
 
+proof fn keeps_its_offset(zone: Zone, stretch: Stretch) {
+  require every minute in stretch.span.start..stretch.span.end {
+    zone.ahead_at(minute) == stretch.offset
+  }
+
+  claim zone.keeps_to(stretch)
+
+  furthest_never_falls(zone)
+}
+
 // How far the clock is ahead of UTC. Outside the table, it's taken to be as it is at the nearer
 // end. A report's own minutes are never there, but the start of a shift may be.
 pub spec fn Zone.ahead_at(self, minute: Int) -> Int {
   claim every stretch in @stretches {
     if stretch.span.start <= minute < stretch.span.end { result == stretch.offset }
+  }
+
+  claim if minute < @stretches[0].span.start { result == @stretches[0].offset }
+  claim if minute >= @stretches[@stretches.size - 1].span.end {
+    result == @stretches[@stretches.size - 1].offset
   }
 
   claim -1440 < result < 1440
@@ -123,7 +147,20 @@ pub spec fn Zone.furthest_at(self, minute: Int) -> Int {
     every reading: Int { @has_got_to(reading, minute) == (reading <= result) }
   }
 
+  claim minute - 1440 < result < minute + 1440
+
   furthest_in(@stretches, minute, minute + @ahead_at(minute))
+}
+
+pub proof fn furthest_never_falls(zone: Zone) {
+  claim every earlier: Int, later: Int {
+    if earlier <= later { zone.furthest_at(earlier) <= zone.furthest_at(later) }
+  }
+}
+
+// This is the first minute at which the clock shows `reading` or a later one.
+pub spec fn Zone.gets_to(self, reading: Int, minute: Int) -> Bool {
+  @furthest_at(minute - 1) < reading <= @furthest_at(minute)
 }
 
 // The greatest of `least` and the readings that `stretches` have shown by this minute.
@@ -148,7 +185,18 @@ pub fn Zone.furthest(self, minute: Int) -> Int {
 
   later = @stretches.partition_point(stretch => stretch.span.end <= minute)
   var furthest = minute + @stretches[min(later, @stretches.size - 1)].offset
-  for earlier in @stretches[..later] {
+  spec shown = furthest
+  prove shown == minute + @ahead_at(minute)
+  for done, earlier in @stretches[..later] {
+    invariant furthest >= shown
+    invariant every i in 0..done {
+      furthest >= @stretches[i].span.end - 1 + @stretches[i].offset
+    }
+
+    invariant furthest == shown or any i in 0..done {
+      furthest == @stretches[i].span.end - 1 + @stretches[i].offset
+    }
+
     furthest = max(furthest, earlier.span.end - 1 + earlier.offset)
   }
 
