@@ -130,19 +130,13 @@ fn duty_began(person: Person, minute: Int, earliest: Int) -> Int {
 
   var start = minute
   while start > earliest {
-    invariant stays_on_duty(person, start, minute)
-
     // The steps double, since a shift may go on for years.
     step = max(minute - start, minutes_per_day)
     before = Span { start: max(start - step, earliest), end: start }
     shifts = Timeline(person, before).on_duty()
-    prove shifts.has(start - 1) == is_on_duty(person, start - 1)
     shift = shifts.runs.last() else break
     proof minutes.runs_are_whole(shifts)
-    prove before.has(shift.start) and before.has(shift.end - 1)
     if shift.end < start { break }
-    prove every between in shift.start..start { shifts.has(between) }
-    prove stays_on_duty(person, shift.start, start)
     start = shift.start
   }
 
@@ -163,6 +157,7 @@ fn away_in(person: Person, span: Span) -> Minutes {
     dates.has_any_of(Span { start: shift.start, end: shift.start + 1 })
   })
 
+  // These steps settle the minutes that follow one on duty, and then the others.
   proof minutes.runs_are_whole(shifts)
   prove every shift in shifts.runs { span.has(shift.start) }
   prove every shift in shifts.runs {
@@ -282,7 +277,6 @@ pub proof fn takes_whole_shifts(
       == (has_mark(person, minute, mark) and not is_on_leave(person, start))
   }
 
-  goes_by_its_start(person, start, minute)
   takes_time_away(left, person, window, minute)
 }
 
@@ -322,12 +316,9 @@ proof fn held_mark_is_erased(left: Drawing, person: Person, at: Size, window: Sp
   if drawn.zone.furthest_at(minute - 1) == reading {
     held_mark_is_erased(left, person, at, window, minute - 1)
     if drawn.mark_at(reading) != :off {
-      prove calls_for(drawn, minute - 1, drawn.mark_at(reading))
       prove has_mark(person, minute - 1, drawn.mark_at(reading))
       prove is_away(person, minute) == is_away(person, minute - 1)
     }
-  } else {
-    prove drawn.zone.gets_to(reading, minute)
   }
 }
 

@@ -70,12 +70,10 @@ pub fn Zone.stretches_over(self, window: Span) -> List<Stretch> {
   prove every minute in first.span.start..last.span.end { @has_clock_at(minute) }
   prove every stretch in stretches { @keeps_to(stretch) } by { keeps_its_offset(self, stretch) }
   if Span.between(window.start, min(window.end, first.span.start)) is some(span) {
-    proof keeps_its_offset(self, Stretch { span, offset: first.offset })
     stretches.push(Stretch { span, offset: first.offset })
   }
 
   if Span.between(max(window.start, last.span.end), window.end) is some(span) {
-    proof keeps_its_offset(self, Stretch { span, offset: last.offset })
     stretches.push(Stretch { span, offset: last.offset })
   }
 
