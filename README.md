@@ -97,6 +97,24 @@ own ruler and strips. A person's first drawing may leave the line out.
   changes at 15:00 on 2027-03-14 in Manila, so write `from 2027-03-15`. With `from 2027-03-14`, the
   hours count as drawn for winter, even under `in New_York`, and "due to clocks" will mislead you.
 
+### Leave
+`leave DATE [to DATE]` may be anywhere under an assistant's heading, as often as you like.
+
+    assistant Maria
+    leave 2027-02-08 to 2027-02-19
+    leave 2027-04-09
+            20  22  0   2   4
+    Mon-Fri ....AAAAAAAA
+
+- **The dates** are inclusive, and on the assistant's own clock: their heading's zone, or else the
+  agency's. They may overlap, and may lie outside the clock table.
+- **They work no shift that starts on those dates,** in any drawing, even from a dated strip. The
+  report is as if those shifts and their breaks hadn't been drawn, so they make nothing "due to
+  clocks".
+- **A shift goes or stays whole.** Maria works all of the night that ends on April 9, and none of
+  the one that starts then. Hours that go round the clock for days are one shift, which starts only
+  once.
+
 ## The clock table
 
     dates 2027-01-01 to 2027-12-31
@@ -112,6 +130,12 @@ cover the report, with about two days to spare on each side.
 ## What's proved and what's tested
 Once the files and options have been read, these are proved for all drawings and clocks:
 
+- In the minutes that a report examines, leave takes away the whole of each shift that starts on its
+  dates, on the assistant's own clock, and changes no other work or break. For a shift that starts
+  before the table does, each clock is taken to be as it is at the table's start.
+- What was drawn for those shifts is erased as far as "due to clocks" can look. Nothing else is,
+  except what a clock skips at their edges or in time off during leave. Clients, and assistants with
+  no leave, are left just as they were. The rules below are about the drawings that remain.
 - A minute is found uncovered exactly when the client's clock shows a time that one of their
   drawings needs, and no assistant is working for them. Someone who has a break or another client in
   any of their drawings never is.
@@ -139,7 +163,8 @@ Once the files and options have been read, these are proved for all drawings and
   the first minute that the agency's clock reaches its first date, and ends where the next day's
   report would start.
 - Dates are accepted exactly when the table gives everyone's clock for every minute that's examined
-  and for the start of the `drawn` date, unless the agency's clock skips all of them.
+  and for the start of the `drawn` date, unless the agency's clock skips all of them. After that,
+  leave can only get a report refused if its assistant has a drawing on another clock.
 - If the report is written, the exit code is 1 when its dates have an uncovered minute, a short
   rest or a clash, and otherwise 0. With `--client`, only that client's uncovered minutes count.
 - The symbol for a local view's column is `!` exactly when one of its minutes is uncovered. It's `#`
@@ -150,19 +175,22 @@ The proofs are about runs that finish. They don't rule out a panic, or running o
 
 These are only tested:
 
-- **Reading** the rulers, strips, `hours` lines, clock table and options, and refusing those that
-  can't be placed. There are examples, and a test that checks every minute of a week under made-up
-  rulers. Others check that a client's bar isn't skipped as a comment, and that a zone isn't taken
-  for a name.
+- **Reading** the rulers, strips, `hours` and `leave` lines, clock table and options, and refusing
+  those that can't be placed. There are examples, and a test that checks every minute of a week
+  under made-up rulers. Others check that a client's bar isn't skipped as a comment, and that a zone
+  isn't taken for a name.
+- **Just when leave is refused:** for a shift that goes back to the start of the table, and may have
+  started on leave, if the assistant has a drawing on another clock.
 - **Printing.** That includes whose name and which clock a row has, which dates its lengths are
   counted over, which clock changes are listed, that the clashes which are found get their table,
   which minutes a local view's column stands for, and that `--client` names no other client. A slow
   model writes out the whole report for made-up rosters and clocks, and the command has to match it
   to the character, with and without `--problems` and `--client`. The model works in quarter hours,
-  on reports of up to three days, with up to three drawings for each person.
+  on reports of up to three days, with up to three drawings for each person. Half of its rosters
+  may have leave.
 
 Nothing checks that your clock table is true.
 
 Ten years for 200 assistants and 52 clients takes a few seconds, and about 400 MB, with or
-without a drawing for every season. Drawings whose dates overlap cost more: with 20 each that start
-on different dates and never end, it's about 20 seconds.
+without leave or a drawing for every season. Drawings whose dates overlap cost more: with 20 each
+that start on different dates and never end, it's about 20 seconds.
