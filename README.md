@@ -128,66 +128,77 @@ the old clock as it changes, and the new offset. `dates` says when the table is 
 cover the report, with about two days to spare on each side.
 
 ## What's proved and what's tested
-Once the files and options have been read, these are proved for all drawings and clocks:
+The proofs start once the files and options have been read, and stop before the report is printed.
+They hold for all drawings and clocks, but don't rule out a panic, or running out of memory.
 
-- In the minutes that a report examines, leave takes away the whole of each shift that starts on its
-  dates, on the assistant's own clock, and changes no other work or break. For a shift that starts
-  before the table does, each clock is taken to be as it is at the table's start.
-- What was drawn for those shifts is erased as far as "due to clocks" can look. Nothing else is,
-  except what a clock skips at their edges or in time off during leave. Clients, and assistants with
-  no leave, are left just as they were. The rules below are about the drawings that remain.
+A report *examines* its own dates and a day on each side, or `--rest` before them if that's longer.
+These rules are proved for the minutes that it examines.
+
+**Leave**
+- Leave takes away the whole of each shift that starts on its dates, on the assistant's own clock,
+  and changes no other work or break. So a shift that began earlier is still worked, and so is one
+  that has always gone round the clock.
+- "Due to clocks" leaves out those same shifts, and no others. What's drawn in an hour that a clock
+  skips goes with the shift that it touches, or else by the date on which it's skipped.
+- Clients, and assistants with no leave, are left just as they were.
+
+To date a shift that starts before the clock table does, each clock is taken to be as it is at the
+table's start. The rules below are about the hours that remain after leave.
+
+**Coverage**
 - A minute is found uncovered exactly when the client's clock shows a time that one of their
-  drawings needs, and no assistant is working for them. Someone who has a break or another client in
-  any of their drawings never is.
+  drawings needs, and no assistant is working for them. An assistant doesn't count if any of their
+  drawings has a break or another client at that minute.
 - A client's totals count exactly the minutes that are needed, covered, uncovered, and staffed but
   not needed. Covered and uncovered add up to needed.
-- An uncovered minute is put down to the clocks exactly when some drawing would cover that local
-  time, with no clash, if every clock had stayed as it was on that drawing's date. That's `drawn`,
-  or a later `from`. A `from` whose start is past the end of the table explains no gap.
-- An assistant's worked minutes are exactly the real minutes at which one of their drawings has a
-  client's letter, under the latest time that its clock has reached. Counting them counts each once.
-  That holds through clashes, and through repeated and skipped hours.
+- An uncovered minute is "due to clocks" exactly when some drawing would cover that local time, with
+  no clash, if every clock had stayed as it was on that drawing's date. That date is `drawn` (by
+  default, the report's first date), or a later `from`, as it starts at the agency. A drawing whose
+  `from` is past the end of the table makes nothing due to clocks.
+- A local view's column is `!` exactly when one of its minutes is uncovered. It's `#` when some are
+  needed and all of those are covered, and `+` when some are staffed and none is needed.
+
+**Shifts, rests and clashes**
+- An assistant works exactly the real minutes at which one of their drawings has a client's letter.
+  If its clock goes back, the drawing waits until the clock has caught up. Each minute is counted
+  once, even in a clash or a repeated hour, and a skipped hour isn't counted.
 - An assistant is on duty from when a drawing's clock first reaches a bar's start until it first
-  reaches its end, and is off when all of their drawings are between bars. So a clock that goes back
-  never makes one bar two shifts.
-- Every minute of the report's dates at which an assistant's marks differ is in just one of the
-  clashes that are found, and no other minute of those dates is in any. Each has exactly the marks
-  that are drawn there, and lasts as long as they do. It's followed past the edges as a shift is.
+  reaches its end, and is off when all of their drawings are between bars.
+- A shift has no time off in it, and is never split: not at midnight, nor by a clock that goes back.
+- The short rests that are found are exactly those under `--rest` whose next shift starts in the
+  report's dates.
+- The clashes that are found hold every minute of the report's dates at which an assistant's
+  drawings have different marks, once each, and no other minute of those dates. Each clash has
+  exactly the marks that are drawn there, and lasts as long as they do.
 - The order of a person's drawings never changes what they need, who they're working for, or whether
   they're on duty or in a clash. Someone with one drawing never has a clash.
-- A shift has no time off in it, and is never split while its assistant is on duty, at midnight or
-  anywhere else. It's only followed for a day past the report's edges, or for `--rest` before them
-  if that's longer.
-- The short rests that are found are exactly those that are too short and end in the report's dates.
-- A report is on the whole roster, for the dates and the rest that the options give. It starts at
+
+**Dates and the exit code**
+- The whole roster is checked, for the dates and the rest that the options give. A report starts at
   the first minute that the agency's clock reaches its first date, and ends where the next day's
   report would start.
 - Dates are accepted exactly when the table gives everyone's clock for every minute that's examined
-  and for the start of the `drawn` date, unless the agency's clock skips all of them. After that,
-  leave can only get a report refused if its assistant has a drawing on another clock.
+  and for the start of the `drawn` date, unless the agency's clock skips all of the report's dates.
+  Leave may still get the report refused, but only if its assistant has a drawing on another clock.
 - If the report is written, the exit code is 1 when its dates have an uncovered minute, a short
   rest or a clash, and otherwise 0. With `--client`, only that client's uncovered minutes count.
-- The symbol for a local view's column is `!` exactly when one of its minutes is uncovered. It's `#`
-  when some are needed and all of those are covered, and `+` when some are staffed and none is
-  needed.
-
-The proofs are about runs that finish. They don't rule out a panic, or running out of memory.
 
 These are only tested:
 
-- **Reading** the rulers, strips, `hours` and `leave` lines, clock table and options, and refusing
-  those that can't be placed. There are examples, and a test that checks every minute of a week
-  under made-up rulers. Others check that a client's bar isn't skipped as a comment, and that a zone
-  isn't taken for a name.
-- **Just when leave is refused:** for a shift that goes back to the start of the table, and may have
-  started on leave, if the assistant has a drawing on another clock.
-- **Printing.** That includes whose name and which clock a row has, which dates its lengths are
-  counted over, which clock changes are listed, that the clashes which are found get their table,
-  which minutes a local view's column stands for, and that `--client` names no other client. A slow
-  model writes out the whole report for made-up rosters and clocks, and the command has to match it
-  to the character, with and without `--problems` and `--client`. The model works in quarter hours,
-  on reports of up to three days, with up to three drawings for each person. Half of its rosters
-  may have leave.
+- **Reading** the rulers, strips, `hours` and `leave` lines, clock table and options. That includes
+  which time a mark stands for, whose clock it's on, at which minute a clock changes, and which
+  input is refused. There are examples, and a test that checks every minute of a week under made-up
+  rulers. Others check that a client's bar isn't skipped as a comment, and that a zone of the table
+  isn't taken for part of an assistant's name.
+- **Just when leave gets a report refused.** The assistant has a drawing on another clock, leave as
+  early as the table's start, and one unbroken shift from there into the report or the `--rest`
+  before it.
+- **Printing.** That includes that each gap, short rest, clash and shift that's found gets its row,
+  the names, times and lengths in that row, which clock changes are listed, which minutes a local
+  view's column stands for, and that `--client` names no other client. A slow model writes out the
+  whole report for made-up rosters and clocks, and the command has to match it to the character,
+  with and without `--problems` and `--client`. The model works in quarter hours, on reports of up
+  to three days, with up to three drawings for each person. Half of its rosters may have leave.
 
 Nothing checks that your clock table is true.
 
