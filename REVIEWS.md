@@ -49,3 +49,46 @@ Each of these follows the written rules, but could hurt a user. All were run, an
 Two rules that the owner has settled still mislead as the notes say. Without `drawn`, the week after
 a change has 0h00 due to clocks, even under `hours from 2027-01-04`. And summer hours `from
 2027-03-14` have a gap that was drawn in them put down to the clocks.
+
+## 2027-01-07, at 42334e5
+**No bug was found.** This review looked where the one above didn't.
+
+### What was tried
+- A new model, minute by minute, matched the whole report to the character on 5,393 random rosters,
+  also with `--problems` and `--client`. That includes the list of clock changes and the order of
+  rows. It used 19 real zones from 2009 to 2028, rulers with columns down to a minute, letters
+  outside ASCII, and a file for each person, some with CR LF or a byte-order mark.
+- Both tickets' "same report as today". Of those rosters, 2,693 with no `leave` gave the same report
+  as a build of 83abbe5, and 1,307 with no `hours` either gave the same as one of d3ff640.
+- 126 control, invisible and space characters, each in six places. None could move a mark. NOTES.md
+  says that every other line break is refused, but one that's alone on a line is skipped, and so is
+  a form feed or an extra CR at a line's end. That hides nothing.
+- Misspelled days and rulers, odd file names, a slow pipe in and out, and a full or closed output.
+- Other large shapes: 5,000 assistants with 400 clients and 600 zones, a report of a century, a table
+  up to 9999, a `--rest` of five years, 1,825 `leave` lines each, and a year of constant clashes.
+  That last was the worst, at 8 seconds and 1.3 GB.
+
+### For the owner to decide
+None of these breaks a written rule, but each can exit with 0 when a client has nobody. All were run,
+and the worst is first. Acme needs Mon-Fri 09:00 to 13:00 in New York, which Jo works, and the report
+is `--from 2027-02-08` unless it says otherwise.
+
+1. **New hours don't end the old ones.** Jo goes down to Mondays, so she gets a second drawing,
+   `hours from 2027-02-01`, with only a Mon strip. The first has no `to`, so she still covers all
+   five days, and the same letter makes no clash. With `hours to 2027-01-31` on the first, 16 hours
+   are uncovered. Should the report say when an earlier drawing is still running?
+2. **Commenting out a heading gives its drawings to the person above.** With `# assistant Jo` over
+   her `hours from 2027-01-01`, Al is shown working her five nights. It's only refused if her first
+   drawing has no `hours` line.
+3. **A client who needs nothing gets no warning.** That happens when their only drawing has run out,
+   as with `hours to 2026-12-31`, or when their only bar has lost its day and is at the margin, where
+   `########` is a comment. `--problems` doesn't mention them.
+4. **Names that look the same can be two people.** `D'Souza` and `D’Souza`, or `Jo` with and without
+   a pasted zero-width space, cover two clients at once with no clash.
+5. **A repeated option silently takes its last value.** `--client B --client A` checks only A, though
+   B has nobody. With `--clocks` twice the first table is ignored, so if the second lacks New York's
+   changes, the gaps from March 15 vanish.
+
+One more case only misleads. A dated strip is judged on `drawn`'s clocks, whatever its date. With
+`drawn 2027-01-04`, Jo's strip for 2027-06-08 from 22:00 has the hour before it put down to the
+clocks, even if she was meant to start late that day.
