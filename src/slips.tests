@@ -1,0 +1,60 @@
+// Whole runs of the command on slips that would hide a problem. The owner gave these cases.
+import server/scenarios { CommandResult, run_command }
+import ./main
+import ./samples { clocks_text }
+
+fn expect_run(clocks: Str, roster: Str, options: Str, expected: CommandResult) {
+  files: List<(Str, [u8])> = [("clocks", clocks.bytes), ("roster", roster.bytes)]
+  scenarios.run(main.main, autostart: false, files: files, () => {
+    expect run_command("roster --clocks clocks --from 2027-02-08 {options}") == expected
+  })
+}
+
+fn refused(message: Str) -> CommandResult {
+  CommandResult { exit_code: 2, stderr: "strips: {message}\n" }
+}
+
+// The first is 09:00 to 13:00 in New York, and in winter the second is those hours in Manila.
+const mornings = "        8   10  12  14\nMon-Fri ..########"
+const nights = "        20  22  0   2   4\nMon-Fri ....AAAAAAAA"
+
+const acme = "agency Manila\nclient A Acme in New_York\n{mornings}"
+
+test "a note can't move a client to another clock" with scenarios {
+  roster = """
+    agency Manila
+    client A Acme in New_York  # head office in London
+    {mornings}
+    assistant Jo
+            16  18  20  22
+    Mon-Fri ..AAAAAAAA
+    """
+  expect_run(
+    clocks_text,
+    roster,
+    "--problems",
+    refused("roster:2: this name has a note in it: give the note a line of its own"),
+  )
+}
+
+test "a note on an assistant isn't printed in a client's view" with scenarios {
+  roster = "{acme}\nassistant Maria  # also does Bright Legal\n{nights}"
+  expect_run(
+    clocks_text,
+    roster,
+    "--client A",
+    refused("roster:5: this name has a note in it: give the note a line of its own"),
+  )
+}
+
+test "leave on a heading isn't taken for a name" with scenarios {
+  roster = "{acme}\nassistant Maria leave 2027-02-08 to 2027-02-12\n{nights}"
+  expect_run(
+    clocks_text,
+    roster,
+    "--problems",
+    refused(
+      "roster:5: this name has a date in it: give `leave`, `hours` or a note a line of its own"
+    ),
+  )
+}
