@@ -144,6 +144,46 @@ test "an assistant whose heading names a zone is on that clock, or is refused" {
   expect roster.assistants[0].zone.name == zone
 }
 
+// Each of these is one word of a heading.
+table Word        | text: Str               | fits_a_name: Bool {
+  plain           | "Luz"                   | true
+  keyword         | "leave"                 | true
+  number          | "#2"                    | true
+  wide_number     | "#２nd"                 | true
+  sharp           | "C#"                    | true
+  inner_hash      | "a#b"                   | true
+  month           | "2027-02"               | true
+  short_year      | "027-02-08"             | true
+  short_month     | "2027-2-08"             | true
+  short_day       | "2027-02-8"             | true
+  slashes         | "2027/02/08"            | true
+  lone_hash       | "#"                     | false
+  note            | "#note"                 | false
+  two_hashes      | "##2"                   | false
+  date            | "2027-02-08"            | false
+  impossible_date | "9999-99-99"            | false
+  joined_date     | "(é12027-02-089)"       | false
+  pasted_date     | "２０２７–02\u{2011}08" | false
+}
+
+test "a name is kept as written, unless it has a note or a date anywhere in it" (
+  before: List<Word>,
+  last: Word,
+) {
+  words = before.first_items(3) + [last]
+  name = words.map(word => word.text).join(" ")
+  (start, end) = each(("client B", " in London"), ("assistant", " in London"), ("assistant", ""))
+  heading = "{start} {name}{end}".replace(" ", each(" ", "\t", "\u{a0}"))
+  acme = "agency Manila\nclient A Acme in London\n    9 10"
+  roster = parse_texts([acme, "{heading}\n    9 10"]) catch e {
+    expect e.message.starts_with("f:1: ") and not words.all(word => word.fits_a_name)
+    return
+  }
+
+  expect words.all(word => word.fits_a_name)
+  expect (roster.assistants.first() else roster.clients[1].person).name == name
+}
+
 test "each `hours` line starts a drawing, which is on the person's clock unless it names one" {
   first_line = each("", "hours")
   drawings = "{first_line}\n    9 10\nhours in New_York\n    9 10\nMon A\nhours\n    1 2\nMon A"
