@@ -89,6 +89,8 @@ The ticket for leave doesn't settle these, so they were decided without the owne
   text's direction is refused, even in a comment.
 - A client's letter is any letter that's one column wide, and `A` isn't `a`. Two assistants can't
   have the same name, whatever its case.
+- In a name, a digit of any script counts as a digit. A date's shape is four, two and two digits
+  with any kind of dash between, even inside a word, and whether or not there's such a date.
 - An assistant whose name has the word `in` needs a zone, so that `Jo in New York` is refused and
   isn't taken for a name. So does one with another zone of the table after its first word, as in
   `Jo (London)`. If the table has Santiago, write `assistant Jose Santiago in Manila`.

@@ -64,6 +64,12 @@ It can be one file or several, in any order. A line that starts with `#` is a co
   gap would be covered if no clock had changed from that date. Without this line, it's the report's
   first date.
 
+### Names
+- **A note needs a line of its own.** A client's or an assistant's name is refused if it has a word
+  that starts with `#`, unless a digit comes next, or anything shaped like 2027-02-08. `Store #2`
+  and `C# Shop` are names. Any other note on a heading is part of the name, and is printed with it,
+  as in `assistant Maria (part time)`.
+
 ### Several drawings
 Under a client or an assistant, `hours [from DATE] [to DATE] [in ZONE]` starts a drawing with its
 own ruler and strips. A person's first drawing may leave the line out.

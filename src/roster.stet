@@ -112,6 +112,41 @@ fn name_and_zone(words: [Str]) -> (Text, Str?) {
   (words.join(" "), none)
 }
 
+// Otherwise a note would be printed with the name, its last word could be taken for the zone, and
+// leave that's written on the heading wouldn't be taken.
+fn refuse_notes(name: Str, heading: Line) {
+  if unicode.words(name).any(word => starts_a_note(word)) {
+    fail heading.mistake("this name has a note in it: give the note a line of its own")
+  }
+
+  if has_date(name) {
+    fail heading.mistake(
+      "this name has a date in it: give `leave`, `hours` or a note a line of its own"
+    )
+  }
+}
+
+// `#2` is a number.
+fn starts_a_note(word: Str) -> Bool {
+  rest = word.strip_prefix("#") else return false
+  not (rest.chars.first() is some(c) and unicode.is_digit(c))
+}
+
+// Only the shape counts, so a mistyped date such as 2027-02-30 does too.
+fn has_date(name: Str) -> Bool {
+  shape = name.chars.map(c => {
+    if unicode.is_digit(c) {
+      "0"
+    } else if unicode.category(c) is :dash_punctuation {
+      "-"
+    } else {
+      " "
+    }
+  })
+
+  shape.join("").contains("0000-00-00")
+}
+
 const client_hint = "expected `client LETTER NAME in ZONE`"
 
 fn parse_clients(sections: [Section], clocks: ClockTable) -> List<Client> {
@@ -123,6 +158,7 @@ fn parse_clients(sections: [Section], clocks: ClockTable) -> List<Client> {
     letter = parse_letter(words) else fail heading.mistake(client_hint)
     (name, some(zone_name)) = name_and_zone(words[2..]) else fail heading.mistake(client_hint)
     if name.is_empty() { fail heading.mistake(client_hint) }
+    refuse_notes(name, heading)
     if clients.first_where(client => client.letter == letter) is some(owner) {
       fail heading.mistake("{letter} is already the letter for {owner.person.name}")
     }
@@ -176,6 +212,8 @@ fn parse_assistants(
         "this name has a zone in it: end the line with `in {named}` or `in {agency_zone.name}`"
       )
     }
+
+    refuse_notes(name, heading)
 
     // Under two headings, one person's clashes and short rests would be missed.
     if not names.add(unicode.name_key(name)) { fail heading.mistake("{name} is drawn twice") }
