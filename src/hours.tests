@@ -286,6 +286,7 @@ const days_off = """
   Mon-Fri    ..######
 
   assistant Bea
+  hours to 2099-12-31
              8   10  12  14  16
   Mon-Fri    ..AAAAAA
   2027-06-03
@@ -313,6 +314,14 @@ test "a dated strip replaces its weekday in its own drawing only" with scenarios
       Rests under 11h00: none
 
       """,
+  })
+}
+
+test "the same drawings are refused if the first has no `to`" with scenarios {
+  unended = days_off.replace("hours to 2099-12-31\n", "")
+  expect_run(unended, "--from 2027-06-01 --to 2027-06-04 --problems", CommandResult {
+    exit_code: 2,
+    stderr: "strips: roster:16: the earlier drawing under line 12 also has A, and never ends: give that one a `to`, which can be a far one such as 2099-12-31 if it's meant to go on\n",
   })
 }
 

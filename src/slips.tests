@@ -58,3 +58,21 @@ test "leave on a heading isn't taken for a name" with scenarios {
     ),
   )
 }
+
+test "old hours that were never ended don't go on covering the client" with scenarios {
+  jo = """
+    assistant Jo
+    {nights}
+    hours from 2027-02-01
+            20  22  0   2   4
+    Mon     ....AAAAAAAA
+    """
+  expect_run(
+    clocks_text,
+    "{acme}\n{jo}",
+    "--problems",
+    refused(
+      "roster:8: the earlier drawing under line 5 also has A, and never ends: give that one a `to`, which can be a far one such as 2099-12-31 if it's meant to go on"
+    ),
+  )
+}
