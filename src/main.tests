@@ -2,7 +2,7 @@
 import server/scenarios { CommandResult, run_command, write_file }
 import ./model { Hours, Model }
 import ./samples { clocks_text }
-import ./worlds { march, random_world }
+import ./worlds { far_end, march, random_world }
 
 // Runs the command with a roster for an agency in Manila.
 fn with_roster(text: Str, scene: fn()) {
@@ -290,6 +290,13 @@ test "each option prints what the model does, and exits as it should" (seed: u64
     expect strips("{options} --problems") == printed(slow.problems(), slow.has_problems())
     expect strips("{options} --client A") == printed(slow.for_client(0), slow.has_gaps(0))
     expect strips("{options} --client B") == printed(slow.for_client(1), slow.has_gaps(1))
+
+    if roster_text.contains(far_end) {
+      write_file("roster", roster_text.replace(far_end, ""))
+      unended = strips(options)
+      expect unended.exit_code == 2 and unended.stdout == ""
+      expect unended.stderr.contains("never ends")
+    }
   })
 }
 

@@ -25,6 +25,10 @@ type Keyword = agency | drawn | client | assistant
 data Section { keyword: Keyword, heading: Line, body: List<Line>, leave: List<Line> }
 
 pub fn parse(files: [File], clocks: ClockTable) -> Roster {
+  claim if succeeds {
+    every assistant in result.assistants { drawing.none_lingers(assistant.drawings) }
+  }
+
   sections = files.flat_map(file => split_into_sections(file))
   agency = only_line(sections, :agency)
     else fail Mistake { message: "the roster needs a line such as `agency Manila`" }

@@ -251,6 +251,61 @@ test "a dated strip has to be in its drawing's dates" {
   expect refusal_of_more("{drawing}\n{date}") == "f:6: {date} is outside this drawing's dates"
 }
 
+// A drawing of three lines, with dates in March. The report's dates and the clocks play no part.
+data Sketch { from: Day?, has_to: Bool, is_dated: Bool, is_in_london: Bool, marks: Marks }
+type Day = Int where 1 <= it <= 3
+
+table Marks | text: Str {
+  off       | ".."
+  a         | "A~"
+  b         | "~B"
+  both      | "BA"
+  small_a   | ".a"
+  rest      | "~~"
+}
+
+fn Sketch.text(self) -> Text {
+  var text = "hours"
+  if @from is some(day) { text.add(" from 2027-03-0{day}") }
+  if @has_to { text.add(" to 2027-03-09") }
+  if @is_in_london { text.add(" in London") }
+  "{text}\n           9 10\n{if @is_dated { "2027-03-05" } else { "Mon       " }} {@marks.text}"
+}
+
+fn Sketch.may_replace(self, other: Sketch) -> Bool {
+  not @has_to
+    and not other.has_to
+    and (other.from else 0) < (@from else 0)
+    and "ABa".bytes.any(letter => @marks.text.has(letter) and other.marks.text.has(letter))
+}
+
+test "drawings are refused exactly when one may replace another, at the first that may" (
+  sketches: List<Sketch>,
+  last: Sketch,
+) {
+  drawn = sketches.first_items(each(1, 2, 5)) + [last]
+  clients = ["A", "B", "a"].map(letter => "client {letter} Co in London\n    9 10").join("\n")
+  jo = "assistant Jo\n{drawn.map(sketch => sketch.text()).join("\n")}"
+  message = refusal("{jo}\nagency Manila\n{clients}")
+  if drawn.find_where(sketch => drawn.any(other => sketch.may_replace(other))) is some(at) {
+    expect message.starts_with("f:{2 + 3 * at}: the earlier drawing under line ")
+  } else {
+    expect message == "accepted"
+  }
+}
+
+test "the later drawing is refused even if it's written first, and the earlier one is named" {
+  jo =
+    "assistant Jo\nhours from 2027-03-02\n    9 10\nMon A\nhours from 2027-03-01\n    9 10\nTue A"
+  expect refusal_of_more(jo).starts_with("f:5: the earlier drawing under line 8 also has A")
+}
+
+test "drawings with no end add up if they're a client's, or two assistants'" {
+  (first, second) = ("    9 10\nMon A", "hours from 2027-03-01\n    9 10\nMon A")
+  expect refusal_of_more("Mon A\n{second}") == "accepted"
+  expect refusal_of_more("assistant Jo\n{first}\nassistant Al\n{second}") == "accepted"
+}
+
 fn jo_with(lines: [Str]) -> Person {
   roster_of("client A Acme in London\n    9 10\nassistant Jo\n{lines.join("\n")}").assistants[0]
 }

@@ -150,12 +150,29 @@ pub fn World.table_text(self) -> Text {
   text
 }
 
+// Both have no `to`, this one starts first, and they have a client in common.
+fn Sheet.needs_a_to(self, other: Sheet) -> Bool {
+  @to is none
+    and other.to is none
+    and (@from else 0) < (other.from else 0)
+    and "AB".bytes.any(
+      letter => [self, other].all(sheet => sheet.strips.any((_, strip) => strip.has(letter)))
+    )
+}
+
+// This is written where an assistant's drawing needs a `to`. The model takes it to mean no end.
+pub const far_end = " to 2099-12-31"
+
 fn Someone.text(self, heading: Str) -> Text {
   var text = "{heading} {@name} in {@clock.name}\n"
   for at, sheet in @sheets {
     var line = "hours"
     if sheet.from is some(day) { line.add(" from {march(day)}") }
     if sheet.to is some(day) { line.add(" to {march(day)}") }
+    if heading == "assistant" and @sheets.any(other => sheet.needs_a_to(other)) {
+      line.add(far_end)
+    }
+
     if sheet.clock != @clock { line.add(" in {sheet.clock.name}") }
     if at > 0 or line != "hours" { text.add("{line}\n") }
     text.add(sheet.text())
