@@ -41,6 +41,8 @@ The ticket for leave doesn't settle these, so they were decided without the owne
   They may lie outside the clock table. A dated strip replaces its weekday in its own drawing only.
 - A client needs a minute if any of their drawings does. For an assistant, time off gives way to any
   mark, and the same mark counts once. Shifts and rests are the person's.
+- If several of an assistant's drawings are refused because an earlier one has no `to`, the message
+  points at the first of them in the file. A shared `~` isn't a shared letter.
 - A minute at which an assistant's drawings have different marks is a clash. They cover and staff
   nobody, and no local view names them. They're on duty, and it's one worked minute.
 - A clash in the report's dates gives exit code 1, and a `Clashes` table after the rests, which is

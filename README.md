@@ -95,6 +95,12 @@ own ruler and strips. A person's first drawing may leave the line out.
 - **`in`** puts an assistant's drawing on another clock. A client's are all on their own.
 - **Drawings add up.** A client needs a minute if any of theirs does. For an assistant, time off
   gives way to any mark, and the same mark counts once.
+- **Old hours need a `to`.** Two of an assistant's drawings are refused if neither has a `to`, they
+  start on different dates, and both have the same client's letter in some strip. No `from` counts
+  as the earliest date. Their clocks and the report's dates don't matter. Give the earlier one a
+  `to`, or a far one, as in `hours to 2099-12-31`, if it's meant to go on.
+- **New hours never end the old ones.** A new drawing with a `to` still adds to the old hours, and so
+  does one for other clients. A client's drawings always add up.
 - **A clash** is a minute at which an assistant's drawings have different marks. It counts as
   worked, but covers nobody. If the report's dates have any, a `Clashes` table follows the rests.
 - **A `from` that's later than `drawn`** stands in for it, for that drawing, since summer hours are
@@ -134,8 +140,12 @@ the old clock as it changes, and the new offset. `dates` says when the table is 
 cover the report, with about two days to spare on each side.
 
 ## What's proved and what's tested
-The proofs start once the files and options have been read, and stop before the report is printed.
-They hold for all drawings and clocks, but don't rule out a panic, or running out of memory.
+The proofs hold for all drawings and clocks, but don't rule out a panic, or running out of memory.
+
+One rule about reading is proved. No roster is accepted in which two of an assistant's drawings have
+no `to`, start on different dates and share a client's letter, and the check for that objects to no
+other pair. Which line it points at is only tested. The other proofs start once the files and
+options have been read, and stop before the report is printed.
 
 A report *examines* its own dates and a day on each side, or `--rest` before them if that's longer.
 These rules are proved for the minutes that it examines.

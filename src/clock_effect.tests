@@ -53,9 +53,12 @@ test "a drawing's `from` is the clocks as that date starts at the agency" {
   expect new_gaps_of("drawn 2027-01-04", hours, "2027-11-01", "2027-11-01") == []
 }
 
+// Maria keeps these hours from 17:00 in Manila, beside any that start later.
+fn lasting_hours(strip: Str) -> Text { "\nhours to 9999-12-31\n    17  21\nMon {strip}" }
+
 test "a drawing's `from` stands in for that drawing alone" {
   // The first drawing has 09:00 in winter, and the second leaves it out in summer.
-  hours = "A\nhours from 2027-03-29\n    16  20\nMon ..AA"
+  hours = lasting_hours("A") + "\nhours from 2027-03-29\n    16  20\nMon ..AA"
   expect new_gaps_of("drawn 2027-01-04", hours, "2027-06-07", "2027-06-07")
     == ["06-07 08:00 to 06-07 09:00"]
 
@@ -66,6 +69,7 @@ test "a drawing's `from` stands in for that drawing alone" {
 
 test "a drawing may start after the clock table ends" {
   from = each("2027-12-31", "2028-01-01", "2028-01-02", "9999-12-31")
-  hours = "AAAA\nhours from {from} in {each("Lord_Howe", "New_York")}\n    0 1\nMon A"
+  hours =
+    lasting_hours("AAAA") + "\nhours from {from} in {each("Lord_Howe", "New_York")}\n    0 1\nMon A"
   expect new_gaps_of("drawn 2027-06-01", hours, "2027-12-27", "2027-12-29") == []
 }

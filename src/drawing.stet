@@ -52,30 +52,6 @@ spec fn Drawing.strip_mark_at(self, reading: Int) -> Mark {
   strip.get(column) else :off
 }
 
-pub spec fn Drawing.has_letter(self, letter: Char) -> Bool {
-  (any _, strip in @weekly { strip.has(:client(letter)) })
-    or any _, strip in @dated { strip.has(:client(letter)) }
-}
-
-// Neither drawing ends, this one starts first, and both have the letter. So there's no telling
-// whether `later` replaces these hours or adds to them.
-pub spec fn Drawing.lingers_under(self, later: Drawing, letter: Char) -> Bool {
-  @dates.to is none
-    and later.dates.to is none
-    and later.dates.from is some(second)
-    and not (@dates.from is some(first) and first >= second)
-    and @has_letter(letter)
-    and later.has_letter(letter)
-}
-
-pub spec fn none_lingers(drawings: [Drawing]) -> Bool {
-  every earlier in drawings {
-    every later in drawings {
-      every letter: Char { not earlier.lingers_under(later, letter) }
-    }
-  }
-}
-
 pub fn Drawing.erase(edit self, readings: [Span]) { @erased = Minutes.of(@erased.runs + readings) }
 
 // A mark, and for how many minutes it goes on.

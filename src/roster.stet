@@ -3,6 +3,7 @@ import unicode
 import ./calendar
 import ./clock_table { ClockTable }
 import ./drawing { Dates, Drawing, Legend, Mark }
+import ./lingering { none_lingers }
 import ./minutes { Span }
 import ./ruler
 import ./source { File, Line, Mistake }
@@ -26,7 +27,7 @@ data Section { keyword: Keyword, heading: Line, body: List<Line>, leave: List<Li
 
 pub fn parse(files: [File], clocks: ClockTable) -> Roster {
   claim if succeeds {
-    every assistant in result.assistants { drawing.none_lingers(assistant.drawings) }
+    every assistant in result.assistants { none_lingers(assistant.drawings) }
   }
 
   sections = files.flat_map(file => split_into_sections(file))
@@ -193,6 +194,10 @@ fn parse_assistants(
   agency_zone: Zone,
   clients: [Client],
 ) -> List<Person> {
+  claim if succeeds {
+    every assistant in result { none_lingers(assistant.drawings) }
+  }
+
   var marks = Map.of(clients, client => (client.letter, Mark.client(client.letter)))
   marks['~'] = :on_break
   legend = Legend { marks, hint: "isn't a client's letter, ~ or a dot" }
@@ -247,6 +252,9 @@ fn parse_leave(line: Line) -> Span {
 
 fn is_hours_line(line: Line) -> Bool { line.words() is ["hours", ..] }
 
+const end_hint =
+  "give that one a `to`, which can be a far one such as 2099-12-31 if it's meant to go on"
+
 // Each `hours` line starts a drawing, and the first drawing may do without one.
 fn parse_drawings(
   person: Section,
@@ -254,10 +262,13 @@ fn parse_drawings(
   zone: Zone,
   clocks: ClockTable,
 ) -> List<Drawing> {
-  var drawings = List<Drawing>(), rest = person.body[..]
+  claim if succeeds and person.keyword == :assistant { none_lingers(result) }
+
+  var drawings = List<Drawing>(), headings = List<Line>(), rest = person.body[..]
   if not (rest.first() is some(line) and is_hours_line(line)) {
     lines = until_hours_line(rest)
     drawings.push(drawing.parse(person.heading, lines, legend, zone, Dates {}))
+    headings.push(person.heading)
     rest = rest[lines.size..]
   }
 
@@ -278,7 +289,15 @@ fn parse_drawings(
     }
 
     drawings.push(drawing.parse(heading, lines, legend, clock, hours.dates))
+    headings.push(heading)
     rest = rest[1 + lines.size..]
+  }
+
+  if person.keyword == :assistant and lingering.find(drawings) is some(found) {
+    earlier = "the earlier drawing under line {headings[found.earlier].number}"
+    fail headings[found.later].mistake(
+      "{earlier} also has {found.letter}, and never ends: {end_hint}"
+    )
   }
 
   drawings
