@@ -183,6 +183,13 @@ test "--problems stops after the rests" with scenarios {
   })
 }
 
+test "--problems takes no value, so it may be repeated" with scenarios {
+  with_roster(night_shift, () => {
+    expect strips("--problems --from 2027-03-15 --problems")
+      == strips("--from 2027-03-15 --problems")
+  })
+}
+
 test "--client shows nothing of any other client" with scenarios {
   with_roster("{night_shift}\nclient B Bright in London\n    9   13\nMon ####", () => {
     acme = strips("--from 2027-03-01 --client A")

@@ -76,3 +76,28 @@ test "old hours that were never ended don't go on covering the client" with scen
     ),
   )
 }
+
+const bright = "client B Bright Legal in New_York\n{mornings}"
+
+test "a second --client doesn't hide the first one's gaps" with scenarios {
+  roster = "{acme}\n{bright}\nassistant Jo\n{nights}"
+  expect_run(
+    clocks_text,
+    roster,
+    "--client B --client A",
+    refused("--client was given twice (see --help)"),
+  )
+}
+
+test "no option takes two values, even if they're the same" with scenarios {
+  (option, value) = each(
+    ("--clocks", "clocks"),
+    ("--from", "2027-02-08"),
+    ("--to", "2027-02-09"),
+    ("--rest", "11h"),
+    ("--client", "A"),
+  )
+
+  options = "--to 2027-02-09 --rest=11h --client A {option}{each(" ", "=")}{value}"
+  expect_run(clocks_text, acme, options, refused("{option} was given twice (see --help)"))
+}
