@@ -33,6 +33,8 @@ clock.
 | `--problems` | Print only the clock changes, uncovered periods, short rests and clashes. |
 | `--client A` | Print only that client's local view, which names no other client. |
 
+An option that takes a value is refused if it's given twice, even with the same value.
+
 It exits with 0 if all is well, 1 for an uncovered period, a short rest or a clash, and 2 if the
 input can't be used.
 

@@ -147,7 +147,7 @@ fn main() -> u8 {
 
   claim result == 2 or examine never failed Mistake
 
-  options = cli.read<Options>("strips") catch e { return cli.report(e) }
+  options = cli.read<Options>("strips", reject_repeats: true) catch e { return cli.report(e) }
   output = examine(options) catch mistake {
     return io.report(2, "strips: {system.unquoted_line(mistake.message)}")
   }
