@@ -101,3 +101,30 @@ test "no option takes two values, even if they're the same" with scenarios {
   options = "--to 2027-02-09 --rest=11h --client A {option}{each(" ", "=")}{value}"
   expect_run(clocks_text, acme, options, refused("{option} was given twice (see --help)"))
 }
+
+const regions = clocks_text
+  .replace("Manila", "Asia/Manila")
+  .replace("New_York", "America/New_York")
+  .replace("London", "Europe/London")
+
+test "a zone in a name is noticed without its region" with scenarios {
+  client = "agency Asia/Manila\nclient A Acme in America/New_York\n{mornings}"
+  roster = "{client}\nassistant Jo {each("(London)", "In London")}\n{nights}"
+  expect_run(
+    regions,
+    roster,
+    "--problems",
+    refused(
+      "roster:5: this name has a zone in it: end the line with `in Europe/London` or `in Asia/Manila`"
+    ),
+  )
+}
+
+test "a place after `In` isn't taken for a name, even if the table lacks it" with scenarios {
+  expect_run(
+    clocks_text,
+    "{acme}\nassistant Jo In Paris\n{nights}",
+    "--problems",
+    refused("roster:5: this name has the word `in`: end the line with a zone, such as `in Manila`"),
+  )
+}
