@@ -144,6 +144,41 @@ test "an assistant whose heading names a zone is on that clock, or is refused" {
   expect roster.assistants[0].zone.name == zone
 }
 
+test "a place in a name needs a zone, however the table spells it" {
+  region = each("", "America/", "America/Argentina/")
+  (home, away) = ("Asia/Manila", "{region}Buenos_Aires")
+  clocks = clock_table.parse(
+    file("dates 2027-01-01 to 2027-12-31\nzone {home} +08:00\nzone {away} -03:00")
+  )
+  (name, needs_zone) = each(
+    ("Jo (Buenos Aires)", true),
+    ("Jo, BUENOS-AIRES time", true),
+    ("Jo {away}", true),
+    ("Jo In Cebu", true),
+    ("Jo iN Manila", true),
+    ("IN Ho", true),
+    ("Jo In", true),
+    ("Jo (Manila)", false),
+    ("Jo (Cebu)", false),
+    ("Jo America", false),
+    ("Jo Argentina", false),
+    ("Jo Aires", false),
+    ("Buenos Aires Jo", false),
+    ("Jae-In Inez", false),
+  )
+
+  zone = each("", home, away)
+  heading = if zone == "" { "assistant {name}" } else { "assistant {name} in {zone}" }
+  text = "{heading}\n    9 10\nagency {home}\nclient A Acme In Buenos Aires in {home}\n    9 10"
+  jo = parse([file(text)], clocks).assistants[0] catch e {
+    expect needs_zone and zone == "" and e.message.starts_with("f:1: ")
+    return
+  }
+
+  expect not (needs_zone and zone == "")
+  expect jo.name == name and jo.zone.name == if zone == "" { home } else { zone }
+}
+
 // Each of these is one word of a heading.
 table Word        | text: Str               | fits_a_name: Bool {
   plain           | "Luz"                   | true
