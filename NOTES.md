@@ -93,7 +93,7 @@ The ticket for leave doesn't settle these, so they were decided without the owne
   have the same name, whatever its case.
 - In a name, a digit of any script counts as a digit. A date's shape is four, two and two digits
   with any kind of dash between, even inside a word, and whether or not there's such a date.
-- An assistant whose name has the word `in` needs a zone, so that `Jo in New York` is refused and
-  isn't taken for a name. So does one with another zone of the table after its first word, as in
-  `Jo (London)`. If the table has Santiago, write `assistant Jose Santiago in Manila`.
+- A zone is noticed in an assistant's name whatever its case and punctuation, as in `Jo, new york`.
+  If the table has Santiago or America/Santiago, write `assistant Jose Santiago in Manila`. The word
+  `in` only counts between spaces, so `Jae-in` is a name.
 - The exit code is 3 if the output couldn't be written.

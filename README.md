@@ -71,6 +71,11 @@ It can be one file or several, in any order. A line that starts with `#` is a co
   that starts with `#`, unless a digit comes next, or anything shaped like 2027-02-08. `Store #2`
   and `C# Shop` are names. Any other note on a heading is part of the name, and is printed with it,
   as in `assistant Maria (part time)`.
+- **A zone goes at the end, as `in ZONE`.** Without that, an assistant's name is refused if it has
+  the word `in`, whatever its case, or has a zone other than the agency's after its first word. The
+  part after a zone's last `/` counts too, so `Jo (London)` is refused if the table has
+  Europe/London. To keep such a name, end the line with a zone: `assistant Kim In Ho in Manila`.
+  A place that isn't in the table is only a name, so `Jo (Paris)` is on the agency's clock.
 
 ### Several drawings
 Under a client or an assistant, `hours [from DATE] [to DATE] [in ZONE]` starts a drawing with its

@@ -210,18 +210,7 @@ fn parse_assistants(
     (name, zone_name) = name_and_zone(words[1..])
     if name.is_empty() { fail heading.mistake("expected `assistant NAME`") }
 
-    // Otherwise `Jo in New York` would be a name, and Jo's hours would be put on the agency's
-    // clock.
-    if zone_name is none and words.has("in") {
-      fail heading.mistake("expected `assistant NAME in ZONE`, where the zone is one word")
-    }
-
-    if zone_name is none and other_zone_in(name, clocks, agency_zone) is some(named) {
-      fail heading.mistake(
-        "this name has a zone in it: end the line with `in {named}` or `in {agency_zone.name}`"
-      )
-    }
-
+    if zone_name is none { refuse_zones(name, heading, clocks, agency_zone) }
     refuse_notes(name, heading)
 
     // Under two headings, one person's clashes and short rests would be missed.
@@ -329,12 +318,36 @@ fn parse_hours(line: Line) -> Hours? {
   if rest.is_empty() { hours } else { none }
 }
 
+// Otherwise `Jo in New York` would be a name, and Jo's hours would be put on the agency's clock.
+fn refuse_zones(name: Str, heading: Line, clocks: ClockTable, agency_zone: Zone) {
+  words = unicode.words(name)
+  if words.has("in") {
+    fail heading.mistake("expected `assistant NAME in ZONE`, where the zone is one word")
+  }
+
+  if other_zone_in(name, clocks, agency_zone) is some(named) {
+    fail heading.mistake(
+      "this name has a zone in it: end the line with `in {named}` or `in {agency_zone.name}`"
+    )
+  }
+
+  if words.any(word => word.equals_no_case_ascii("in")) {
+    fail heading.mistake(
+      "this name has the word `in`: end the line with a zone, such as `in {agency_zone.name}`"
+    )
+  }
+}
+
 // Finds a zone other than the agency's that comes after the name's first word, however it's
-// spelled, as in `Jo (new york)`.
+// spelled, as in `Jo (new york)` for America/New_York.
 fn other_zone_in(name: Str, clocks: ClockTable, agency_zone: Zone) -> Text? {
   words = "{plain_words(name)} "
   for known, _ in clocks.zones {
-    if known != agency_zone.name and words.contains(" {plain_words(known)} ") { return known }
+    if known == agency_zone.name { continue }
+    if words.contains(" {plain_words(known)} ") { return known }
+    if known.cut_last('/') is (_, some(place)) and words.contains(" {plain_words(place)} ") {
+      return known
+    }
   }
 
   none

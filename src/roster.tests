@@ -101,8 +101,9 @@ test "every # that's drawn under a client's ruler is needed, or the roster is re
 test "an assistant's zone is never taken for part of their name" {
   expect refusal_of_more("assistant Jo in{each("", " New York", " London # part time")}\n    9 10")
     == "f:4: expected `assistant NAME in ZONE`, where the zone is one word"
-  expect refusal_of_more("assistant {each("Jae in in Manila", "Jae-in", "Park In Bee")}\n    9 10")
-    == "accepted"
+  expect refusal_of_more(
+    "assistant {each("Jae in in Manila", "Jae-in", "Park In Bee in Manila")}\n    9 10"
+  ) == "accepted"
 }
 
 test "an assistant who names a zone some other way isn't put on the agency's clock" {
