@@ -128,3 +128,14 @@ test "a place after `In` isn't taken for a name, even if the table lacks it" wit
     refused("roster:5: this name has the word `in`: end the line with a zone, such as `in Manila`"),
   )
 }
+
+test "one person can't cover two clients at once under two spellings" with scenarios {
+  (first, second) = each(("D'Souza", "D’Souza"), ("Jo", "J\u{200b}o"))
+  both = "assistant {first}\n{nights}\nassistant {second}\n{nights.replace("A", "B")}"
+  expect_run(
+    clocks_text,
+    "{acme}\n{bright}\n{both}",
+    "--problems",
+    refused("roster:11: {second} is drawn twice"),
+  )
+}
