@@ -220,6 +220,46 @@ test "a name is kept as written, unless it has a note or a date anywhere in it" 
   expect (roster.assistants.first() else roster.clients[1].person).name == name
 }
 
+// These are all different people. Accents, vowel signs, digits and symbols count.
+const people: List<Text> = [
+  "Nino", "Niño", "Nina", "Nino2", "Nino3", "Nino★", "Нина", "कमल", "कमला", "美",
+]
+
+const spaces = " \t\u{a0}\u{3000}"
+const punctuation = "'’‘`´ʼʻ.,-–_(“·、"
+const invisibles = "\u{200b}\u{200d}\u{2060}\u{feff}\u{ad}\u{34f}\u{fe0f}\u{3164}\u{2800}\u{fff9}"
+
+// Changes only what doesn't count, even between a letter and its accent.
+fn respell(name: Str, edit rng: random.Rng) -> Text {
+  fillers = "{spaces}{punctuation}{invisibles}".char_list()
+  var text = ""
+  for c in (if rng.below(2) == 0 { unicode.nfd(name) } else { name }).chars {
+    if rng.below(4) == 0 { text.push_char(fillers[rng.below(fillers.size)]) }
+    text.push_char(if rng.below(2) == 0 { unicode.upper_char(c) } else { c })
+  }
+
+  if rng.below(4) == 0 { text.push_char(fillers[rng.below(fillers.size)]) }
+  text
+}
+
+test "an assistant is refused exactly when they've been drawn already, in any spelling" (
+  seed: u64,
+) {
+  var rng = random.new(seed)
+  first = each(people)
+  second = if rng.below(2) == 0 { first } else { people[rng.below(people.size)] }
+  texts = [
+    "agency Manila\nassistant {respell(first, edit rng)} in Manila\n    9 10\nassistant Al\n    9 10",
+    "client A Acme in London\n    9 10\nassistant {respell(second, edit rng)} in London\n    9 10",
+  ]
+  _ = parse_texts(texts) catch e {
+    expect first == second and e.message.starts_with("f:3: ")
+    return
+  }
+
+  expect first != second
+}
+
 test "each `hours` line starts a drawing, which is on the person's clock unless it names one" {
   first_line = each("", "hours")
   drawings = "{first_line}\n    9 10\nhours in New_York\n    9 10\nMon A\nhours\n    1 2\nMon A"
