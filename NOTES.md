@@ -89,8 +89,9 @@ The ticket for leave doesn't settle these, so they were decided without the owne
   left.
 - Lines end with LF or CR LF. Any other line break, control character or mark that changes the
   text's direction is refused, even in a comment.
-- A client's letter is any letter that's one column wide, and `A` isn't `a`. Two assistants can't
-  have the same name, whatever its case.
+- A client's letter is any letter that's one column wide, and `A` isn't `a`.
+- In telling assistants apart, punctuation is what Unicode calls so, and whatever passes for an
+  apostrophe, such as `´` or `ʼ`. Digits and other symbols count, so `Jo 2` and `Jo+` aren't `Jo`.
 - In a name, a digit of any script counts as a digit. A date's shape is four, two and two digits
   with any kind of dash between, even inside a word, and whether or not there's such a date.
 - A zone is noticed in an assistant's name whatever its case and punctuation, as in `Jo, new york`.

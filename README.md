@@ -76,6 +76,9 @@ It can be one file or several, in any order. A line that starts with `#` is a co
   part after a zone's last `/` counts too, so `Jo (London)` is refused if the table has
   Europe/London. To keep such a name, end the line with a zone: `assistant Kim In Ho in Manila`.
   A place that isn't in the table is only a name, so `Jo (Paris)` is on the agency's clock.
+- **An assistant has one heading.** The second of two is refused if their names differ only in
+  case, spaces, punctuation or invisible characters, as `D'Souza` and `D’Souza` do. Accents count,
+  so Niño and Nino are two people.
 
 ### Several drawings
 Under a client or an assistant, `hours [from DATE] [to DATE] [in ZONE]` starts a drawing with its

@@ -214,7 +214,7 @@ fn parse_assistants(
     refuse_notes(name, heading)
 
     // Under two headings, one person's clashes and short rests would be missed.
-    if not names.add(unicode.name_key(name)) { fail heading.mistake("{name} is drawn twice") }
+    if not names.add(person_key(name)) { fail heading.mistake("{name} is drawn twice") }
 
     zone = find_zone(clocks, zone_name else agency_zone.name, heading)
     leave = section.leave.map(line => parse_leave(line))
@@ -359,4 +359,20 @@ fn plain_words(text: Str) -> Text {
     .split_where(unicode.name_key(text), c => not (unicode.is_letter(c) or c.is_digit()))
     .filter(word => not word.is_empty())
     .join(" ")
+}
+
+// Leaves out case, spaces, punctuation and invisible characters. One of those may have come between
+// a letter and its accent, so they're joined again.
+fn person_key(name: Str) -> Text {
+  unicode.nfc(unicode.split_where(unicode.name_key(name), c => is_filler(c)).join(""))
+}
+
+fn is_filler(c: Char) -> Bool {
+  category = unicode.category(c)
+  c.is_space()
+    or category.label.starts_with("P")
+    or category is :format
+    or unicode.is_default_ignorable(c)
+    // Unicode calls these symbols or letters, but they pass for an apostrophe or a blank.
+    or c is '`' | '´' | 'ʹ' | 'ʻ' | 'ʼ' | 'ʽ' | '\u{2800}'
 }
