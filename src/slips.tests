@@ -139,3 +139,83 @@ test "one person can't cover two clients at once under two spellings" with scena
     refused("roster:11: {second} is drawn twice"),
   )
 }
+
+const near_misses = """
+  agency Asia/Manila
+
+  client A Store #2 in Asia/Manila
+          8   10  12  14  16
+  Mon-Fri ..######
+  client B C# Shop in Europe/London
+          4   6   8   10
+  Mon-Fri ..########
+
+  assistant Kim In Ho in Asia/Manila
+          8   10  12  14  16
+  Mon-Fri ..AAAA
+  hours from 2027-02-09 to 2027-02-09
+          8   10  12  14  16
+  Mon-Fri ......AA
+
+  assistant Niño
+          8   10  12  14  16
+  Mon-Fri ......AA~~
+  leave 2027-02-09
+
+  assistant Nino
+          8   10  12  14  16
+  Sat     ..AAAAAA
+  hours from 2027-02-09 in Europe/London
+          4   6   8   10
+  Mon-Fri ..BBBBBBBB
+  """
+
+test "names and drawings that only look like slips are accepted" with scenarios {
+  expect_run(regions, near_misses, "--to 2027-02-09", CommandResult {
+    exit_code: 1,
+    stdout: """
+      Mon 2027-02-08 to Tue 2027-02-09 in Asia/Manila
+
+      Clock changes: none
+
+      Uncovered periods
+        client   agency's time                  client's time                  length  due to clocks
+        C# Shop  Mon 2027-02-08 13:00 to 17:00  Mon 2027-02-08 05:00 to 09:00  4h00    0h00
+
+      Rests under 11h00: none
+
+      Shifts
+        assistant  agency's time                  worked  breaks
+        Kim In Ho  Mon 2027-02-08 09:00 to 11:00  2h00    0h00
+        Kim In Ho  Tue 2027-02-09 09:00 to 12:00  3h00    0h00
+        Niño       Mon 2027-02-08 11:00 to 13:00  1h00    1h00
+        Nino       Tue 2027-02-09 13:00 to 17:00  4h00    0h00
+
+      Clients' totals
+        client    needed  covered  uncovered  staffed but not needed
+        Store #2  6h00    6h00     0h00       0h00
+        C# Shop   8h00    4h00     4h00       0h00
+
+      Assistants' totals
+        assistant  worked
+        Kim In Ho  5h00
+        Niño       1h00
+        Nino       4h00
+
+      Store #2 (A), on the clock in Asia/Manila
+                               0   2   4   6   8   10  12  14  16  18  20  22  24
+        Mon 2027-02-08 +08:00  ..................######........................  Kim In Ho 09:00-11:00, Niño 11:00-12:00
+        Tue 2027-02-09 +08:00  ..................######........................  Kim In Ho 09:00-12:00
+
+      C# Shop (B), on the clock in Europe/London
+                               0   2   4   6   8   10  12  14  16  18  20  22  24
+        Sun 2027-02-07 +00:00                                  ................
+                               0   2   4   6   8   10  12  14  16  18  20  22  24
+        Mon 2027-02-08 +00:00  ..........!!!!!!!!..............................
+        Tue 2027-02-09 +00:00  ..........########..............                  Nino 05:00-09:00
+
+      Key: # covered   ! uncovered   + staffed but not needed   . not needed
+
+      """,
+  })
+}

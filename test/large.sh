@@ -85,3 +85,16 @@ code=0
 [ "$(grep -c '^  Assistant[0-9]*  *28104h00$' out)" = 199 ]
 grep -q '^  Assistant199  *2814h00$' out
 [ "$(grep -c ' 09:00 to 17:00  8h00    0h00$' out)" = $((52 * 140)) ]
+
+# Now the last assistant also has 50,000 drawings that start together and never end, which is
+# allowed, and one that starts a day later, which isn't.
+awk 'BEGIN {
+  for (i = 0; i < 50000; i++) print "hours from 2027-01-01\n    9 10\nMon A"
+  print "hours from 2027-01-02\n    9 10\nMon A"
+}' | cat seasons - > unended
+
+code=0
+"$PROGRAM" unended --clocks clocks --from 2027-01-01 --to 2036-12-31 > out 2> err || code=$?
+[ "$code" = 2 ]
+[ ! -s out ]
+grep -q "^strips: unended:$(($(wc -l < unended) - 2)): the earlier drawing" err
