@@ -1,16 +1,11 @@
 # Notes
 
 ## Open questions
-The ticket for leave doesn't settle these, so they were decided without the owner.
+The ticket doesn't settle this, so it was decided without the owner.
 
-- **What if a clock change moves a shift onto or off a date of leave?** The real clocks pick the
-  shifts, and "due to clocks" leaves out those same ones, as if they hadn't been drawn. The
-  alternative is to pick them again on the unchanged clocks, but then a shift that leave took away
-  could make a gap "due to clocks".
-- **What if a shift began before the clock table does?** If all of the assistant's drawings are on
-  their own clock, it starts on the date that it's drawn to. If not, that date isn't certain, so by
-  rule 6 the report is refused. That's only if they have leave that early, and the shift goes on
-  into the report's dates or the `--rest` before them.
+- **Are symbols punctuation, in telling two assistants apart?** They aren't, so `Jo+` and `Jo ★` are
+  other people than `Jo`. Punctuation is what Unicode calls so, and the marks that pass for an
+  apostrophe, such as `´` and `ʼ`.
 
 ## Rules that must always hold
 1. Every minute that a client needs and nobody works for them is reported, and no other minute is.
@@ -24,6 +19,9 @@ The ticket for leave doesn't settle these, so they were decided without the owne
    dates is reported.
 8. The order of a person's drawings never changes who is covered, on duty or in a clash.
 9. Leave takes away the shifts that start on its dates, and nothing else.
+10. These slips are refused, in whichever file, order or place they come: a `#` note or a date in a
+    name, old hours with no `to` under new ones, an option with two values, a zone in an assistant's
+    name, and one assistant under two spellings. README.md gives each rule and its limits.
 
 ## Other rules
 - A client needs a repeated time twice, so 01:00 to 01:30 on that night is two separate half hours.
@@ -62,6 +60,11 @@ The ticket for leave doesn't settle these, so they were decided without the owne
   One that began before the leave is worked whole, so a shift that never ends is never taken away.
 - A shift that leave takes away makes nothing due to clocks. What's drawn in an hour that the clock
   skips goes with the shift that it touches, or else by the date on which it's skipped.
+- The real clocks pick the shifts that leave takes, even if a clock change moves one onto or off a
+  date of leave. "Due to clocks" leaves out those same ones.
+- A shift that began before the clock table starts on the date that it's drawn to, if all of the
+  assistant's drawings are on their own clock. If not, the report is refused, but only if they have
+  leave that early, and the shift goes on into the report's dates or the `--rest` before them.
 - The roster's zones include every drawing's and every person's, even if no strip in the report's
   dates is on that clock.
 - A shift is an unbroken run of work and breaks. Any time off ends it, so a split shift has a rest
@@ -90,8 +93,6 @@ The ticket for leave doesn't settle these, so they were decided without the owne
 - Lines end with LF or CR LF. Any other line break, control character or mark that changes the
   text's direction is refused, even in a comment.
 - A client's letter is any letter that's one column wide, and `A` isn't `a`.
-- In telling assistants apart, punctuation is what Unicode calls so, and whatever passes for an
-  apostrophe, such as `´` or `ʼ`. Digits and other symbols count, so `Jo 2` and `Jo+` aren't `Jo`.
 - In a name, a digit of any script counts as a digit. A date's shape is four, two and two digits
   with any kind of dash between, even inside a word, and whether or not there's such a date.
 - A zone is noticed in an assistant's name whatever its case and punctuation, as in `Jo, new york`.

@@ -214,8 +214,9 @@ These are only tested:
 - **Reading** the rulers, strips, `hours` and `leave` lines, clock table and options. That includes
   which time a mark stands for, whose clock it's on, at which minute a clock changes, and which
   input is refused. There are examples, and a test that checks every minute of a week under made-up
-  rulers. Others check that a client's bar isn't skipped as a comment, and that a zone of the table
-  isn't taken for part of an assistant's name.
+  rulers. Others check that a client's bar isn't skipped as a comment, that a zone of the table
+  isn't taken for part of an assistant's name, and that no option takes two values. Made-up names
+  check the rules for notes, dates and second spellings.
 - **Just when leave gets a report refused.** The assistant has a drawing on another clock, leave as
   early as the table's start, and one unbroken shift from there into the report or the `--rest`
   before it.
@@ -230,4 +231,4 @@ Nothing checks that your clock table is true.
 
 Ten years for 200 assistants and 52 clients takes a few seconds, and about 400 MB, with or
 without leave or a drawing for every season. Drawings whose dates overlap cost more: with 20 each
-that start on different dates and never end, it's about 20 seconds.
+that start on different dates and have a far `to`, it's up to about 20 seconds.
