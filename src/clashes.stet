@@ -84,6 +84,7 @@ pub fn touching(timeline: Timeline, dates: Span) -> List<Clash> {
         and dates.start < clash.span.end <= start
     }
 
+    // The clashes so far hold exactly the clashing minutes before `start`.
     invariant every minute in dates.start..dates.end {
       is_listed(clashes, minute) == (minute < start and timeline.clashing.has(minute))
     }
