@@ -1,14 +1,6 @@
 // Whole runs of the command on rosters with `hours` lines. The owner gave these answers.
-import server/scenarios { CommandResult, run_command }
-import ./main
-import ./samples { clocks_text }
-
-fn expect_run(roster: Str, options: Str, expected: CommandResult) {
-  files: List<(Str, [u8])> = [("clocks", clocks_text.bytes), ("roster", roster.bytes)]
-  scenarios.run(main.main, autostart: false, files: files, () => {
-    expect run_command("roster --clocks clocks {options}") == expected
-  })
-}
+import server/scenarios { CommandResult }
+import ./runs/command { refused, strips }
 
 const seasons = """
   agency Manila
@@ -28,7 +20,7 @@ const seasons = """
   """
 
 test "summer hours mend the gap that spring opens" with scenarios {
-  expect_run(seasons, "--from 2027-03-12 --to 2027-03-16", CommandResult {
+  expect strips(seasons, "--from 2027-03-12 --to 2027-03-16") == CommandResult {
     exit_code: 0,
     stdout: """
       Fri 2027-03-12 to Tue 2027-03-16 in Manila
@@ -70,11 +62,11 @@ test "summer hours mend the gap that spring opens" with scenarios {
       Key: # covered   ! uncovered   + staffed but not needed   . not needed
 
       """,
-  })
+  }
 }
 
 test "summer hours that go on into winter leave a gap that's due to clocks" with scenarios {
-  expect_run(seasons, "--from 2027-11-05 --to 2027-11-09 --problems", CommandResult {
+  expect strips(seasons, "--from 2027-11-05 --to 2027-11-09 --problems") == CommandResult {
     exit_code: 1,
     stdout: """
       Fri 2027-11-05 to Tue 2027-11-09 in Manila
@@ -91,7 +83,7 @@ test "summer hours that go on into winter leave a gap that's due to clocks" with
       Rests under 11h00: none
 
       """,
-  })
+  }
 }
 
 const two_clocks = """
@@ -115,7 +107,7 @@ const two_clocks = """
   """
 
 test "drawings on two clocks clash while only one has changed" with scenarios {
-  expect_run(two_clocks, "--from 2027-03-26 --to 2027-03-29", CommandResult {
+  expect strips(two_clocks, "--from 2027-03-26 --to 2027-03-29") == CommandResult {
     exit_code: 1,
     stdout: """
       Fri 2027-03-26 to Mon 2027-03-29 in Manila
@@ -172,11 +164,11 @@ test "drawings on two clocks clash while only one has changed" with scenarios {
       Key: # covered   ! uncovered   + staffed but not needed   . not needed
 
       """,
-  })
+  }
 }
 
 test "a client's view has a clash as a gap, and no table" with scenarios {
-  expect_run(two_clocks, "--from 2027-03-26 --to 2027-03-29 --client B", CommandResult {
+  expect strips(two_clocks, "--from 2027-03-26 --to 2027-03-29 --client B") == CommandResult {
     exit_code: 1,
     stdout: """
       Bright Legal (B), on the clock in London
@@ -192,7 +184,7 @@ test "a client's view has a clash as a gap, and no table" with scenarios {
       Key: # covered   ! uncovered   + staffed but not needed   . not needed
 
       """,
-  })
+  }
 }
 
 const many_clashes = """
@@ -225,7 +217,7 @@ const many_clashes = """
   """
 
 test "a clash has a row for each run of the same marks" with scenarios {
-  expect_run(many_clashes, "--from 2027-02-03 --to 2027-02-03 --rest 7h", CommandResult {
+  expect strips(many_clashes, "--from 2027-02-03 --to 2027-02-03 --rest 7h") == CommandResult {
     exit_code: 1,
     stdout: """
       Wed 2027-02-03 to Wed 2027-02-03 in Manila
@@ -270,7 +262,7 @@ test "a clash has a row for each run of the same marks" with scenarios {
       Key: # covered   ! uncovered   + staffed but not needed   . not needed
 
       """,
-  })
+  }
 }
 
 const days_off = """
@@ -297,7 +289,7 @@ const days_off = """
   """
 
 test "a dated strip replaces its weekday in its own drawing only" with scenarios {
-  expect_run(days_off, "--from 2027-06-01 --to 2027-06-04 --problems", CommandResult {
+  expect strips(days_off, "--from 2027-06-01 --to 2027-06-04 --problems") == CommandResult {
     exit_code: 1,
     stdout: """
       Tue 2027-06-01 to Fri 2027-06-04 in Manila
@@ -314,15 +306,14 @@ test "a dated strip replaces its weekday in its own drawing only" with scenarios
       Rests under 11h00: none
 
       """,
-  })
+  }
 }
 
 test "the same drawings are refused if the first has no `to`" with scenarios {
   unended = days_off.replace("hours to 2099-12-31\n", "")
-  expect_run(unended, "--from 2027-06-01 --to 2027-06-04 --problems", CommandResult {
-    exit_code: 2,
-    stderr: "strips: roster:16: the earlier drawing under line 12 also has A, and never ends: give that one a `to`, which can be a far one such as 2099-12-31 if it's meant to go on\n",
-  })
+  expect strips(unended, "--from 2027-06-01 --to 2027-06-04 --problems") == refused(
+    "roster:16: the earlier drawing under line 12 also has A, and never ends: give that one a `to`, which can be a far one such as 2099-12-31 if it's meant to go on"
+  )
 }
 
 const late_strip = """
@@ -338,10 +329,8 @@ const late_strip = """
   """
 
 test "a dated strip outside its drawing's dates is refused" with scenarios {
-  expect_run(late_strip, "--from 2027-03-15", CommandResult {
-    exit_code: 2,
-    stderr: "strips: roster:9: 2027-11-08 is outside this drawing's dates\n",
-  })
+  expect strips(late_strip, "--from 2027-03-15")
+    == refused("roster:9: 2027-11-08 is outside this drawing's dates")
 }
 
 const client_elsewhere = """
@@ -355,8 +344,6 @@ const client_elsewhere = """
   """
 
 test "a client's drawing can't name a zone" with scenarios {
-  expect_run(client_elsewhere, "--from 2027-03-15", CommandResult {
-    exit_code: 2,
-    stderr: "strips: roster:5: a client's hours are on their own clock, so leave out `in`\n",
-  })
+  expect strips(client_elsewhere, "--from 2027-03-15")
+    == refused("roster:5: a client's hours are on their own clock, so leave out `in`")
 }

@@ -1,6 +1,6 @@
 // Whole runs of the command on rosters with `leave` lines. The owner gave these answers.
-import server/scenarios { CommandResult, run_command }
-import ./main
+import server/scenarios { CommandResult }
+import ./runs/command { refused, strips }
 
 const clocks = """
   dates 2027-01-01 to 2027-12-31
@@ -13,13 +13,6 @@ const clocks = """
   2027-10-31 02:00 +00:00
   zone Tokyo +09:00
   """
-
-fn expect_run(roster: Str, options: Str, expected: CommandResult) {
-  files: List<(Str, [u8])> = [("clocks", clocks.bytes), ("roster", roster.bytes)]
-  scenarios.run(main.main, autostart: false, files: files, () => {
-    expect run_command("roster --clocks clocks {options}") == expected
-  })
-}
 
 const two_days_off = """
   agency Manila
@@ -35,7 +28,7 @@ const two_days_off = """
   """
 
 test "leave uncovers a client, and takes its shifts out of every table" with scenarios {
-  expect_run(two_days_off, "--from 2027-02-08 --to 2027-02-11", CommandResult {
+  expect strips(two_days_off, "--from 2027-02-08 --to 2027-02-11", clocks) == CommandResult {
     exit_code: 1,
     stdout: """
       Mon 2027-02-08 to Thu 2027-02-11 in Manila
@@ -75,7 +68,7 @@ test "leave uncovers a client, and takes its shifts out of every table" with sce
       Key: # covered   ! uncovered   + staffed but not needed   . not needed
 
       """,
-  })
+  }
 }
 
 const own_clock = """
@@ -92,7 +85,7 @@ const own_clock = """
   """
 
 test "leave is on the clock in the assistant's heading" with scenarios {
-  expect_run(own_clock, "--from 2027-02-08 --problems", CommandResult {
+  expect strips(own_clock, "--from 2027-02-08 --problems", clocks) == CommandResult {
     exit_code: 1,
     stdout: """
       Mon 2027-02-08 to Sun 2027-02-14 in Manila
@@ -106,7 +99,7 @@ test "leave is on the clock in the assistant's heading" with scenarios {
       Rests under 11h00: none
 
       """,
-  })
+  }
 }
 
 const after_a_change = """
@@ -124,25 +117,26 @@ const after_a_change = """
   """
 
 test "a shift on leave makes nothing due to clocks" with scenarios {
-  expect_run(after_a_change, "--from 2027-03-29 --to 2027-03-31 --problems", CommandResult {
-    exit_code: 1,
-    stdout: """
-      Mon 2027-03-29 to Wed 2027-03-31 in Manila
+  expect strips(after_a_change, "--from 2027-03-29 --to 2027-03-31 --problems", clocks)
+    == CommandResult {
+      exit_code: 1,
+      stdout: """
+        Mon 2027-03-29 to Wed 2027-03-31 in Manila
 
-      Clock changes
-        zone    agency's time         old clock             change
-        London  Sun 2027-03-28 09:00  Sun 2027-03-28 01:00  forward 1h00, to +01:00
+        Clock changes
+          zone    agency's time         old clock             change
+          London  Sun 2027-03-28 09:00  Sun 2027-03-28 01:00  forward 1h00, to +01:00
 
-      Uncovered periods
-        client        agency's time                  client's time                  length  due to clocks
-        Bright Legal  Mon 2027-03-29 16:00 to 17:00  Mon 2027-03-29 09:00 to 10:00  1h00    1h00
-        Bright Legal  Tue 2027-03-30 16:00 to 20:00  Tue 2027-03-30 09:00 to 13:00  4h00    0h00
-        Bright Legal  Wed 2027-03-31 16:00 to 17:00  Wed 2027-03-31 09:00 to 10:00  1h00    1h00
+        Uncovered periods
+          client        agency's time                  client's time                  length  due to clocks
+          Bright Legal  Mon 2027-03-29 16:00 to 17:00  Mon 2027-03-29 09:00 to 10:00  1h00    1h00
+          Bright Legal  Tue 2027-03-30 16:00 to 20:00  Tue 2027-03-30 09:00 to 13:00  4h00    0h00
+          Bright Legal  Wed 2027-03-31 16:00 to 17:00  Wed 2027-03-31 09:00 to 10:00  1h00    1h00
 
-      Rests under 11h00: none
+        Rests under 11h00: none
 
-      """,
-  })
+        """,
+    }
 }
 
 const stand_in = """
@@ -166,7 +160,7 @@ const stand_in = """
   """
 
 test "leave takes dated strips and clashes too, and the assistant keeps their row" with scenarios {
-  expect_run(stand_in, "--from 2027-02-09 --to 2027-02-09", CommandResult {
+  expect strips(stand_in, "--from 2027-02-09 --to 2027-02-09", clocks) == CommandResult {
     exit_code: 0,
     stdout: """
       Tue 2027-02-09 to Tue 2027-02-09 in Manila
@@ -198,7 +192,7 @@ test "leave takes dated strips and clashes too, and the assistant keeps their ro
       Key: # covered   ! uncovered   + staffed but not needed   . not needed
 
       """,
-  })
+  }
 }
 
 const overlapping = """
@@ -217,22 +211,23 @@ const overlapping = """
   """
 
 test "leave may overlap, and may lie outside the clock table" with scenarios {
-  expect_run(overlapping, "--from 2027-02-08 --to 2027-02-12 --client K", CommandResult {
-    exit_code: 1,
-    stdout: """
-      Kato Trading (K), on the clock in Tokyo
-                               0   2   4   6   8   10  12  14  16  18  20  22  24
-        Mon 2027-02-08 +09:00    ................!!!!!!..!!!!!!!!..............
-        Tue 2027-02-09 +09:00  ..................!!!!!!..!!!!!!!!..............
-        Wed 2027-02-10 +09:00  ..................######..########..............  Bea 09:00-12:00 13:00-17:00
-        Thu 2027-02-11 +09:00  ..................######..########..............  Bea 09:00-12:00 13:00-17:00
-        Fri 2027-02-12 +09:00  ..................!!!!!!..!!!!!!!!..............
-        Sat 2027-02-13 +09:00  ..
+  expect strips(overlapping, "--from 2027-02-08 --to 2027-02-12 --client K", clocks)
+    == CommandResult {
+      exit_code: 1,
+      stdout: """
+        Kato Trading (K), on the clock in Tokyo
+                                 0   2   4   6   8   10  12  14  16  18  20  22  24
+          Mon 2027-02-08 +09:00    ................!!!!!!..!!!!!!!!..............
+          Tue 2027-02-09 +09:00  ..................!!!!!!..!!!!!!!!..............
+          Wed 2027-02-10 +09:00  ..................######..########..............  Bea 09:00-12:00 13:00-17:00
+          Thu 2027-02-11 +09:00  ..................######..########..............  Bea 09:00-12:00 13:00-17:00
+          Fri 2027-02-12 +09:00  ..................!!!!!!..!!!!!!!!..............
+          Sat 2027-02-13 +09:00  ..
 
-      Key: # covered   ! uncovered   + staffed but not needed   . not needed
+        Key: # covered   ! uncovered   + staffed but not needed   . not needed
 
-      """,
-  })
+        """,
+    }
 }
 
 const backward = """
@@ -249,10 +244,8 @@ const backward = """
   """
 
 test "leave that ends before it starts is refused" with scenarios {
-  expect_run(backward, "--from 2027-02-08", CommandResult {
-    exit_code: 2,
-    stderr: "strips: roster:10: `to` is before the first date\n",
-  })
+  expect strips(backward, "--from 2027-02-08", clocks)
+    == refused("roster:10: `to` is before the first date")
 }
 
 const client_on_leave = """
@@ -269,10 +262,8 @@ const client_on_leave = """
   """
 
 test "a client can't take leave" with scenarios {
-  expect_run(client_on_leave, "--from 2027-02-08", CommandResult {
-    exit_code: 2,
-    stderr: "strips: roster:6: a `leave` line has to be under an assistant\n",
-  })
+  expect strips(client_on_leave, "--from 2027-02-08", clocks)
+    == refused("roster:6: a `leave` line has to be under an assistant")
 }
 
 const missing_to = """
@@ -289,8 +280,6 @@ const missing_to = """
   """
 
 test "a malformed `leave` line is refused" with scenarios {
-  expect_run(missing_to, "--from 2027-02-08", CommandResult {
-    exit_code: 2,
-    stderr: "strips: roster:8: expected `leave DATE [to DATE]`, with dates such as 2027-03-15\n",
-  })
+  expect strips(missing_to, "--from 2027-02-08", clocks)
+    == refused("roster:8: expected `leave DATE [to DATE]`, with dates such as 2027-03-15")
 }

@@ -1,18 +1,7 @@
 // Whole runs of the command on slips that would hide a problem. The owner gave these cases.
-import server/scenarios { CommandResult, run_command }
-import ./main
+import server/scenarios { CommandResult }
+import ./runs/command { refused, strips }
 import ./samples { clocks_text }
-
-fn expect_run(clocks: Str, roster: Str, options: Str, expected: CommandResult) {
-  files: List<(Str, [u8])> = [("clocks", clocks.bytes), ("roster", roster.bytes)]
-  scenarios.run(main.main, autostart: false, files: files, () => {
-    expect run_command("roster --clocks clocks --from 2027-02-08 {options}") == expected
-  })
-}
-
-fn refused(message: Str) -> CommandResult {
-  CommandResult { exit_code: 2, stderr: "strips: {message}\n" }
-}
 
 // The first is 09:00 to 13:00 in New York, and in winter the second is those hours in Manila.
 const mornings = "        8   10  12  14\nMon-Fri ..########"
@@ -29,33 +18,20 @@ test "a note can't move a client to another clock" with scenarios {
             16  18  20  22
     Mon-Fri ..AAAAAAAA
     """
-  expect_run(
-    clocks_text,
-    roster,
-    "--problems",
-    refused("roster:2: this name has a note in it: give the note a line of its own"),
-  )
+  expect strips(roster, "--from 2027-02-08 --problems")
+    == refused("roster:2: this name has a note in it: give the note a line of its own")
 }
 
 test "a note on an assistant isn't printed in a client's view" with scenarios {
   roster = "{acme}\nassistant Maria  # also does Bright Legal\n{nights}"
-  expect_run(
-    clocks_text,
-    roster,
-    "--client A",
-    refused("roster:5: this name has a note in it: give the note a line of its own"),
-  )
+  expect strips(roster, "--from 2027-02-08 --client A")
+    == refused("roster:5: this name has a note in it: give the note a line of its own")
 }
 
 test "leave on a heading isn't taken for a name" with scenarios {
   roster = "{acme}\nassistant Maria leave 2027-02-08 to 2027-02-12\n{nights}"
-  expect_run(
-    clocks_text,
-    roster,
-    "--problems",
-    refused(
-      "roster:5: this name has a date in it: give `leave`, `hours` or a note a line of its own"
-    ),
+  expect strips(roster, "--from 2027-02-08 --problems") == refused(
+    "roster:5: this name has a date in it: give `leave`, `hours` or a note a line of its own"
   )
 }
 
@@ -67,13 +43,8 @@ test "old hours that were never ended don't go on covering the client" with scen
             20  22  0   2   4
     Mon     ....AAAAAAAA
     """
-  expect_run(
-    clocks_text,
-    "{acme}\n{jo}",
-    "--problems",
-    refused(
-      "roster:8: the earlier drawing under line 5 also has A, and never ends: give that one a `to`, which can be a far one such as 2099-12-31 if it's meant to go on"
-    ),
+  expect strips("{acme}\n{jo}", "--from 2027-02-08 --problems") == refused(
+    "roster:8: the earlier drawing under line 5 also has A, and never ends: give that one a `to`, which can be a far one such as 2099-12-31 if it's meant to go on"
   )
 }
 
@@ -81,12 +52,8 @@ const bright = "client B Bright Legal in New_York\n{mornings}"
 
 test "a second --client doesn't hide the first one's gaps" with scenarios {
   roster = "{acme}\n{bright}\nassistant Jo\n{nights}"
-  expect_run(
-    clocks_text,
-    roster,
-    "--client B --client A",
-    refused("--client was given twice (see --help)"),
-  )
+  expect strips(roster, "--from 2027-02-08 --client B --client A")
+    == refused("--client was given twice (see --help)")
 }
 
 test "no option takes two values, even if they're the same" with scenarios {
@@ -98,8 +65,9 @@ test "no option takes two values, even if they're the same" with scenarios {
     ("--client", "A"),
   )
 
-  options = "--to 2027-02-09 --rest=11h --client A {option}{each(" ", "=")}{value}"
-  expect_run(clocks_text, acme, options, refused("{option} was given twice (see --help)"))
+  options =
+    "--from 2027-02-08 --to 2027-02-09 --rest=11h --client A {option}{each(" ", "=")}{value}"
+  expect strips(acme, options) == refused("{option} was given twice (see --help)")
 }
 
 const regions = clocks_text
@@ -110,34 +78,23 @@ const regions = clocks_text
 test "a zone in a name is noticed without its region" with scenarios {
   client = "agency Asia/Manila\nclient A Acme in America/New_York\n{mornings}"
   roster = "{client}\nassistant Jo {each("(London)", "In London")}\n{nights}"
-  expect_run(
-    regions,
-    roster,
-    "--problems",
-    refused(
-      "roster:5: this name has a zone in it: end the line with `in Europe/London` or `in Asia/Manila`"
-    ),
+  expect strips(roster, "--from 2027-02-08 --problems", regions) == refused(
+    "roster:5: this name has a zone in it: end the line with `in Europe/London` or `in Asia/Manila`"
   )
 }
 
 test "a place after `In` isn't taken for a name, even if the table lacks it" with scenarios {
-  expect_run(
-    clocks_text,
-    "{acme}\nassistant Jo In Paris\n{nights}",
-    "--problems",
-    refused("roster:5: this name has the word `in`: end the line with a zone, such as `in Manila`"),
-  )
+  expect strips("{acme}\nassistant Jo In Paris\n{nights}", "--from 2027-02-08 --problems")
+    == refused(
+      "roster:5: this name has the word `in`: end the line with a zone, such as `in Manila`"
+    )
 }
 
 test "one person can't cover two clients at once under two spellings" with scenarios {
   (first, second) = each(("D'Souza", "D’Souza"), ("Jo", "J\u{200b}o"))
   both = "assistant {first}\n{nights}\nassistant {second}\n{nights.replace("A", "B")}"
-  expect_run(
-    clocks_text,
-    "{acme}\n{bright}\n{both}",
-    "--problems",
-    refused("roster:11: {second} is drawn twice"),
-  )
+  expect strips("{acme}\n{bright}\n{both}", "--from 2027-02-08 --problems")
+    == refused("roster:11: {second} is drawn twice")
 }
 
 const near_misses = """
@@ -171,7 +128,7 @@ const near_misses = """
   """
 
 test "names and drawings that only look like slips are accepted" with scenarios {
-  expect_run(regions, near_misses, "--to 2027-02-09", CommandResult {
+  expect strips(near_misses, "--from 2027-02-08 --to 2027-02-09", regions) == CommandResult {
     exit_code: 1,
     stdout: """
       Mon 2027-02-08 to Tue 2027-02-09 in Asia/Manila
@@ -217,5 +174,5 @@ test "names and drawings that only look like slips are accepted" with scenarios 
       Key: # covered   ! uncovered   + staffed but not needed   . not needed
 
       """,
-  })
+  }
 }
