@@ -2,33 +2,26 @@
 import server/scenarios { CommandResult }
 import ./runs/command { refused, strips }
 
-const clocks = """
-  dates 2027-01-01 to 2027-12-31
-  zone Manila +08:00
-  zone Los_Angeles -08:00
-  2027-03-14 02:00 -07:00
-  2027-11-07 02:00 -08:00
-  zone London +00:00
-  2027-03-28 01:00 +01:00
-  2027-10-31 02:00 +00:00
-  zone Tokyo +09:00
-  """
-
-const two_days_off = """
+const kato = """
   agency Manila
 
   client K Kato Trading in Tokyo
              8   10  12  14  16  18
   Mon-Fri    ..######..########
+  """
 
-  assistant Bea
-  leave 2027-02-09 to 2027-02-10
+// In Manila, these are exactly Kato's hours.
+const office_hours = """
              8   10  12  14  16
   Mon-Fri    KKKKKK~~KKKKKKKK
   """
 
+// Bea's heading is line 7.
+fn kato_and_bea(lines: Str) -> Text { "{kato}\n\nassistant Bea\n{lines}" }
+
 test "leave uncovers a client, and takes its shifts out of every table" with scenarios {
-  expect strips(two_days_off, "--from 2027-02-08 --to 2027-02-11", clocks) == CommandResult {
+  roster = kato_and_bea("leave 2027-02-09 to 2027-02-10\n{office_hours}")
+  expect strips(roster, "--from 2027-02-08 --to 2027-02-11") == CommandResult {
     exit_code: 1,
     stdout: """
       Mon 2027-02-08 to Thu 2027-02-11 in Manila
@@ -85,7 +78,7 @@ const own_clock = """
   """
 
 test "leave is on the clock in the assistant's heading" with scenarios {
-  expect strips(own_clock, "--from 2027-02-08 --problems", clocks) == CommandResult {
+  expect strips(own_clock, "--from 2027-02-08 --problems") == CommandResult {
     exit_code: 1,
     stdout: """
       Mon 2027-02-08 to Sun 2027-02-14 in Manila
@@ -117,50 +110,40 @@ const after_a_change = """
   """
 
 test "a shift on leave makes nothing due to clocks" with scenarios {
-  expect strips(after_a_change, "--from 2027-03-29 --to 2027-03-31 --problems", clocks)
-    == CommandResult {
-      exit_code: 1,
-      stdout: """
-        Mon 2027-03-29 to Wed 2027-03-31 in Manila
+  expect strips(after_a_change, "--from 2027-03-29 --to 2027-03-31 --problems") == CommandResult {
+    exit_code: 1,
+    stdout: """
+      Mon 2027-03-29 to Wed 2027-03-31 in Manila
 
-        Clock changes
-          zone    agency's time         old clock             change
-          London  Sun 2027-03-28 09:00  Sun 2027-03-28 01:00  forward 1h00, to +01:00
+      Clock changes
+        zone    agency's time         old clock             change
+        London  Sun 2027-03-28 09:00  Sun 2027-03-28 01:00  forward 1h00, to +01:00
 
-        Uncovered periods
-          client        agency's time                  client's time                  length  due to clocks
-          Bright Legal  Mon 2027-03-29 16:00 to 17:00  Mon 2027-03-29 09:00 to 10:00  1h00    1h00
-          Bright Legal  Tue 2027-03-30 16:00 to 20:00  Tue 2027-03-30 09:00 to 13:00  4h00    0h00
-          Bright Legal  Wed 2027-03-31 16:00 to 17:00  Wed 2027-03-31 09:00 to 10:00  1h00    1h00
+      Uncovered periods
+        client        agency's time                  client's time                  length  due to clocks
+        Bright Legal  Mon 2027-03-29 16:00 to 17:00  Mon 2027-03-29 09:00 to 10:00  1h00    1h00
+        Bright Legal  Tue 2027-03-30 16:00 to 20:00  Tue 2027-03-30 09:00 to 13:00  4h00    0h00
+        Bright Legal  Wed 2027-03-31 16:00 to 17:00  Wed 2027-03-31 09:00 to 10:00  1h00    1h00
 
-        Rests under 11h00: none
+      Rests under 11h00: none
 
-        """,
-    }
+      """,
+  }
 }
 
-const stand_in = """
-  agency Manila
-
-  client K Kato Trading in Tokyo
-             8   10  12  14  16  18
-  Mon-Fri    ..######..########
-
-  assistant Bea
-             8   10  12  14  16
-  Mon-Fri    KKKKKK~~KKKKKKKK
-  hours in Tokyo
-             12  14  16  18  20  22
-  leave 2027-02-09
-  2027-02-09 ....~~..........KK
-
-  assistant Jun
-             8   10  12  14  16
-  2027-02-09 KKKKKK~~KKKKKKKK
-  """
-
 test "leave takes dated strips and clashes too, and the assistant keeps their row" with scenarios {
-  expect strips(stand_in, "--from 2027-02-09 --to 2027-02-09", clocks) == CommandResult {
+  roster = kato_and_bea("""
+    {office_hours}
+    hours in Tokyo
+               12  14  16  18  20  22
+    leave 2027-02-09
+    2027-02-09 ....~~..........KK
+
+    assistant Jun
+               8   10  12  14  16
+    2027-02-09 KKKKKK~~KKKKKKKK
+    """)
+  expect strips(roster, "--from 2027-02-09 --to 2027-02-09") == CommandResult {
     exit_code: 0,
     stdout: """
       Tue 2027-02-09 to Tue 2027-02-09 in Manila
@@ -195,91 +178,44 @@ test "leave takes dated strips and clashes too, and the assistant keeps their ro
   }
 }
 
-const overlapping = """
-  agency Manila
-
-  client K Kato Trading in Tokyo
-             8   10  12  14  16  18
-  Mon-Fri    ..######..########
-
-  assistant Bea
-  leave 2020-01-01 to 2027-02-08
-  leave 2027-02-08 to 2027-02-09
-  leave 2027-02-12 to 2031-12-31
-             8   10  12  14  16
-  Mon-Fri    KKKKKK~~KKKKKKKK
-  """
-
 test "leave may overlap, and may lie outside the clock table" with scenarios {
-  expect strips(overlapping, "--from 2027-02-08 --to 2027-02-12 --client K", clocks)
-    == CommandResult {
-      exit_code: 1,
-      stdout: """
-        Kato Trading (K), on the clock in Tokyo
-                                 0   2   4   6   8   10  12  14  16  18  20  22  24
-          Mon 2027-02-08 +09:00    ................!!!!!!..!!!!!!!!..............
-          Tue 2027-02-09 +09:00  ..................!!!!!!..!!!!!!!!..............
-          Wed 2027-02-10 +09:00  ..................######..########..............  Bea 09:00-12:00 13:00-17:00
-          Thu 2027-02-11 +09:00  ..................######..########..............  Bea 09:00-12:00 13:00-17:00
-          Fri 2027-02-12 +09:00  ..................!!!!!!..!!!!!!!!..............
-          Sat 2027-02-13 +09:00  ..
+  roster = kato_and_bea("""
+    leave 2020-01-01 to 2027-02-08
+    leave 2027-02-08 to 2027-02-09
+    leave 2027-02-12 to 2031-12-31
+    {office_hours}
+    """)
+  expect strips(roster, "--from 2027-02-08 --to 2027-02-12 --client K") == CommandResult {
+    exit_code: 1,
+    stdout: """
+      Kato Trading (K), on the clock in Tokyo
+                               0   2   4   6   8   10  12  14  16  18  20  22  24
+        Mon 2027-02-08 +09:00    ................!!!!!!..!!!!!!!!..............
+        Tue 2027-02-09 +09:00  ..................!!!!!!..!!!!!!!!..............
+        Wed 2027-02-10 +09:00  ..................######..########..............  Bea 09:00-12:00 13:00-17:00
+        Thu 2027-02-11 +09:00  ..................######..########..............  Bea 09:00-12:00 13:00-17:00
+        Fri 2027-02-12 +09:00  ..................!!!!!!..!!!!!!!!..............
+        Sat 2027-02-13 +09:00  ..
 
-        Key: # covered   ! uncovered   + staffed but not needed   . not needed
+      Key: # covered   ! uncovered   + staffed but not needed   . not needed
 
-        """,
-    }
+      """,
+  }
 }
-
-const backward = """
-  agency Manila
-
-  client K Kato Trading in Tokyo
-             8   10  12  14  16  18
-  Mon-Fri    ..######..########
-
-  assistant Bea
-             8   10  12  14  16
-  Mon-Fri    KKKKKK~~KKKKKKKK
-  leave 2027-02-10 to 2027-02-09
-  """
 
 test "leave that ends before it starts is refused" with scenarios {
-  expect strips(backward, "--from 2027-02-08", clocks)
-    == refused("roster:10: `to` is before the first date")
+  roster = kato_and_bea("{office_hours}\nleave 2027-02-10 to 2027-02-09")
+  expect strips(roster, "--from 2027-02-08") == refused("roster:10: `to` is before the first date")
 }
 
-const client_on_leave = """
-  agency Manila
-
-  client K Kato Trading in Tokyo
-             8   10  12  14  16  18
-  Mon-Fri    ..######..########
-  leave 2027-02-09
-
-  assistant Bea
-             8   10  12  14  16
-  Mon-Fri    KKKKKK~~KKKKKKKK
-  """
-
 test "a client can't take leave" with scenarios {
-  expect strips(client_on_leave, "--from 2027-02-08", clocks)
+  roster = "{kato}\nleave 2027-02-09\n\nassistant Bea\n{office_hours}"
+  expect strips(roster, "--from 2027-02-08")
     == refused("roster:6: a `leave` line has to be under an assistant")
 }
 
-const missing_to = """
-  agency Manila
-
-  client K Kato Trading in Tokyo
-             8   10  12  14  16  18
-  Mon-Fri    ..######..########
-
-  assistant Bea
-  leave 2027-02-09 2027-02-10
-             8   10  12  14  16
-  Mon-Fri    KKKKKK~~KKKKKKKK
-  """
-
 test "a malformed `leave` line is refused" with scenarios {
-  expect strips(missing_to, "--from 2027-02-08", clocks)
+  roster = kato_and_bea("leave 2027-02-09 2027-02-10\n{office_hours}")
+  expect strips(roster, "--from 2027-02-08")
     == refused("roster:8: expected `leave DATE [to DATE]`, with dates such as 2027-03-15")
 }

@@ -21,6 +21,10 @@ pub const clocks_text = """
   zone Santiago -03:00
   2027-04-04 00:00 -04:00
   2027-09-05 00:00 -03:00
+  zone Los_Angeles -08:00
+  2027-03-14 02:00 -07:00
+  2027-11-07 02:00 -08:00
+  zone Tokyo +09:00
   """
 
 pub fn file(text: Str) -> File { File { name: "f", text } }
