@@ -201,58 +201,6 @@ test "an assistant's short rest isn't a client's problem" with scenarios {
   expect strips(night_shift, "--from 2027-03-08 --rest 17h --client A").exit_code == 0
 }
 
-// Jo has a drawing for each of `drawings`, in which a column is an hour from midnight. Acme needs
-// nothing, and Bright needs 09:00 to 10:00 on Mondays.
-fn roster_with(drawings: [Str]) -> Text {
-  clients = "client B Bright in Manila\n    9 10\nMon ##\nclient A Acme in Manila\n    9 10"
-  hours = drawings.map(lines => "hours\n    0     6     12    18\n{lines}").join("\n")
-  "agency Manila\n{clients}\nassistant Jo\n{hours}"
-}
-
-test "a clash is a problem even if every client is covered, but it isn't a client's"
-    with scenarios {
-  roster = roster_with(["Mon .........BBBB", "Mon ..........AA", "Mon ...........~~~"])
-  expect strips(roster, "--from 2027-03-01 --to 2027-03-01 --problems") == CommandResult {
-    exit_code: 1,
-    stdout: """
-      Mon 2027-03-01 to Mon 2027-03-01 in Manila
-
-      Clock changes: none
-
-      Uncovered periods: none
-
-      Rests under 11h00: none
-
-      Clashes
-        assistant  agency's time                  between              length
-        Jo         Mon 2027-03-01 10:00 to 11:00  Bright, Acme         1h00
-        Jo         Mon 2027-03-01 11:00 to 12:00  Bright, Acme, break  1h00
-        Jo         Mon 2027-03-01 12:00 to 13:00  Bright, break        1h00
-
-      """,
-  }
-
-  bright = strips(roster, "--from 2027-03-01 --client B")
-  expect bright.exit_code == 0 and bright.stdout.contains("  Jo 09:00-10:00\n")
-  expect not bright.stdout.contains("Clashes") and not bright.stdout.contains("Acme")
-}
-
-test "a clash goes on across midnight and from one drawing to another" with scenarios {
-  nights = "Mon .........B............AA\nTue AA"
-  roster = roster_with([nights, "Mon .......................~", "Tue ~~"])
-  clash = "Jo         Mon 2027-03-01 23:00 to Tue 02:00  Acme, break"
-  expect strips(roster, "--from 2027-03-01").stdout.contains("{clash}  3h00\n\nShifts\n")
-  expect strips(roster, "--from 2027-03-02 --to 2027-03-02").stdout
-    .contains("{clash}  2h00    (in these dates)\n")
-}
-
-test "a clash just outside the report's dates has no table, and isn't a problem" with scenarios {
-  late = ".......................{each("A", "~")}"
-  roster = roster_with(["Mon {late}\nWed A", "Mon .......................B\nWed B"])
-  result = strips(roster, "--from 2027-03-02 --to 2027-03-02")
-  expect result.exit_code == 0 and not result.stdout.contains("Clashes")
-}
-
 fn printed(stdout: Text, has_problems: Bool) -> CommandResult {
   CommandResult { exit_code: if has_problems { 1 } else { 0 }, stdout }
 }

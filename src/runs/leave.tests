@@ -1,6 +1,6 @@
-// Whole runs of the command on rosters with `leave` lines. The owner gave these answers.
+// Whole runs on what leave takes away, and which `leave` lines are refused.
 import server/scenarios { CommandResult }
-import ./runs/command { refused, strips }
+import ./command { refused, strips }
 
 const kato = """
   agency Manila
