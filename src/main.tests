@@ -2,151 +2,8 @@
 import server/scenarios { CommandResult }
 import ./model { Hours, Model }
 import ./runs/command { refused, run_with_files, strips }
-import ./samples { clocks_text }
+import ./runs/rosters { night_shift }
 import ./worlds { far_end, march, random_world }
-
-// In winter, Maria's hours are exactly Acme's.
-const night_shift = """
-  agency Manila
-
-  client A Acme in New_York
-          9   13  17
-  Mon-Tue ########
-
-  assistant Maria
-          22  2   6
-  Mon-Tue AAAAAAAA
-  """
-
-test "a week that's covered has no problems" with scenarios {
-  result = strips(night_shift, "--from 2027-03-08")
-  expect result.exit_code == 0
-  expect result.stdout.contains("\nUncovered periods: none\n")
-  expect result.stdout.starts_with("Mon 2027-03-08 to Sun 2027-03-14 in Manila\n")
-}
-
-test "gaps appear when the client's clock changes" with scenarios {
-  result = strips(night_shift, "--from 2027-03-08 --to 2027-03-21")
-  expect result.exit_code == 1
-  expect result.stdout.contains("""
-    Clock changes
-      zone      agency's time         old clock             change
-      New_York  Sun 2027-03-14 15:00  Sun 2027-03-14 02:00  forward 1h00, to -04:00
-
-    Uncovered periods
-      client  agency's time                  client's time                  length  due to clocks
-      Acme    Mon 2027-03-15 21:00 to 22:00  Mon 2027-03-15 09:00 to 10:00  1h00    1h00
-      Acme    Tue 2027-03-16 21:00 to 22:00  Tue 2027-03-16 09:00 to 10:00  1h00    1h00
-    """)
-}
-
-test "an assistant who has gone home doesn't cover an hour that repeats" with scenarios {
-  acme = "agency Manila\nclient A Acme in New_York\n    22  0   2\nSat #######"
-  roster = "{acme}\nassistant Jo in New_York\n    22  0   2\nSat AAAAAAA"
-  result = strips(roster, "--from 2027-11-07 --to 2027-11-07 --problems")
-  expect result.exit_code == 1
-  expect result.stdout.ends_with(
-    "Sun 2027-11-07 01:00 (-05:00) to 01:30 (-05:00)  0h30    0h30\n\nRests under 11h00: none\n"
-  )
-}
-
-// Returns the zone of each clock change that's listed for the week of Monday, June 7.
-fn changes_in_june(roster: Str, clocks: Str) -> List<Text> {
-  changes = strips(roster, "--from 2027-06-07", clocks).stdout.split_text("\n\n").list()[1]
-  changes.lines().filter(line => line.contains(", to ")).map(line => line.words().list()[0])
-}
-
-test "clock changes are listed as far as the date that the roster was drawn" with scenarios {
-  // New York changes on March 14 and November 7, and London on March 28 and October 31. Nobody is
-  // in the table's other zones.
-  (drawn, zones) = each(
-    ("2027-03-14", "New_York London"),
-    ("2027-03-15", "London"),
-    ("2027-03-29", ""),
-    ("2027-10-31", ""),
-    ("2027-11-01", "London"),
-    ("2027-11-08", "London New_York"),
-  )
-
-  roster = "drawn {drawn}\n{night_shift}\nassistant Jo in London\n    9 10"
-  expect changes_in_june(roster, clocks_text).join(" ") == zones
-}
-
-test "the list of clock changes starts and ends at the right minute" with scenarios {
-  (drawn, change, is_listed) = each(
-    ("", "06-06 23:59", false),
-    ("", "06-07 00:00", true),
-    ("", "06-13 23:59", true),
-    ("", "06-14 00:00", false),
-    ("drawn 2027-06-01", "05-31 23:59", false),
-    ("drawn 2027-06-01", "06-01 00:00", true),
-    ("drawn 2027-06-20", "06-20 00:00", true),
-    ("drawn 2027-06-20", "06-20 00:01", false),
-  )
-
-  roster = "agency Manila\n{drawn}\nclient A Acme in Perth\n    9 10"
-  clocks = "{clocks_text}\nzone Perth +08:00\n2027-{change} +09:00"
-  expect changes_in_june(roster, clocks).has("Perth") == is_listed
-}
-
-test "a gap across the report's edge is shown whole, but its minutes are shared out"
-    with scenarios {
-  roster = "agency Manila\nclient A Acme in New_York\n    9   13\nSun #####"
-  gap = "Sun 2027-03-07 22:00 to Mon 03:00  Sun 2027-03-07 09:00 to 14:00"
-  expect strips(roster, "--from 2027-03-01").stdout
-    .contains("{gap}  2h00    0h00           (in these dates)\n")
-  expect strips(roster, "--from 2027-03-08").stdout
-    .contains("{gap}  3h00    0h00           (in these dates)\n")
-}
-
-test "shifts and totals count each minute in one week only" with scenarios {
-  roster = """
-    agency Manila
-
-    client A Acme in New_York
-        9   13
-    Sun ####
-
-    assistant Maria
-        0     6     12    18
-    Sun .....................AAA
-    Mon ~AA
-    """
-  expect strips(roster, "--from 2027-03-01").stdout.contains("""
-    Shifts
-      assistant  agency's time                      worked  breaks
-      Maria      Sun 2027-02-28 21:00 to Mon 03:00  2h00    1h00    (in these dates)
-      Maria      Sun 2027-03-07 21:00 to Mon 03:00  3h00    0h00    (in these dates)
-
-    Clients' totals
-      client  needed  covered  uncovered  staffed but not needed
-      Acme    4h00    3h00     1h00       2h00
-
-    Assistants' totals
-      assistant  worked
-      Maria      5h00
-
-    Acme (A), on the clock in New_York
-
-    """)
-}
-
-test "a short rest is a problem, even if every client is covered" with scenarios {
-  expect strips(night_shift, "--from 2027-03-08 --rest 16h").exit_code == 0
-
-  result = strips(night_shift, "--from 2027-03-08 --rest 16h30m")
-  expect result.exit_code == 1
-  expect result.stdout.contains("""
-    Rests under 16h30
-      assistant  agency's time                  length
-      Maria      Tue 2027-03-09 06:00 to 22:00  16h00
-
-    """)
-
-  for bad in ["90s", "-1h", "9999999999999h"] {
-    expect strips(night_shift, "--from 2027-03-08 --rest={bad}").exit_code == 2
-  }
-}
 
 test "--problems stops after the rests" with scenarios {
   expect strips(night_shift, "--from 2027-03-01 --problems") == CommandResult {
@@ -183,22 +40,6 @@ test "--client shows nothing of any other client" with scenarios {
 
   expect strips(roster, "--from 2027-03-01 --client C") == refused("no client has the letter C")
   expect strips(roster, "--from 2027-03-01 --client A --problems").exit_code == 2
-}
-
-test "a gap just outside the report's dates isn't this report's problem" with scenarios {
-  // The gaps end as Tuesday starts, and start as it ends.
-  acme = "agency Manila\nclient A Acme in Manila\n    0  12\nMon ...###\nWed ###"
-  option = each("", "--problems", "--client A")
-  expect strips(acme, "--from 2027-03-02 --to 2027-03-02 {option}").exit_code == 0
-  expect strips(acme, "--from 2027-03-01 --to 2027-03-02 {option}").exit_code == 1
-  expect strips(acme, "--from 2027-03-02 --to 2027-03-03 {option}").exit_code == 1
-}
-
-test "an assistant's short rest isn't a client's problem" with scenarios {
-  expect strips(night_shift, "--from 2027-03-08 --rest 17h --problems").exit_code == 1
-  expect strips(night_shift, "--from 2027-03-08 --rest 17h --client A")
-    == strips(night_shift, "--from 2027-03-08 --client A")
-  expect strips(night_shift, "--from 2027-03-08 --rest 17h --client A").exit_code == 0
 }
 
 fn printed(stdout: Text, has_problems: Bool) -> CommandResult {
