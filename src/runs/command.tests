@@ -1,5 +1,6 @@
-// The tests in this folder run the whole command, on a simulated machine. Each file has one
-// subject, and this one has what they share.
+// The tests in this folder run the whole command, on a simulated machine. A test goes in the file
+// for its subject, whether it expects a report or a refusal. The owner gave most of the reports
+// that are written out in full.
 import server/scenarios { CommandResult, run_command }
 import ../main
 import ../samples { clocks_text }

@@ -1,13 +1,8 @@
-// Whole runs of the command on slips that would hide a problem. The owner gave these cases.
+// Whole runs on the names that are refused, since they'd hide a problem, and those that aren't.
 import server/scenarios { CommandResult }
-import ./runs/command { refused, strips }
-import ./samples { clocks_text }
-
-// The first is 09:00 to 13:00 in New York, and in winter the second is those hours in Manila.
-const mornings = "        8   10  12  14\nMon-Fri ..########"
-const nights = "        20  22  0   2   4\nMon-Fri ....AAAAAAAA"
-
-const acme = "agency Manila\nclient A Acme in New_York\n{mornings}"
+import ../samples { clocks_text }
+import ./command { refused, strips }
+import ./rosters { acme, bright, mornings, nights }
 
 test "a note can't move a client to another clock" with scenarios {
   roster = """
@@ -33,41 +28,6 @@ test "leave on a heading isn't taken for a name" with scenarios {
   expect strips(roster, "--from 2027-02-08 --problems") == refused(
     "roster:5: this name has a date in it: give `leave`, `hours` or a note a line of its own"
   )
-}
-
-test "old hours that were never ended don't go on covering the client" with scenarios {
-  jo = """
-    assistant Jo
-    {nights}
-    hours from 2027-02-01
-            20  22  0   2   4
-    Mon     ....AAAAAAAA
-    """
-  expect strips("{acme}\n{jo}", "--from 2027-02-08 --problems") == refused(
-    "roster:8: the earlier drawing under line 5 also has A, and never ends: give that one a `to`, which can be a far one such as 2099-12-31 if it's meant to go on"
-  )
-}
-
-const bright = "client B Bright Legal in New_York\n{mornings}"
-
-test "a second --client doesn't hide the first one's gaps" with scenarios {
-  roster = "{acme}\n{bright}\nassistant Jo\n{nights}"
-  expect strips(roster, "--from 2027-02-08 --client B --client A")
-    == refused("--client was given twice (see --help)")
-}
-
-test "no option takes two values, even if they're the same" with scenarios {
-  (option, value) = each(
-    ("--clocks", "clocks"),
-    ("--from", "2027-02-08"),
-    ("--to", "2027-02-09"),
-    ("--rest", "11h"),
-    ("--client", "A"),
-  )
-
-  options =
-    "--from 2027-02-08 --to 2027-02-09 --rest=11h --client A {option}{each(" ", "=")}{value}"
-  expect strips(acme, options) == refused("{option} was given twice (see --help)")
 }
 
 const regions = clocks_text

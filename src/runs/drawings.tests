@@ -1,6 +1,7 @@
-// Whole runs of the command on rosters with `hours` lines. The owner gave these answers.
+// Whole runs on how a person's drawings add up, and which drawings are refused.
 import server/scenarios { CommandResult }
-import ./runs/command { refused, strips }
+import ./command { refused, strips }
+import ./rosters { acme, nights }
 
 const days_off = """
   agency Manila
@@ -50,6 +51,19 @@ test "the same drawings are refused if the first has no `to`" with scenarios {
   unended = days_off.replace("hours to 2099-12-31\n", "")
   expect strips(unended, "--from 2027-06-01 --to 2027-06-04 --problems") == refused(
     "roster:16: the earlier drawing under line 12 also has A, and never ends: give that one a `to`, which can be a far one such as 2099-12-31 if it's meant to go on"
+  )
+}
+
+test "old hours that were never ended don't go on covering the client" with scenarios {
+  jo = """
+    assistant Jo
+    {nights}
+    hours from 2027-02-01
+            20  22  0   2   4
+    Mon     ....AAAAAAAA
+    """
+  expect strips("{acme}\n{jo}", "--from 2027-02-08 --problems") == refused(
+    "roster:8: the earlier drawing under line 5 also has A, and never ends: give that one a `to`, which can be a far one such as 2099-12-31 if it's meant to go on"
   )
 }
 
