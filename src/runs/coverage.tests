@@ -1,5 +1,5 @@
 // Whole runs on which of a client's minutes are uncovered.
-import server/scenarios
+import server/scenarios { CommandResult }
 import ./command { strips }
 import ./rosters { night_shift }
 
@@ -18,6 +18,63 @@ test "an assistant who has gone home doesn't cover an hour that repeats" with sc
   expect result.stdout.ends_with(
     "Sun 2027-11-07 01:00 (-05:00) to 01:30 (-05:00)  0h30    0h30\n\nRests under 11h00: none\n"
   )
+}
+
+test "a break in an hour that repeats lasts until the clock has caught up" with scenarios {
+  roster = """
+    agency Manila
+
+    client A Acme in New_York
+        22  0   2   4
+    Sat ############
+
+    assistant Jo in New_York
+        22  0   2   4
+    Sat AAAAAAA
+
+    assistant Al in New_York
+        22  0   2   4
+    Sat .......~AAAA
+    """
+  expect strips(roster, "--from 2027-11-07 --to 2027-11-07") == CommandResult {
+    exit_code: 1,
+    stdout: """
+      Sun 2027-11-07 to Sun 2027-11-07 in Manila
+
+      Clock changes
+        zone      agency's time         old clock             change
+        New_York  Sun 2027-11-07 14:00  Sun 2027-11-07 02:00  back 1h00, to -05:00
+
+      Uncovered periods
+        client  agency's time                  client's time                                    length  due to clocks
+        Acme    Sun 2027-11-07 13:30 to 15:00  Sun 2027-11-07 01:30 (-04:00) to 02:00 (-05:00)  1h30    0h30
+
+      Rests under 11h00: none
+
+      Shifts
+        assistant  agency's time                  worked  breaks
+        Jo         Sun 2027-11-07 10:00 to 13:30  3h30    0h00
+        Al         Sun 2027-11-07 13:30 to 17:00  2h00    1h30
+
+      Clients' totals
+        client  needed  covered  uncovered  staffed but not needed
+        Acme    7h00    5h30     1h30       0h00
+
+      Assistants' totals
+        assistant  worked
+        Jo         3h30
+        Al         2h00
+
+      Acme (A), on the clock in New_York
+                               0   2   4   6   8   10  12  14  16  18  20  22  24
+        Sat 2027-11-06 -04:00                          ....................####  Jo 22:00-24:00
+        Sun 2027-11-07 -04:00  ###!                                              Jo 00:00-01:30
+        Sun 2027-11-07 -05:00    !!####..............                            Al 02:00-04:00
+
+      Key: # covered   ! uncovered   + staffed but not needed   . not needed
+
+      """,
+  }
 }
 
 test "a gap across the report's edge is shown whole, but its minutes are shared out"

@@ -98,3 +98,8 @@ test "a client's drawing can't name a zone" with scenarios {
   expect strips(client_elsewhere, "--from 2027-03-15")
     == refused("roster:5: a client's hours are on their own clock, so leave out `in`")
 }
+
+test "a strip with no ruler is named before a mistake in a later drawing" with scenarios {
+  roster = "{acme}\nassistant Jo\nMon-Fri ..AAAAAAAA\nhours in Paris"
+  expect strips(roster, "--from 2027-02-08") == refused("roster:6: expected a ruler of hours")
+}

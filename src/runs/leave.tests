@@ -64,6 +64,57 @@ test "leave uncovers a client, and takes its shifts out of every table" with sce
   }
 }
 
+test "leave takes the whole of a night that's drawn on two strips" with scenarios {
+  roster = """
+    agency Manila
+    client A Acme in New_York
+            8   10  12  14
+    Mon-Fri ..########
+    assistant Maria
+    leave 2027-02-09
+            0     6     12    18
+    Mon     ......................AA
+    Tue-Fri AA....................AA
+    Sat     AA
+    """
+  expect strips(roster, "--from 2027-02-09 --to 2027-02-10") == CommandResult {
+    exit_code: 1,
+    stdout: """
+      Tue 2027-02-09 to Wed 2027-02-10 in Manila
+
+      Clock changes: none
+
+      Uncovered periods
+        client  agency's time                      client's time                  length  due to clocks
+        Acme    Tue 2027-02-09 22:00 to Wed 02:00  Tue 2027-02-09 09:00 to 13:00  4h00    0h00
+
+      Rests under 11h00: none
+
+      Shifts
+        assistant  agency's time                      worked  breaks
+        Maria      Mon 2027-02-08 22:00 to Tue 02:00  2h00    0h00    (in these dates)
+        Maria      Wed 2027-02-10 22:00 to Thu 02:00  2h00    0h00    (in these dates)
+
+      Clients' totals
+        client  needed  covered  uncovered  staffed but not needed
+        Acme    8h00    4h00     4h00       0h00
+
+      Assistants' totals
+        assistant  worked
+        Maria      4h00
+
+      Acme (A), on the clock in New_York
+                               0   2   4   6   8   10  12  14  16  18  20  22  24
+        Mon 2027-02-08 -05:00                        ####......................  Maria 11:00-13:00
+        Tue 2027-02-09 -05:00  ..................!!!!!!!!......................
+        Wed 2027-02-10 -05:00  ..................####                            Maria 09:00-11:00
+
+      Key: # covered   ! uncovered   + staffed but not needed   . not needed
+
+      """,
+  }
+}
+
 const own_clock = """
   agency Manila
 

@@ -43,6 +43,11 @@ test "a zone in a name is noticed without its region" with scenarios {
   )
 }
 
+test "a zone of two words isn't taken for part of a name" with scenarios {
+  expect strips("{acme}\nassistant Jo in New York\n{nights}", "--from 2027-02-08")
+    == refused("roster:5: expected `assistant NAME in ZONE`, where the zone is one word")
+}
+
 test "a place after `In` isn't taken for a name, even if the table lacks it" with scenarios {
   expect strips("{acme}\nassistant Jo In Paris\n{nights}", "--from 2027-02-08 --problems")
     == refused(

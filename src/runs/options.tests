@@ -72,6 +72,12 @@ test "input that can't be used is refused" with scenarios {
   expect backward.exit_code == 2 and backward.stderr.contains("--to is before --from")
 }
 
+test "the clock table has to cover the report, even with no assistants" with scenarios {
+  expect strips(acme, "--from 2027-12-27") == refused(
+    "the clock table (2027-01-01 to 2027-12-31) has to cover the report's dates, with days to spare"
+  )
+}
+
 test "a date that can't be placed is refused, with the reason" with scenarios {
   expect strips("drawn 2026-06-01\n{night_shift}", "--from 2027-03-08") == refused(
     "the clock table (2027-01-01 to 2027-12-31) has to cover the date that the roster was drawn, with a day to spare"
