@@ -49,6 +49,21 @@ test refusal_of_more {
   "assistant Jo\n    9 10\nassistant JO" => "f:6: JO is drawn twice"
 }
 
+test "of several mistakes in a person's drawings, the first that's met is named" {
+  unended = "    9 10\nMon A\nhours from 2027-03-01\n    9 10\nMon A"
+  (lines, message) = each(
+    ("Mon B\nhours in London", "f:4: `B` in column 5"),
+    ("hours from 2027-03-15 to 2027-03-14 in Paris", "f:4: `to` is before `from`"),
+    ("hours in Paris\nhours soon", "f:4: a client's hours are on their own clock"),
+    ("assistant Jo\nhours in Paris\nhours soon", "f:5: the clock table has no zone"),
+    ("assistant Jo\nhours\nMon A\nhours soon", "f:5: there's no ruler"),
+    ("assistant Jo\nhours soon\nleave soon", "f:6: expected `leave"),
+    ("assistant Jo\n{unended}\nhours soon", "f:10: expected `hours"),
+  )
+
+  expect refusal_of_more(lines).starts_with(message)
+}
+
 test "case matters in a client's letter, but not in an assistant's name" {
   expect refusal_of_more("client a Apex in London\n    9 10") == "accepted"
   expect refusal_of_more("assistant Niño\n    9 10\nassistant NIÑO") == "f:6: NIÑO is drawn twice"
@@ -109,6 +124,18 @@ test "an assistant's zone is never taken for part of their name" {
 test "an assistant who names a zone some other way isn't put on the agency's clock" {
   heading = each("Jo In London", "Jo (London)", "Jo, new york")
   expect refusal_of_more("assistant {heading}\n    9 10").starts_with("f:4: this name has a zone")
+}
+
+test "of several mistakes in a name, a zone is named first, then a note, then a date" {
+  (name, message) = each(
+    ("Jo In London in # 2027-02-08", "expected `assistant NAME in ZONE`"),
+    ("Jo In London # 2027-02-08", "this name has a zone"),
+    ("Jo In Paris # 2027-02-08", "this name has the word `in`"),
+    ("Jo # 2027-02-08 in Paris", "this name has a note"),
+    ("Jo 2027-02-08 in Paris", "this name has a date"),
+  )
+
+  expect refusal_of_more("assistant {name}").starts_with("f:4: {message}")
 }
 
 test "a name that only looks like a zone can still be used" {
