@@ -1,6 +1,7 @@
 import random
 import time
 import ./clock_table
+import ./roster_reader
 import ./samples { dates, file, in_utc, roster_of }
 import ./worlds { random_world }
 
@@ -73,7 +74,7 @@ test "one bar is never two shifts, whatever the clock does" (seed: u64) {
       strip = ".".repeat(rng.below(36)) + "A".repeat(1 + rng.below(36))
       drawing = "{" ".repeat(11)}{hours}\n{time.date(start)} {strip}"
       people = "client A Acme in Home\n    0 1\nassistant Jo in {clock.name}\n{drawing}"
-      agency = roster.parse([file("agency Home\n{people}")], clocks)
+      agency = roster_reader.parse([file("agency Home\n{people}")], clocks)
       period = Period.of(agency, dates("2027-03-09", "2027-03-26"), 11 * 60)
       duty = Duty.of(Timeline(agency.assistants[0], period.window), period)
       expect duty.shifts.runs.size <= 1 and duty.short_rests == []

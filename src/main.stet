@@ -12,6 +12,7 @@ import ./minutes { Span }
 import ./period { Period }
 import ./report
 import ./roster { Roster }
+import ./roster_reader
 import ./source { Mistake }
 
 // Places drawn working hours on one timeline, and reports what's left uncovered. Exits with 1 if it
@@ -77,7 +78,7 @@ fn examine(options: Options) -> Output {
   // The report is on the whole of the roster that was read, less its leave, and on the dates that
   // were asked for.
   claim before leave.apply(whose, when) {
-    (last roster.parse returned parsed and identical(parsed, whose))
+    (last roster_reader.parse returned parsed and identical(parsed, whose))
       and (last choose_period(asked, checked, _) returned chosen
         and identical(asked, options)
         and identical(checked, whose)
@@ -92,7 +93,7 @@ fn examine(options: Options) -> Output {
   claim if succeeds { last prepare_output returned output and output == result }
 
   clocks = clock_table.parse(read_file(options.clocks))
-  agency = roster.parse(options.rosters.map(file => read_file(file)), clocks)
+  agency = roster_reader.parse(options.rosters.map(file => read_file(file)), clocks)
   period = choose_period(options, agency, clocks)
   prepare_output(options, leave.apply(agency, period), period)
 }

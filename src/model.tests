@@ -7,7 +7,7 @@ import ./findings { Findings }
 import ./leave
 import ./period { Period }
 import ./report
-import ./roster
+import ./roster_reader
 import ./samples { dates, file, utc }
 import ./worlds { WallClock, World, day_names, march, random_world, signed, tick }
 
@@ -377,7 +377,8 @@ pub fn Model.has_problems(self) -> Bool {
 pub type Hours = Int where 0 <= it <= 40
 
 fn report_on(world: World, least_rest: Hours) -> Text {
-  agency = roster.parse([file(world.roster_text())], clock_table.parse(file(world.table_text())))
+  agency =
+    roster_reader.parse([file(world.roster_text())], clock_table.parse(file(world.table_text())))
   period = Period.of(agency, dates(march(world.first), march(world.last)), least_rest * 60)
   report.everything(Findings.of(leave.apply(agency, period), period))
 }

@@ -1,4 +1,5 @@
 import ./clock_table
+import ./roster_reader
 import ./samples { dates, file, in_utc, roster_of }
 
 const acme = "client A Acme in New_York\n    9 10"
@@ -39,7 +40,7 @@ test "a date that the agency's clock skips is refused" {
   clocks = clock_table.parse(
     file("dates 2011-01-01 to 2012-12-31\nzone Apia -10:00\n2011-12-30 00:00 +14:00")
   )
-  samoa = roster.parse([file("agency Apia\nclient A Acme in Apia\n    9 10")], clocks)
+  samoa = roster_reader.parse([file("agency Apia\nclient A Acme in Apia\n    9 10")], clocks)
   expect Period.of(samoa, dates("2011-12-30", "2011-12-30"), 660) fails :no_minutes
   expect Period.of(samoa, dates("2011-12-29", "2011-12-31"), 660).span.length() == 2 * 1440
 }

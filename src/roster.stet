@@ -1,12 +1,6 @@
-// Reads the agency's clients and assistants, which may be spread over several files.
-import unicode
-import ./calendar
-import ./clock_table { ClockTable }
-import ./drawing { Dates, Drawing, Legend, Mark }
-import ./lingering { none_lingers }
+// The agency's clients and assistants, once they've been read.
+import ./drawing { Drawing }
 import ./minutes { Span }
-import ./ruler
-import ./source { File, Line, Mistake }
 import ./zones { Zone }
 
 // `zone` is the clock of each drawing that doesn't name another. `leave` has runs of days on that
@@ -18,28 +12,6 @@ pub data Client { letter: Char, person: Person }
 
 // `zone` is the agency's, and `drawn` is the day whose clocks the strips were drawn for.
 pub data Roster { zone: Zone, drawn: Int?, clients: List<Client>, assistants: List<Person> }
-
-type Keyword = agency | drawn | client | assistant
-
-// A line that starts with a keyword, and the lines under it. Its `leave` lines are kept apart from
-// the rest, since they belong to no drawing.
-data Section { keyword: Keyword, heading: Line, body: List<Line>, leave: List<Line> }
-
-pub fn parse(files: [File], clocks: ClockTable) -> Roster {
-  claim if succeeds {
-    every assistant in result.assistants { none_lingers(assistant.drawings) }
-  }
-
-  sections = files.flat_map(file => split_into_sections(file))
-  agency = only_line(sections, :agency)
-    else fail Mistake { message: "the roster needs a line such as `agency Manila`" }
-  ["agency", zone_name] = agency.words() else fail agency.mistake("expected `agency ZONE`")
-  zone = find_zone(clocks, zone_name, agency)
-  clients = parse_clients(sections, clocks)
-  assistants = parse_assistants(sections, clocks, zone, clients)
-  drawn = only_line(sections, :drawn).map(line => parse_drawn(line))
-  Roster { zone, drawn, clients, assistants }
-}
 
 // Returns each zone that the roster uses, once.
 pub fn Roster.zones(self) -> List<Zone> {
@@ -68,311 +40,4 @@ fn Person.add_zones(self, edit zones: List<Zone>) {
 
   zones.push_unique(@zone)
   for drawing in @drawings { zones.push_unique(drawing.zone) }
-}
-
-fn parse_drawn(line: Line) -> Int {
-  if line.words() is ["drawn", date] and calendar.parse_day(date) is some(day) { return day }
-  fail line.mistake("expected a date, such as `drawn 2027-01-04`")
-}
-
-fn split_into_sections(file: File) -> List<Section> {
-  var sections = List<Section>()
-  for line in file.lines() {
-    if Keyword.from_name(line.words()[0]) is some(keyword) {
-      sections.push(Section { keyword, heading: line, body: [], leave: [] })
-    } else if line.words() is ["leave", ..] {
-      if sections.last()?.keyword != :assistant {
-        fail line.mistake("a `leave` line has to be under an assistant")
-      }
-
-      sections[sections.size - 1].leave.push(line)
-    } else if sections.last() is some(last) and last.keyword is :client | :assistant {
-      sections[sections.size - 1].body.push(line)
-    } else if is_hours_line(line) {
-      fail line.mistake("an `hours` line has to be under a client or an assistant")
-    } else {
-      fail line.mistake("expected a line that starts with agency, drawn, client or assistant")
-    }
-  }
-
-  sections
-}
-
-fn only_line(sections: [Section], keyword: Keyword) -> Line? {
-  headings = sections.filter(section => section.keyword == keyword).map(section => section.heading)
-  if headings.get(1) is some(second) {
-    fail second.mistake("the roster already has a line for `{keyword.name}`")
-  }
-
-  try headings.first()
-}
-
-fn find_zone(clocks: ClockTable, name: Str, line: Line) -> Zone {
-  clocks.zones.get(name) else fail line.mistake("the clock table has no zone {name}")
-}
-
-// Takes apart words such as `Acme Dental in New_York`.
-fn name_and_zone(words: [Str]) -> (Text, Str?) {
-  if words is [.., "in", zone] { return (words[..words.size - 2].join(" "), zone) }
-  (words.join(" "), none)
-}
-
-// Otherwise a note would be printed with the name, its last word could be taken for the zone, and
-// leave that's written on the heading wouldn't be taken.
-fn refuse_notes(name: Str, heading: Line) {
-  if unicode.words(name).any(word => starts_a_note(word)) {
-    fail heading.mistake("this name has a note in it: give the note a line of its own")
-  }
-
-  if has_date(name) {
-    fail heading.mistake(
-      "this name has a date in it: give `leave`, `hours` or a note a line of its own"
-    )
-  }
-}
-
-// `#2` is a number.
-fn starts_a_note(word: Str) -> Bool {
-  rest = word.strip_prefix("#") else return false
-  not (rest.chars.first() is some(c) and unicode.is_digit(c))
-}
-
-// Only the shape counts, so a mistyped date such as 2027-02-30 does too.
-fn has_date(name: Str) -> Bool {
-  shape = name.chars.map(c => {
-    if unicode.is_digit(c) {
-      "0"
-    } else if unicode.category(c) is :dash_punctuation {
-      "-"
-    } else {
-      " "
-    }
-  })
-
-  shape.join("").contains("0000-00-00")
-}
-
-const client_hint = "expected `client LETTER NAME in ZONE`"
-
-fn parse_clients(sections: [Section], clocks: ClockTable) -> List<Client> {
-  var clients = List<Client>()
-  for section in sections {
-    if section.keyword != :client { continue }
-    heading = section.heading
-    words = heading.words()
-    letter = parse_letter(words) else fail heading.mistake(client_hint)
-    (name, some(zone_name)) = name_and_zone(words[2..]) else fail heading.mistake(client_hint)
-    if name.is_empty() { fail heading.mistake(client_hint) }
-    refuse_notes(name, heading)
-    if clients.first_where(client => client.letter == letter) is some(owner) {
-      fail heading.mistake("{letter} is already the letter for {owner.person.name}")
-    }
-
-    legend = Legend {
-      marks: Map.of([letter, '#'], c => (c, Mark.client(letter))),
-      hint: "isn't {letter}, # or a dot",
-    }
-
-    zone = find_zone(clocks, zone_name, heading)
-    person = Person { name, zone, drawings: parse_drawings(section, legend, zone, clocks) }
-    clients.push(Client { letter, person })
-  }
-
-  if clients.is_empty() { fail Mistake { message: "the roster has no clients" } }
-  clients
-}
-
-// A wider letter would push the marks after it away from their hours.
-fn parse_letter(heading: [Str]) -> Char? {
-  [letter] = (try heading.get(1)).char_list() else return none
-  if unicode.is_letter(letter) and unicode.char_width(letter) == 1 { letter } else { none }
-}
-
-fn parse_assistants(
-  sections: [Section],
-  clocks: ClockTable,
-  agency_zone: Zone,
-  clients: [Client],
-) -> List<Person> {
-  claim if succeeds {
-    every assistant in result { none_lingers(assistant.drawings) }
-  }
-
-  var marks = Map.of(clients, client => (client.letter, Mark.client(client.letter)))
-  marks['~'] = :on_break
-  legend = Legend { marks, hint: "isn't a client's letter, ~ or a dot" }
-
-  var assistants = List<Person>(), names = Set<Text>()
-  for section in sections {
-    if section.keyword != :assistant { continue }
-    heading = section.heading
-    words = heading.words()
-    (name, zone_name) = name_and_zone(words[1..])
-    if name.is_empty() { fail heading.mistake("expected `assistant NAME`") }
-
-    if zone_name is none { refuse_zones(name, heading, clocks, agency_zone) }
-    refuse_notes(name, heading)
-
-    // Under two headings, one person's clashes and short rests would be missed.
-    if not names.add(person_key(name)) { fail heading.mistake("{name} is drawn twice") }
-
-    zone = find_zone(clocks, zone_name else agency_zone.name, heading)
-    leave = section.leave.map(line => parse_leave(line))
-    drawings = parse_drawings(section, legend, zone, clocks)
-    assistants.push(Person { name, zone, drawings, leave })
-  }
-
-  assistants
-}
-
-const leave_hint = "expected `leave DATE [to DATE]`, with dates such as 2027-03-15"
-
-fn parse_leave(line: Line) -> Span {
-  (from, to) = match line.words() {
-    [_, date] => (date, date)
-    [_, first, "to", last] => (first, last)
-    else => fail line.mistake(leave_hint)
-  }
-
-  first_day = calendar.parse_day(from) else fail line.mistake(leave_hint)
-  last_day = calendar.parse_day(to) else fail line.mistake(leave_hint)
-  Span.between(first_day, last_day + 1) else fail line.mistake("`to` is before the first date")
-}
-
-fn is_hours_line(line: Line) -> Bool { line.words() is ["hours", ..] }
-
-const end_hint =
-  "give that one a `to`, which can be a far one such as 2099-12-31 if it's meant to go on"
-
-// Each `hours` line starts a drawing, and the first drawing may do without one.
-fn parse_drawings(
-  person: Section,
-  legend: Legend,
-  zone: Zone,
-  clocks: ClockTable,
-) -> List<Drawing> {
-  claim if succeeds and person.keyword == :assistant { none_lingers(result) }
-
-  var drawings = List<Drawing>(), headings = List<Line>(), rest = person.body[..]
-  if not (rest.first() is some(line) and is_hours_line(line)) {
-    lines = until_hours_line(rest)
-    drawings.push(drawing.parse(person.heading, lines, legend, zone, Dates {}))
-    headings.push(person.heading)
-    rest = rest[lines.size..]
-  }
-
-  while rest.first() is some(heading) {
-    hours = parse_hours(heading) else fail heading.mistake(hours_hint)
-    if hours.dates.from is some(from) and hours.dates.to is some(to) and to < from {
-      fail heading.mistake("`to` is before `from`")
-    }
-
-    if person.keyword == :client and hours.zone is not none {
-      fail heading.mistake("a client's hours are on their own clock, so leave out `in`")
-    }
-
-    clock = find_zone(clocks, hours.zone else zone.name, heading)
-    lines = until_hours_line(rest[1..])
-    if not (lines.first() is some(first) and ruler.is_ruler(first)) {
-      fail heading.mistake("there's no ruler under this line")
-    }
-
-    drawings.push(drawing.parse(heading, lines, legend, clock, hours.dates))
-    headings.push(heading)
-    rest = rest[1 + lines.size..]
-  }
-
-  if person.keyword == :assistant and lingering.find(drawings) is some(found) {
-    earlier = "the earlier drawing under line {headings[found.earlier].number}"
-    fail headings[found.later].mistake(
-      "{earlier} also has {found.letter}, and never ends: {end_hint}"
-    )
-  }
-
-  drawings
-}
-
-fn until_hours_line(lines: [Line]) -> [Line] {
-  lines[..lines.find_where(line => is_hours_line(line)) else lines.size]
-}
-
-// The parts of an `hours` line.
-data Hours { dates: Dates = Dates {}, zone: Text? = none }
-
-const hours_hint = "expected `hours [from DATE] [to DATE] [in ZONE]`, with dates such as 2027-03-15"
-
-fn parse_hours(line: Line) -> Hours? {
-  words = line.words()
-  var hours = Hours {}, rest = words[1..]
-  if rest is ["from", date, ..] {
-    hours.dates.from = try calendar.parse_day(date)
-    rest = rest[2..]
-  }
-
-  if rest is ["to", date, ..] {
-    hours.dates.to = try calendar.parse_day(date)
-    rest = rest[2..]
-  }
-
-  if rest is ["in", zone] { return Hours { ..hours, zone } }
-  if rest.is_empty() { hours } else { none }
-}
-
-// Otherwise `Jo in New York` would be a name, and Jo's hours would be put on the agency's clock.
-fn refuse_zones(name: Str, heading: Line, clocks: ClockTable, agency_zone: Zone) {
-  words = unicode.words(name)
-  if words.has("in") {
-    fail heading.mistake("expected `assistant NAME in ZONE`, where the zone is one word")
-  }
-
-  if other_zone_in(name, clocks, agency_zone) is some(named) {
-    fail heading.mistake(
-      "this name has a zone in it: end the line with `in {named}` or `in {agency_zone.name}`"
-    )
-  }
-
-  if words.any(word => word.equals_no_case_ascii("in")) {
-    fail heading.mistake(
-      "this name has the word `in`: end the line with a zone, such as `in {agency_zone.name}`"
-    )
-  }
-}
-
-// Finds a zone other than the agency's that comes after the name's first word, however it's
-// spelled, as in `Jo (new york)` for America/New_York.
-fn other_zone_in(name: Str, clocks: ClockTable, agency_zone: Zone) -> Text? {
-  words = "{plain_words(name)} "
-  for known, _ in clocks.zones {
-    if known == agency_zone.name { continue }
-    if words.contains(" {plain_words(known)} ") { return known }
-    if known.cut_last('/') is (_, some(place)) and words.contains(" {plain_words(place)} ") {
-      return known
-    }
-  }
-
-  none
-}
-
-// Leaves out case and punctuation.
-fn plain_words(text: Str) -> Text {
-  unicode
-    .split_where(unicode.name_key(text), c => not (unicode.is_letter(c) or c.is_digit()))
-    .filter(word => not word.is_empty())
-    .join(" ")
-}
-
-// Leaves out case, spaces, punctuation and invisible characters. One of those may have come between
-// a letter and its accent, so they're joined again.
-fn person_key(name: Str) -> Text {
-  unicode.nfc(unicode.split_where(unicode.name_key(name), c => is_filler(c)).join(""))
-}
-
-fn is_filler(c: Char) -> Bool {
-  category = unicode.category(c)
-  c.is_space()
-    or category.label.starts_with("P")
-    or category is :format
-    or unicode.is_default_ignorable(c)
-    // Unicode calls these symbols or letters, but they pass for an apostrophe or a blank.
-    or c is '`' | '´' | 'ʹ' | 'ʻ' | 'ʼ' | 'ʽ' | '\u{2800}'
 }

@@ -3,6 +3,7 @@ import time
 import ./clock_table { ClockTable }
 import ./minutes { Span }
 import ./roster { Roster }
+import ./roster_reader
 import ./source { File }
 
 // These are the real changes for 2027.
@@ -37,7 +38,9 @@ pub fn utc(text: Str) -> Int {
 pub fn clocks() -> ClockTable { clock_table.parse(file(clocks_text)) }
 
 // Reads a roster for an agency in Manila.
-pub fn roster_of(text: Str) -> Roster { roster.parse([file("agency Manila\n{text}")], clocks()) }
+pub fn roster_of(text: Str) -> Roster {
+  roster_reader.parse([file("agency Manila\n{text}")], clocks())
+}
 
 // Writes each span in UTC, as in "03-14 06:00 to 03-14 07:00".
 pub fn in_utc(spans: [Span]) -> List<Text> {
