@@ -37,10 +37,24 @@ pub fn utc(text: Str) -> Int {
 
 pub fn clocks() -> ClockTable { clock_table.parse(file(clocks_text)) }
 
-// Reads a roster for an agency in Manila.
-pub fn roster_of(text: Str) -> Roster {
-  roster_reader.parse([file("agency Manila\n{text}")], clocks())
+// Reads a roster that has a file for each text.
+pub fn parse_texts(texts: [Str]) -> Roster {
+  roster_reader.parse(texts.map(text => file(text)), clocks())
 }
+
+// Returns why a roster is refused, or else "accepted".
+pub fn refusal(text: Str) -> Text {
+  _ = parse_texts([text]) catch e { return e.message }
+  "accepted"
+}
+
+// The roster's first three lines are sound.
+pub fn refusal_of_more(text: Str) -> Text {
+  refusal("agency Manila\nclient A Acme in London\n    9 10\n{text}")
+}
+
+// Reads a roster for an agency in Manila.
+pub fn roster_of(text: Str) -> Roster { parse_texts(["agency Manila\n{text}"]) }
 
 // Writes each span in UTC, as in "03-14 06:00 to 03-14 07:00".
 pub fn in_utc(spans: [Span]) -> List<Text> {
