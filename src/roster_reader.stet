@@ -6,23 +6,18 @@ import ./drawing { Dates, Drawing, Legend, Mark }
 import ./lingering { none_lingers }
 import ./minutes { Span }
 import ./name_rules
+import ./outline { Keyword, Section, is_hours_line }
 import ./roster { Client, Person, Roster }
 import ./ruler
 import ./source { File, Line, Mistake }
 import ./zones { Zone }
-
-type Keyword = agency | drawn | client | assistant
-
-// A line that starts with a keyword, and the lines under it. Its `leave` lines are kept apart from
-// the rest, since they belong to no drawing.
-data Section { keyword: Keyword, heading: Line, body: List<Line>, leave: List<Line> }
 
 pub fn parse(files: [File], clocks: ClockTable) -> Roster {
   claim if succeeds {
     every assistant in result.assistants { none_lingers(assistant.drawings) }
   }
 
-  sections = files.flat_map(file => split_into_sections(file))
+  sections = files.flat_map(file => outline.split_into_sections(file))
   agency = only_line(sections, :agency)
     else fail Mistake { message: "the roster needs a line such as `agency Manila`" }
   ["agency", zone_name] = agency.words() else fail agency.mistake("expected `agency ZONE`")
@@ -36,29 +31,6 @@ pub fn parse(files: [File], clocks: ClockTable) -> Roster {
 fn parse_drawn(line: Line) -> Int {
   if line.words() is ["drawn", date] and calendar.parse_day(date) is some(day) { return day }
   fail line.mistake("expected a date, such as `drawn 2027-01-04`")
-}
-
-fn split_into_sections(file: File) -> List<Section> {
-  var sections = List<Section>()
-  for line in file.lines() {
-    if Keyword.from_name(line.words()[0]) is some(keyword) {
-      sections.push(Section { keyword, heading: line, body: [], leave: [] })
-    } else if line.words() is ["leave", ..] {
-      if sections.last()?.keyword != :assistant {
-        fail line.mistake("a `leave` line has to be under an assistant")
-      }
-
-      sections[sections.size - 1].leave.push(line)
-    } else if sections.last() is some(last) and last.keyword is :client | :assistant {
-      sections[sections.size - 1].body.push(line)
-    } else if is_hours_line(line) {
-      fail line.mistake("an `hours` line has to be under a client or an assistant")
-    } else {
-      fail line.mistake("expected a line that starts with agency, drawn, client or assistant")
-    }
-  }
-
-  sections
 }
 
 fn only_line(sections: [Section], keyword: Keyword) -> Line? {
@@ -166,8 +138,6 @@ fn parse_leave(line: Line) -> Span {
   last_day = calendar.parse_day(to) else fail line.mistake(leave_hint)
   Span.between(first_day, last_day + 1) else fail line.mistake("`to` is before the first date")
 }
-
-fn is_hours_line(line: Line) -> Bool { line.words() is ["hours", ..] }
 
 const end_hint =
   "give that one a `to`, which can be a far one such as 2099-12-31 if it's meant to go on"
