@@ -92,19 +92,22 @@ fn Drawing.strip_stroke_at(self, reading: Int) -> Stroke {
 // `legend` has the characters that may be drawn, and `hint` describes them.
 pub data Legend { marks: Map<Char, Mark>, hint: Text }
 
-// `lines` are the ruler and the strips under `heading`.
-pub fn parse(heading: Line, lines: [Line], legend: Legend, zone: Zone, dates: Dates) -> Drawing {
-  first = lines.first() else fail heading.mistake("there's no ruler under this line")
-  if not ruler.is_ruler(first) { fail first.mistake("expected a ruler of hours") }
-  hours = ruler.parse(first)
+pub fn parse(
+  ruler_line: Line,
+  strips: [Line],
+  legend: Legend,
+  zone: Zone,
+  dates: Dates,
+) -> Drawing {
+  hours = ruler.parse(ruler_line)
 
   // At the margin, a client's bar would be taken for a comment.
   if hours.indent < "Mon".size {
-    fail first.mistake("indent the ruler, to leave room for a day on its left")
+    fail ruler_line.mistake("indent the ruler, to leave room for a day on its left")
   }
 
   var drawing = Drawing { zone, dates, scale: hours.scale, weekly: Map(), dated: Map() }
-  for line in lines[1..] {
+  for line in strips {
     if ruler.is_ruler(line) { fail line.mistake("a drawing has only one ruler") }
     ruler.refuse_tabs(line)
     label = left_of(hours.indent, line).trim()

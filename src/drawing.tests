@@ -5,8 +5,8 @@ fn drawn(text: Str) -> Drawing {
   lines = file("heading\n{text}").lines()
   marks = Map.of_pairs([('A', Mark.client('A')), ('Ñ', Mark.client('Ñ')), ('~', Mark.on_break)])
   parse(
-    lines[0],
-    lines[1..],
+    lines[1],
+    lines[2..],
     Legend { marks, hint: "is unknown" },
     clocks().zones["London"],
     Dates {},
@@ -55,8 +55,6 @@ fn refusal(text: Str) -> Text {
 }
 
 test refusal {
-  ""                                       => "f:1: there's no ruler under this line"
-  "Mon AA"                                 => "f:2: expected a ruler of hours"
   "    1 2\n    3 4"                       => "f:3: a drawing has only one ruler"
   "    1 2\nMon AAAA.."                    => "accepted"
   "    1 2\nMon AAAAA"                     => "f:3: `A` in column 9 is past the end of the ruler"

@@ -31,3 +31,25 @@ pub fn split_into_sections(file: File) -> List<Section> {
 }
 
 pub fn is_hours_line(line: Line) -> Bool { line.words() is ["hours", ..] }
+
+// The lines of one drawing. Its `heading` is its `hours` line, or else the person's heading.
+pub data Block { heading: read Line, lines: [Line] }
+
+// Each `hours` line starts a drawing, and the first drawing may do without one.
+pub fn Section.blocks(self) -> List<Block> {
+  var blocks = List<Block>()
+  if not (@body.first() is some(line) and is_hours_line(line)) {
+    blocks.push(block_under(@heading, @body))
+  }
+
+  for at, line in @body {
+    if is_hours_line(line) { blocks.push(block_under(line, @body[at + 1..])) }
+  }
+
+  blocks
+}
+
+fn block_under(heading: Line, below: [Line]) -> Block {
+  end = below.find_where(line => is_hours_line(line)) else below.size
+  Block { heading, lines: below[..end] }
+}

@@ -6,7 +6,7 @@ import ./drawing { Dates, Drawing, Legend, Mark }
 import ./lingering { none_lingers }
 import ./minutes { Span }
 import ./name_rules
-import ./outline { Keyword, Section, is_hours_line }
+import ./outline { Block, Keyword, Section, is_hours_line }
 import ./roster { Client, Person, Roster }
 import ./ruler
 import ./source { File, Line, Mistake }
@@ -74,8 +74,8 @@ fn parse_clients(sections: [Section], clocks: ClockTable) -> List<Client> {
     }
 
     zone = find_zone(clocks, zone_name, heading)
-    person = Person { name, zone, drawings: parse_drawings(section, legend, zone, clocks) }
-    clients.push(Client { letter, person })
+    drawings = client_drawings(section.blocks(), legend, zone)
+    clients.push(Client { letter, person: Person { name, zone, drawings } })
   }
 
   if clients.is_empty() { fail Mistake { message: "the roster has no clients" } }
@@ -118,7 +118,7 @@ fn parse_assistants(
 
     zone = find_zone(clocks, zone_name else agency_zone.name, heading)
     leave = section.leave.map(line => parse_leave(line))
-    drawings = parse_drawings(section, legend, zone, clocks)
+    drawings = assistant_drawings(section.blocks(), legend, zone, clocks)
     assistants.push(Person { name, zone, drawings, leave })
   }
 
@@ -139,50 +139,37 @@ fn parse_leave(line: Line) -> Span {
   Span.between(first_day, last_day + 1) else fail line.mistake("`to` is before the first date")
 }
 
+fn client_drawings(blocks: [Block], legend: Legend, zone: Zone) -> List<Drawing> {
+  blocks.map(block => {
+    scope = parse_scope(block.heading)
+    if scope.zone is not none {
+      fail block.heading.mistake("a client's hours are on their own clock, so leave out `in`")
+    }
+
+    parse_block(block, legend, zone, scope.dates)
+  })
+}
+
 const end_hint =
   "give that one a `to`, which can be a far one such as 2099-12-31 if it's meant to go on"
 
-// Each `hours` line starts a drawing, and the first drawing may do without one.
-fn parse_drawings(
-  person: Section,
+fn assistant_drawings(
+  blocks: [Block],
   legend: Legend,
-  zone: Zone,
+  own_zone: Zone,
   clocks: ClockTable,
 ) -> List<Drawing> {
-  claim if succeeds and person.keyword == :assistant { none_lingers(result) }
+  claim if succeeds { none_lingers(result) }
 
-  var drawings = List<Drawing>(), headings = List<Line>(), rest = person.body[..]
-  if not (rest.first() is some(line) and is_hours_line(line)) {
-    lines = until_hours_line(rest)
-    drawings.push(drawing.parse(person.heading, lines, legend, zone, Dates {}))
-    headings.push(person.heading)
-    rest = rest[lines.size..]
-  }
+  drawings = blocks.map(block => {
+    scope = parse_scope(block.heading)
+    zone = find_zone(clocks, scope.zone else own_zone.name, block.heading)
+    parse_block(block, legend, zone, scope.dates)
+  })
 
-  while rest.first() is some(heading) {
-    hours = parse_hours(heading) else fail heading.mistake(hours_hint)
-    if hours.dates.from is some(from) and hours.dates.to is some(to) and to < from {
-      fail heading.mistake("`to` is before `from`")
-    }
-
-    if person.keyword == :client and hours.zone is not none {
-      fail heading.mistake("a client's hours are on their own clock, so leave out `in`")
-    }
-
-    clock = find_zone(clocks, hours.zone else zone.name, heading)
-    lines = until_hours_line(rest[1..])
-    if not (lines.first() is some(first) and ruler.is_ruler(first)) {
-      fail heading.mistake("there's no ruler under this line")
-    }
-
-    drawings.push(drawing.parse(heading, lines, legend, clock, hours.dates))
-    headings.push(heading)
-    rest = rest[1 + lines.size..]
-  }
-
-  if person.keyword == :assistant and lingering.find(drawings) is some(found) {
-    earlier = "the earlier drawing under line {headings[found.earlier].number}"
-    fail headings[found.later].mistake(
+  if lingering.find(drawings) is some(found) {
+    earlier = "the earlier drawing under line {blocks[found.earlier].heading.number}"
+    fail blocks[found.later].heading.mistake(
       "{earlier} also has {found.letter}, and never ends: {end_hint}"
     )
   }
@@ -190,28 +177,51 @@ fn parse_drawings(
   drawings
 }
 
-fn until_hours_line(lines: [Line]) -> [Line] {
-  lines[..lines.find_where(line => is_hours_line(line)) else lines.size]
+fn parse_block(block: Block, legend: Legend, zone: Zone, dates: Dates) -> Drawing {
+  refuse_missing_ruler(block)
+  drawing.parse(block.lines[0], block.lines[1..], legend, zone, dates)
 }
 
-// The parts of an `hours` line.
-data Hours { dates: Dates = Dates {}, zone: Text? = none }
+// Under a person's heading, this points at the line that's in the ruler's place, if there is one.
+// Otherwise it points at the block's heading.
+fn refuse_missing_ruler(block: Block) {
+  match block.lines.first() {
+    some(first) if ruler.is_ruler(first) => {}
+    some(first) if not is_hours_line(block.heading) =>
+      fail first.mistake("expected a ruler of hours")
+    else => fail block.heading.mistake("there's no ruler under this line")
+  }
+}
+
+// The dates and the zone that an `hours` line gives its drawing.
+data Scope { dates: Dates = Dates {}, zone: Text? = none }
 
 const hours_hint = "expected `hours [from DATE] [to DATE] [in ZONE]`, with dates such as 2027-03-15"
 
-fn parse_hours(line: Line) -> Hours? {
-  words = line.words()
-  var hours = Hours {}, rest = words[1..]
+fn parse_scope(heading: Line) -> Scope {
+  words = heading.words()
+  if words is not ["hours", ..] { return Scope {} }
+  scope = parse_scope_words(words[1..]) else fail heading.mistake(hours_hint)
+  if scope.dates.from is some(from) and scope.dates.to is some(to) and to < from {
+    fail heading.mistake("`to` is before `from`")
+  }
+
+  scope
+}
+
+// Reads `[from DATE] [to DATE] [in ZONE]`.
+fn parse_scope_words(words: [Str]) -> Scope? {
+  var scope = Scope {}, rest = words
   if rest is ["from", date, ..] {
-    hours.dates.from = try calendar.parse_day(date)
+    scope.dates.from = try calendar.parse_day(date)
     rest = rest[2..]
   }
 
   if rest is ["to", date, ..] {
-    hours.dates.to = try calendar.parse_day(date)
+    scope.dates.to = try calendar.parse_day(date)
     rest = rest[2..]
   }
 
-  if rest is ["in", zone] { return Hours { ..hours, zone } }
-  if rest.is_empty() { hours } else { none }
+  if rest is ["in", zone] { return Scope { ..scope, zone } }
+  if rest.is_empty() { scope } else { none }
 }

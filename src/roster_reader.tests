@@ -118,6 +118,13 @@ test "an `hours` line needs a person above it, in the same file" {
   ]) fails Mistake { message: "f:1: an `hours` line has to be under a client or an assistant" }
 }
 
+test "a heading needs a ruler below it, unless an `hours` line comes first" {
+  heading = each("client B Bo in London", "assistant Jo")
+  expect refusal_of_more(heading) == "f:4: there's no ruler under this line"
+  expect refusal_of_more("{heading}\nMon AA") == "f:5: expected a ruler of hours"
+  expect refusal_of_more("{heading}\nhours\n    9 10") == "accepted"
+}
+
 test "an `hours` line needs a ruler below it" {
   below = each("", "hours\n    9 10", "Mon ##", "assistant Jo\n    9 10")
   expect refusal_of_more("hours\n{below}") == "f:4: there's no ruler under this line"
