@@ -50,12 +50,12 @@ fn within_dates(drawn: Drawing, span: Span, offset: Int, first: Int) -> Span? {
   }
 
   var start = span.start, end = span.end
-  if drawn.dates.from is some(from) {
+  if drawn.days.from is some(from) {
     opens = midnight(from) + drawn.scale.start
     if first < opens { start = max(start, opens - offset) }
   }
 
-  if drawn.dates.to is some(to) {
+  if drawn.days.to is some(to) {
     closes = midnight(to + 1) + drawn.scale.start
     if first >= closes { return none }
     end = min(end, closes - offset)

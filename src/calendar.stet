@@ -12,6 +12,19 @@ pub fn day_of(reading: Int) -> Int { reading.floor_div(minutes_per_day) }
 
 pub fn midnight(day: Int) -> Int { day * minutes_per_day }
 
+// The days from `first` to `last`, including both.
+pub data Days { first: Int, last: Int } where first <= last
+
+// Returns none if `last` is before `first`.
+pub fn Days.from_to(first: Int, last: Int) -> Days? {
+  if first <= last { Days { first, last } } else { none }
+}
+
+// The days from `from` to `to`, including both. Unlike `Days`, it may have no limit at either end.
+pub data OpenDays { from: Int? = none, to: Int? = none }
+
+pub fn OpenDays.has(self, day: Int) -> Bool { (@from else day) <= day <= (@to else day) }
+
 // Monday is 0. 1970-01-01 was a Thursday.
 pub fn weekday(day: Int) -> Int { (day + 3).floor_mod(7) }
 

@@ -3,14 +3,14 @@
 //     dates 2027-01-01 to 2027-12-31
 //     zone New_York -05:00
 //     2027-03-14 02:00 -04:00
-import ./calendar { Offset }
+import ./calendar { Days, Offset }
 import ./minutes { Span }
 import ./source { File, Line, Mistake }
 import ./zones { Stretch, Zone }
 
 // `days` are the dates for which the table lists every change. Without them, a table that had run
 // out would look like one whose clocks had stopped changing.
-pub data ClockTable { days: Span, zones: Map<Text, Zone> }
+pub data ClockTable { days: Days, zones: Map<Text, Zone> }
 
 const dates_hint = "a clock table starts with a line such as `dates 2027-01-01 to 2027-12-31`"
 
@@ -37,19 +37,19 @@ pub fn parse(file: File) -> ClockTable {
   ClockTable { days, zones: Map.of(zones, zone => (zone.name, zone)) }
 }
 
-fn parse_dates(line: Line) -> Span? {
+fn parse_dates(line: Line) -> Days? {
   ["dates", first, "to", last] = line.words() else return none
-  Span.between(try calendar.parse_day(first), (try calendar.parse_day(last)) + 1)
+  Days.from_to(try calendar.parse_day(first), try calendar.parse_day(last))
 }
 
 const zone_hint = "expected a zone and its offset, such as `zone Manila +08:00`"
 
-fn parse_zone(line: Line, days: Span) -> Zone {
+fn parse_zone(line: Line, days: Days) -> Zone {
   ["zone", name, offset_text] = line.words() else fail line.mistake(zone_hint)
   offset = calendar.parse_offset(offset_text) else fail line.mistake(zone_hint)
   span = Span {
-    start: calendar.midnight(days.start) - offset,
-    end: calendar.midnight(days.end) - offset,
+    start: calendar.midnight(days.first) - offset,
+    end: calendar.midnight(days.last + 1) - offset,
   }
 
   Zone(name, Stretch { span, offset })

@@ -3,7 +3,7 @@
 //                6   8   10  12  14  16
 //     Mon-Fri    ..AAAAAA~~BBBBBB
 //     2027-03-15 ..AAAAAA
-import ./calendar { minutes_per_day, weekday_names }
+import ./calendar { OpenDays, minutes_per_day, weekday_names }
 import ./minutes { Minutes, Span }
 import ./ruler { Ruler, Scale }
 import ./source { Line }
@@ -13,16 +13,12 @@ import ./zones { Zone }
 // their own.
 pub type Mark = off | on_break | client(Char)
 
-// The first and last days whose strips a drawing has. Either end may be open.
-pub data Dates { from: Int? = none, to: Int? = none }
-
-fn Dates.has(self, day: Int) -> Bool { (@from else day) <= day <= (@to else day) }
-
-// `weekly` is by weekday and `dated` is by day. Each strip has a mark for each column. `erased` has
-// the readings that are time off whatever the strips have there.
+// A drawing has strips only for its `days`. `weekly` is by weekday and `dated` is by day. Each
+// strip has a mark for each column. `erased` has the readings that are time off whatever the strips
+// have there.
 pub data Drawing {
   zone: Zone,
-  dates: Dates,
+  days: OpenDays,
   scale: Scale,
   weekly: Map<Int, List<Mark>>,
   dated: Map<Int, List<Mark>>,
@@ -31,7 +27,7 @@ pub data Drawing {
 
 // A strip with a date replaces the one for its weekday.
 fn Drawing.strip(self, day: Int) -> [Mark] {
-  if not @dates.has(day) { return [] }
+  if not @days.has(day) { return [] }
   if @dated.get(day) is some(marks) { return marks }
   if @weekly.get(calendar.weekday(day)) is some(marks) { return marks }
   []
@@ -45,8 +41,8 @@ pub spec fn Drawing.mark_at(self, reading: Int) -> Mark {
 spec fn Drawing.strip_mark_at(self, reading: Int) -> Mark {
   day = (reading - @scale.start).floor_div(1440)
   column = (reading - @scale.start).floor_mod(1440) / @scale.column_minutes
-  if @dates.from is some(from) and day < from { return :off }
-  if @dates.to is some(to) and day > to { return :off }
+  if @days.from is some(from) and day < from { return :off }
+  if @days.to is some(to) and day > to { return :off }
   if @dated.get(day) is some(strip) { return strip.get(column) else :off }
   strip = @weekly.get((day + 3).floor_mod(7)) else return :off
   strip.get(column) else :off
@@ -97,7 +93,7 @@ pub fn parse(
   strips: [Line],
   legend: Legend,
   zone: Zone,
-  dates: Dates,
+  days: OpenDays,
 ) -> Drawing {
   hours = ruler.parse(ruler_line)
 
@@ -106,13 +102,13 @@ pub fn parse(
     fail ruler_line.mistake("indent the ruler, to leave room for a day on its left")
   }
 
-  var drawing = Drawing { zone, dates, scale: hours.scale, weekly: Map(), dated: Map() }
+  var drawing = Drawing { zone, days, scale: hours.scale, weekly: Map(), dated: Map() }
   for line in strips {
     if ruler.is_ruler(line) { fail line.mistake("a drawing has only one ruler") }
     ruler.refuse_tabs(line)
     label = left_of(hours.indent, line).trim()
     if calendar.parse_day(label) is some(day) {
-      if not dates.has(day) { fail line.mistake("{label} is outside this drawing's dates") }
+      if not days.has(day) { fail line.mistake("{label} is outside this drawing's dates") }
       if drawing.dated.has(day) { fail line.mistake("{label} is drawn twice") }
       drawing.dated[day] = parse_marks(line, hours, legend)
       continue

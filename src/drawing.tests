@@ -9,7 +9,7 @@ fn drawn(text: Str) -> Drawing {
     lines[2..],
     Legend { marks, hint: "is unknown" },
     clocks().zones["London"],
-    Dates {},
+    OpenDays {},
   )
 }
 

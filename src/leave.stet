@@ -13,7 +13,7 @@ import ./zones { Zone }
 // At this minute, the person's own clock shows a date of leave.
 spec fn is_on_leave(person: Person, minute: Int) -> Bool {
   any days in person.leave {
-    days.start * 1440 <= minute + person.zone.ahead_at(minute) < days.end * 1440
+    days.first * 1440 <= minute + person.zone.ahead_at(minute) < (days.last + 1) * 1440
   }
 }
 
@@ -104,7 +104,7 @@ fn is_start_unknown(person: Person, period: Period) -> Bool {
 
   // A shift that has ended by this minute can't even make a rest too short.
   rested = period.span.start - period.least_rest
-  person.leave.any(days => midnight(days.start) <= person.zone.furthest(known))
+  person.leave.any(days => midnight(days.first) <= person.zone.furthest(known))
     and duty_began(person, rested + 1, known) == known
 }
 
@@ -116,7 +116,7 @@ fn erase_shifts(edit person: Person, window: Span) {
   claim is_less_leave(person, old person, window)
   claim if (old person).leave.is_empty() { identical(person, old person) }
 
-  first_day = person.leave.map(days => days.start).min() else return
+  first_day = person.leave.map(days => days.first).min() else return
   start = duty_began(person, window.start - margin, midnight(first_day - 1))
   span = Span { start, end: window.end + margin }
   away = away_in(person, span)
@@ -203,13 +203,13 @@ fn on_leave_in(person: Person, window: Span) -> Minutes {
   }
 
   readings = Minutes.of(person.leave.map(days => Span {
-    start: midnight(days.start),
-    end: midnight(days.end),
+    start: midnight(days.first),
+    end: midnight(days.last + 1),
   }))
 
   prove every reading: Int {
     readings.has(reading)
-      == any days in person.leave { days.start * 1440 <= reading < days.end * 1440 }
+      == any days in person.leave { days.first * 1440 <= reading < (days.last + 1) * 1440 }
   }
 
   var spans = List<Span>()
@@ -238,8 +238,8 @@ fn erase_reached(edit drawing: Drawing, away: Minutes, span: Span) {
 
   // A person may have a drawing for each week of many years, so don't keep the other weeks' leave.
   // A strip may run into the next day, and an offset is less than a day.
-  start = if drawing.dates.from is some(from) { midnight(from - 1) } else { span.start }
-  end = if drawing.dates.to is some(to) { midnight(to + 3) } else { span.end }
+  start = if drawing.days.from is some(from) { midnight(from - 1) } else { span.start }
+  end = if drawing.days.to is some(to) { midnight(to + 3) } else { span.end }
   near = Span.between(start, end) else return
   drawing.erase(readings_reached(drawing.zone, away.touching(near)))
 }

@@ -1,10 +1,11 @@
 // Finds old hours that were never ended. A drawing *lingers under* a later one if neither has a
 // `to` and they have a client in common. Then there's no telling whether the new hours replace the
 // old or add to them.
-import ./drawing { Dates, Drawing, Mark }
+import ./calendar { OpenDays }
+import ./drawing { Drawing, Mark }
 
 spec fn has_for_ever(drawing: Drawing, letter: Char) -> Bool {
-  drawing.dates.to is none
+  drawing.days.to is none
     and ((any _, strip in drawing.weekly { strip.has(:client(letter)) })
       or any _, strip in drawing.dated { strip.has(:client(letter)) })
 }
@@ -12,8 +13,8 @@ spec fn has_for_ever(drawing: Drawing, letter: Char) -> Bool {
 spec fn lingers_under(earlier: Drawing, later: Drawing, letter: Char) -> Bool {
   has_for_ever(earlier, letter)
     and has_for_ever(later, letter)
-    and later.dates.from is some(second)
-    and not (earlier.dates.from is some(first) and first >= second)
+    and later.days.from is some(second)
+    and not (earlier.days.from is some(first) and first >= second)
 }
 
 pub spec fn none_lingers(drawings: [Drawing]) -> Bool {
@@ -28,11 +29,11 @@ pub spec fn none_lingers(drawings: [Drawing]) -> Bool {
 // date that the roster gives.
 pub proof fn old_hours_end(drawings: [Drawing], earlier: Drawing, later: Drawing, letter: Char) {
   require none_lingers(drawings), drawings.has(earlier), drawings.has(later)
-  require starts_before(earlier.dates, later.dates), later.dates.to is none
+  require starts_before(earlier.days, later.days), later.days.to is none
   require any reading: Int { later.mark_at(reading) == :client(letter) }
   claim every reading: Int {
     if earlier.mark_at(reading) == :client(letter) {
-      earlier.dates.to is some(last) and reading < (last + 1) * 1440 + earlier.scale.start
+      earlier.days.to is some(last) and reading < (last + 1) * 1440 + earlier.scale.start
     }
   }
 
@@ -54,14 +55,14 @@ pub fn find(drawings: [Drawing]) -> Pair? {
     invariant every done in 0..later {
       every letter: Char {
         if has_for_ever(drawings[done], letter) {
-          not starts_before(drawings[earliest[letter]].dates, drawings[done].dates)
+          not starts_before(drawings[earliest[letter]].days, drawings[done].days)
         }
       }
     }
 
     for letter in endless_letters(drawing) {
       earlier = earliest[letter]
-      if starts_before(drawings[earlier].dates, drawing.dates) {
+      if starts_before(drawings[earlier].days, drawing.days) {
         prove lingers_under(drawings[earlier], drawings[later], letter)
         return Pair { earlier, later, letter }
       }
@@ -72,7 +73,7 @@ pub fn find(drawings: [Drawing]) -> Pair? {
 }
 
 // No `from` is earlier than any date.
-fn starts_before(one: Dates, other: Dates) -> Bool {
+fn starts_before(one: OpenDays, other: OpenDays) -> Bool {
   second = other.from else return false
   first = one.from else return true
   first < second
@@ -93,7 +94,7 @@ fn earliest_by_letter(drawings: [Drawing]) -> Map<Char, Size> {
       invariant every other in letters[..count] { is_no_later(earliest, drawings, at, other) }
 
       edit first = earliest.get_or_insert(letter, at)
-      if starts_before(drawing.dates, drawings[first].dates) { first = at }
+      if starts_before(drawing.days, drawings[first].days) { first = at }
     }
   }
 
@@ -111,15 +112,14 @@ spec fn has_earliest(earliest: Map<Char, Size>, drawings: [Drawing], count: Int)
 }
 
 spec fn is_no_later(earliest: Map<Char, Size>, drawings: [Drawing], at: Int, letter: Char) -> Bool {
-  earliest.get(letter) is some(first)
-    and not starts_before(drawings[at].dates, drawings[first].dates)
+  earliest.get(letter) is some(first) and not starts_before(drawings[at].days, drawings[first].days)
 }
 
 fn endless_letters(drawing: Drawing) -> List<Char> {
   claim every letter: Char { result.has(letter) == has_for_ever(drawing, letter) }
 
   var letters = List<Char>()
-  if drawing.dates.to is not none { return letters }
+  if drawing.days.to is not none { return letters }
   for _, strip in drawing.weekly { add_letters(strip, edit letters) }
   for _, strip in drawing.dated { add_letters(strip, edit letters) }
   letters

@@ -3,12 +3,11 @@ import cli
 import io
 import system
 import time
-import ./calendar
+import ./calendar { Days }
 import ./clock_table { ClockTable }
 import ./duty { has_clash, has_short_rest }
 import ./findings { Findings, has_gap }
 import ./leave
-import ./minutes { Span }
 import ./period { Period }
 import ./report
 import ./roster { Roster }
@@ -45,8 +44,8 @@ fn choose_period(options: Options, agency: Roster, clocks: ClockTable) -> Period
   // `--to` is in the report. Without it, there are seven dates.
   claim before Period.of(whose, days, least_rest) {
     identical(whose, agency)
-      and days.start == options.from.day_number()
-      and days.end == (if options.to is some(to) { to.day_number() + 1 } else { days.start + 7 })
+      and days.first == options.from.day_number()
+      and days.last == (if options.to is some(to) { to.day_number() } else { days.first + 6 })
       and least_rest * 60 == (options.rest else 11h).seconds()
   }
 
@@ -55,12 +54,8 @@ fn choose_period(options: Options, agency: Roster, clocks: ClockTable) -> Period
 
   first: Int = options.from.day_number()
   last = if options.to is some(to) { Int(to.day_number()) } else { first + 6 }
-  Period.of(
-    agency,
-    Span { start: first, end: last + 1 },
-    (options.rest else 11h).seconds() / 60,
-  ) catch reason {
-    known = "{calendar.date_text(clocks.days.start)} to {calendar.date_text(clocks.days.end - 1)}"
+  Period.of(agency, Days { first, last }, (options.rest else 11h).seconds() / 60) catch reason {
+    known = "{calendar.date_text(clocks.days.first)} to {calendar.date_text(clocks.days.last)}"
     too_short = "the clock table ({known}) has to cover"
     message: Text = match reason {
       :beyond_table => "{too_short} the report's dates, with days to spare"

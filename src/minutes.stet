@@ -1,6 +1,7 @@
 // Sets of minutes on the timeline. A minute is a number, counted from 1970-01-01 00:00 UTC.
 
-// The minutes from `start` up to, but not including, `end`.
+// The minutes from `start` up to, but not including, `end`. Where a name or a comment says so,
+// they're minutes as one clock reads them. A run of days is never a Span, but a `calendar.Days`.
 pub data Span { start: Int, end: Int } where start < end
 
 // Returns none if there are no minutes from `start` to `end`.

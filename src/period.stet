@@ -1,5 +1,5 @@
 // The part of the timeline that a report is about.
-import ./calendar { minutes_per_day }
+import ./calendar { Days, minutes_per_day }
 import ./drawing { Drawing }
 import ./minutes { Span }
 import ./roster { Person, Roster }
@@ -10,19 +10,19 @@ import ./zones { Zone }
 // of under `least_rest` minutes is seen even if it began before the first date. The
 // clocks at the minute `baseline` are those that the strips were drawn for, unless their drawing
 // starts later.
-pub data Period { days: Span, span: Span, window: Span, least_rest: Size, baseline: Int }
+pub data Period { days: Days, span: Span, window: Span, least_rest: Size, baseline: Int }
   where window.start <= span.start - least_rest, span.end < window.end
 
 pub type Unplaceable = beyond_table | drawn_beyond_table | no_minutes
 
-pub fn Period.of(roster: Roster, days: Span, least_rest: Size) -> Period {
+pub fn Period.of(roster: Roster, days: Days, least_rest: Size) -> Period {
   spec zone = roster.zone
-  spec drawn = roster.drawn else days.start
+  spec drawn = roster.drawn else days.first
 
   // A report ends at the minute that the next day's starts, so no minute is in both or in neither.
   claim if succeeds {
-    zone.starts_day_at(days.start, result.span.start)
-      and zone.starts_day_at(days.end, result.span.end)
+    zone.starts_day_at(days.first, result.span.start)
+      and zone.starts_day_at(days.last + 1, result.span.end)
   }
 
   claim if succeeds { result.days == days and result.least_rest == least_rest }
@@ -45,8 +45,8 @@ pub fn Period.of(roster: Roster, days: Span, least_rest: Size) -> Period {
 
   // Dates aren't refused if the table has all that they need.
   claim every start: Int, end: Int, baseline: Int {
-    if zone.starts_day_at(days.start, start)
-        and zone.starts_day_at(days.end, end)
+    if zone.starts_day_at(days.first, start)
+        and zone.starts_day_at(days.last + 1, end)
         and zone.starts_day_at(drawn, baseline)
         and start < end
         and are_clocks_known(roster, start - max(least_rest, 1440), end + 1440)
@@ -55,8 +55,8 @@ pub fn Period.of(roster: Roster, days: Span, least_rest: Size) -> Period {
     }
   }
 
-  start = roster.zone.start_of_day(days.start) else fail Unplaceable.beyond_table
-  end = roster.zone.start_of_day(days.end) else fail Unplaceable.beyond_table
+  start = roster.zone.start_of_day(days.first) else fail Unplaceable.beyond_table
+  end = roster.zone.start_of_day(days.last + 1) else fail Unplaceable.beyond_table
 
   // A zone that crosses the date line skips a whole day.
   span = Span.between(start, end) else fail Unplaceable.no_minutes
@@ -65,7 +65,7 @@ pub fn Period.of(roster: Roster, days: Span, least_rest: Size) -> Period {
   if not zones.all(zone => zone.knows(window)) { fail Unplaceable.beyond_table }
 
   baseline =
-    roster.zone.start_of_day(roster.drawn else days.start) else fail Unplaceable.drawn_beyond_table
+    roster.zone.start_of_day(roster.drawn else days.first) else fail Unplaceable.drawn_beyond_table
   if not zones.all(zone => zone.knows(Span { start: baseline, end: baseline + 1 })) {
     fail Unplaceable.drawn_beyond_table
   }
@@ -77,7 +77,7 @@ pub fn Period.of(roster: Roster, days: Span, least_rest: Size) -> Period {
 // `from` that's later than `drawn` stands in for it. If the table ends before that date starts,
 // there's no such minute.
 pub spec fn Period.is_baseline(self, drawing: Drawing, roster: Roster, minute: Int) -> Bool {
-  if drawing.dates.from is some(from) and from > (roster.drawn else @days.start) {
+  if drawing.days.from is some(from) and from > (roster.drawn else @days.first) {
     roster.zone.starts_day_at(from, minute) and are_clocks_known(roster, minute, minute + 1)
   } else {
     minute == @baseline
@@ -90,8 +90,8 @@ pub fn Period.baseline_of(self, drawing: Drawing, roster: Roster, zones: [Zone])
 
   claim every minute: Int { (result == minute) == @is_baseline(drawing, roster, minute) }
 
-  from = drawing.dates.from else return @baseline
-  if from <= (roster.drawn else @days.start) { return @baseline }
+  from = drawing.days.from else return @baseline
+  if from <= (roster.drawn else @days.first) { return @baseline }
   start = try roster.zone.start_of_day(from)
   proof zones_have_every_clock(roster, zones, start, start + 1)
   if zones.all(zone => zone.knows(Span { start, end: start + 1 })) { start } else { none }

@@ -26,7 +26,7 @@ pub fn for_client(findings: Findings, coverage: Coverage) -> Text {
 
 fn title(findings: Findings) -> Text {
   days = findings.period.days
-  "{calendar.day_text(days.start)} to {calendar.day_text(days.end - 1)} in {findings.roster.zone.name}\n"
+  "{calendar.day_text(days.first)} to {calendar.day_text(days.last)} in {findings.roster.zone.name}\n"
 }
 
 // Lists the changes in the report's dates, and any between those and the roster's drawing.

@@ -1,11 +1,10 @@
 // The agency's clients and assistants, once they've been read.
+import ./calendar { Days }
 import ./drawing { Drawing }
-import ./minutes { Span }
 import ./zones { Zone }
 
-// `zone` is the clock of each drawing that doesn't name another. `leave` has runs of days on that
-// clock.
-pub data Person { name: Text, zone: Zone, drawings: List<Drawing>, leave: List<Span> = [] }
+// `zone` is the clock of each drawing that doesn't name another, and of the days in `leave`.
+pub data Person { name: Text, zone: Zone, drawings: List<Drawing>, leave: List<Days> = [] }
 
 pub data Client { letter: Char, person: Person }
   where every drawing in person.drawings { drawing.zone == person.zone }

@@ -1,10 +1,9 @@
 // Reads the agency's clients and assistants, which may be spread over several files.
 import unicode
-import ./calendar
+import ./calendar { Days, OpenDays }
 import ./clock_table { ClockTable }
-import ./drawing { Dates, Drawing, Legend, Mark }
+import ./drawing { Drawing, Legend, Mark }
 import ./lingering { none_lingers }
-import ./minutes { Span }
 import ./name_rules
 import ./outline { Block, Keyword, Section, is_hours_line }
 import ./roster { Client, Person, Roster }
@@ -127,7 +126,7 @@ fn parse_assistants(
 
 const leave_hint = "expected `leave DATE [to DATE]`, with dates such as 2027-03-15"
 
-fn parse_leave(line: Line) -> Span {
+fn parse_leave(line: Line) -> Days {
   (from, to) = match line.words() {
     [_, date] => (date, date)
     [_, first, "to", last] => (first, last)
@@ -136,7 +135,7 @@ fn parse_leave(line: Line) -> Span {
 
   first_day = calendar.parse_day(from) else fail line.mistake(leave_hint)
   last_day = calendar.parse_day(to) else fail line.mistake(leave_hint)
-  Span.between(first_day, last_day + 1) else fail line.mistake("`to` is before the first date")
+  Days.from_to(first_day, last_day) else fail line.mistake("`to` is before the first date")
 }
 
 fn client_drawings(blocks: [Block], legend: Legend, zone: Zone) -> List<Drawing> {
@@ -146,7 +145,7 @@ fn client_drawings(blocks: [Block], legend: Legend, zone: Zone) -> List<Drawing>
       fail block.heading.mistake("a client's hours are on their own clock, so leave out `in`")
     }
 
-    parse_block(block, legend, zone, scope.dates)
+    parse_block(block, legend, zone, scope.days)
   })
 }
 
@@ -164,7 +163,7 @@ fn assistant_drawings(
   drawings = blocks.map(block => {
     scope = parse_scope(block.heading)
     zone = find_zone(clocks, scope.zone else own_zone.name, block.heading)
-    parse_block(block, legend, zone, scope.dates)
+    parse_block(block, legend, zone, scope.days)
   })
 
   if lingering.find(drawings) is some(found) {
@@ -177,9 +176,9 @@ fn assistant_drawings(
   drawings
 }
 
-fn parse_block(block: Block, legend: Legend, zone: Zone, dates: Dates) -> Drawing {
+fn parse_block(block: Block, legend: Legend, zone: Zone, days: OpenDays) -> Drawing {
   refuse_missing_ruler(block)
-  drawing.parse(block.lines[0], block.lines[1..], legend, zone, dates)
+  drawing.parse(block.lines[0], block.lines[1..], legend, zone, days)
 }
 
 // Under a person's heading, this points at the line that's in the ruler's place, if there is one.
@@ -193,8 +192,8 @@ fn refuse_missing_ruler(block: Block) {
   }
 }
 
-// The dates and the zone that an `hours` line gives its drawing.
-data Scope { dates: Dates = Dates {}, zone: Text? = none }
+// The days and the zone that an `hours` line gives its drawing.
+data Scope { days: OpenDays = OpenDays {}, zone: Text? = none }
 
 const hours_hint = "expected `hours [from DATE] [to DATE] [in ZONE]`, with dates such as 2027-03-15"
 
@@ -202,7 +201,7 @@ fn parse_scope(heading: Line) -> Scope {
   words = heading.words()
   if words is not ["hours", ..] { return Scope {} }
   scope = parse_scope_words(words[1..]) else fail heading.mistake(hours_hint)
-  if scope.dates.from is some(from) and scope.dates.to is some(to) and to < from {
+  if scope.days.from is some(from) and scope.days.to is some(to) and to < from {
     fail heading.mistake("`to` is before `from`")
   }
 
@@ -213,12 +212,12 @@ fn parse_scope(heading: Line) -> Scope {
 fn parse_scope_words(words: [Str]) -> Scope? {
   var scope = Scope {}, rest = words
   if rest is ["from", date, ..] {
-    scope.dates.from = try calendar.parse_day(date)
+    scope.days.from = try calendar.parse_day(date)
     rest = rest[2..]
   }
 
   if rest is ["to", date, ..] {
-    scope.dates.to = try calendar.parse_day(date)
+    scope.days.to = try calendar.parse_day(date)
     rest = rest[2..]
   }
 

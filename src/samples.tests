@@ -1,5 +1,6 @@
 // Inputs and helpers that several modules' tests share.
 import time
+import ./calendar { Days }
 import ./clock_table { ClockTable }
 import ./minutes { Span }
 import ./roster { Roster }
@@ -65,6 +66,6 @@ fn month_day_time(minute: Int) -> Text {
   time.format(Moment.from_seconds(minute * 60))[5..16].replace("T", " ")
 }
 
-pub fn dates(first: Str, last: Str) -> Span {
-  Span { start: utc("{first} 00:00") / 1440, end: utc("{last} 00:00") / 1440 + 1 }
+pub fn dates(first: Str, last: Str) -> Days {
+  Days { first: utc("{first} 00:00") / 1440, last: utc("{last} 00:00") / 1440 }
 }
