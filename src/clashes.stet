@@ -3,13 +3,13 @@ import ./bars { marked }
 import ./drawing { Mark }
 import ./minutes { Minutes, Span }
 import ./roster { Person }
-import ./timeline { Timeline, has_mark, is_in_clash }
+import ./timeline { Timeline, assistant_has_mark, is_in_clash }
 
 pub data Clash { span: Span, marks: List<Mark> }
 
 // At this minute, the person's drawings have these marks and no others.
 pub spec fn has_just(person: Person, minute: Int, marks: [Mark]) -> Bool {
-  every mark: Mark { marks.has(mark) == has_mark(person, minute, mark) }
+  every mark: Mark { marks.has(mark) == assistant_has_mark(person, minute, mark) }
 }
 
 // The clash is an unbroken run of its marks, which goes as far as it can each way in `window`.
@@ -40,11 +40,11 @@ data Layer { mark: Mark, minutes: Minutes }
 spec fn are_layers_of(layers: [Layer], person: Person, window: Span) -> Bool {
   (every layer in layers {
     every minute in window.start..window.end {
-      layer.minutes.has(minute) == has_mark(person, minute, layer.mark)
+      layer.minutes.has(minute) == assistant_has_mark(person, minute, layer.mark)
     }
   })
     and every minute: Int, mark: Mark {
-      if window.has(minute) and has_mark(person, minute, mark) {
+      if window.has(minute) and assistant_has_mark(person, minute, mark) {
         any layer in layers { layer.mark == mark }
       }
     }
@@ -53,19 +53,19 @@ spec fn are_layers_of(layers: [Layer], person: Person, window: Span) -> Bool {
 // This minute's marks aren't those of the one before, or it's at an edge of `window`.
 spec fn is_boundary(person: Person, minute: Int, window: Span) -> Bool {
   minute == window.start or minute == window.end or any mark: Mark {
-    has_mark(person, minute - 1, mark) != has_mark(person, minute, mark)
+    assistant_has_mark(person, minute - 1, mark) != assistant_has_mark(person, minute, mark)
   }
 }
 
-// Returns the whole of each clash that has a minute in `dates`.
-pub fn touching(timeline: Timeline, dates: Span) -> List<Clash> {
+// Returns the whole of each clash that has a minute in `report_span`.
+pub fn touching(timeline: Timeline, report_span: Span) -> List<Clash> {
   claim every clash in result {
     is_whole_clash(timeline.person, clash, timeline.window)
-      and clash.span.start < dates.end
-      and dates.start < clash.span.end
+      and clash.span.start < report_span.end
+      and report_span.start < clash.span.end
   }
 
-  claim every minute in dates.start..dates.end {
+  claim every minute in report_span.start..report_span.end {
     is_listed(result, minute) == timeline.clashing.has(minute)
   }
 
@@ -80,17 +80,17 @@ pub fn touching(timeline: Timeline, dates: Span) -> List<Clash> {
       and is_boundary(timeline.person, start, timeline.window)
     invariant every clash in clashes {
       is_whole_clash(timeline.person, clash, timeline.window)
-        and clash.span.start < dates.end
-        and dates.start < clash.span.end <= start
+        and clash.span.start < report_span.end
+        and report_span.start < clash.span.end <= start
     }
 
     // The clashes so far hold exactly the clashing minutes before `start`.
-    invariant every minute in dates.start..dates.end {
+    invariant every minute in report_span.start..report_span.end {
       is_listed(clashes, minute) == (minute < start and timeline.clashing.has(minute))
     }
 
     run = next_run(timeline, layers, start)
-    if timeline.clashing.has_any_of(run.span) and run.span.overlap(dates) is not none {
+    if timeline.clashing.has_any_of(run.span) and run.span.overlap(report_span) is not none {
       clashes.push(run)
     }
 
@@ -132,7 +132,7 @@ fn next_run(timeline: Timeline, layers: [Layer], start: Int) -> Clash {
   prove has_just(person, start, marks)
   prove every minute in start..span.end {
     every mark: Mark {
-      has_mark(person, minute, mark) == has_mark(person, start, mark)
+      assistant_has_mark(person, minute, mark) == assistant_has_mark(person, start, mark)
     }
   }
 

@@ -2,7 +2,7 @@
 import ./drawing { Mark }
 import ./minutes { Minutes, Span, is_in }
 import ./roster { Client, Person }
-import ./timeline { Timeline, has_mark, is_doing, is_drawn }
+import ./timeline { Timeline, assistant_has_mark, is_doing, client_has_mark }
 
 // `worked` has the minutes at which anyone works for the client, whether or not they're needed.
 pub type Coverage {
@@ -16,7 +16,7 @@ pub type Coverage {
   }
 
 pub spec fn is_needed(client: Client, minute: Int) -> Bool {
-  is_drawn(client.person, minute, :client(client.letter))
+  client_has_mark(client.person, minute, :client(client.letter))
 }
 
 pub spec fn is_staffed(client: Client, assistants: [Person], minute: Int) -> Bool {
@@ -41,13 +41,13 @@ pub fn Coverage.of(client: Client, assistants: [Timeline], window: Span) -> Cove
   // A minute is uncovered exactly when the client needs it, and nobody has their letter there.
   claim every minute in window.start..window.end {
     result.uncovered.has(minute)
-      == (is_drawn(client.person, minute, :client(client.letter))
+      == (client_has_mark(client.person, minute, :client(client.letter))
         and not any assistant in assistants {
           is_doing(assistant.person, minute, :client(client.letter))
         })
   }
 
-  needed = timeline.wherever_drawn(client.person, :client(client.letter), window)
+  needed = timeline.client_minutes(client.person, :client(client.letter), window)
   worked = worked_for(client.letter, assistants)
   Coverage { client, needed, worked, uncovered: needed.without(worked) }
 }
@@ -55,8 +55,8 @@ pub fn Coverage.of(client: Client, assistants: [Timeline], window: Span) -> Cove
 // Numbers of minutes. `not_needed` counts those that are worked though they aren't needed.
 pub data Totals { needed: Int, covered: Int, uncovered: Int, not_needed: Int }
 
-pub fn Coverage.totals(self, dates: Span) -> Totals {
-  spec each_minute = range_list(dates.start, dates.end)
+pub fn Coverage.totals(self, span: Span) -> Totals {
+  spec each_minute = range_list(span.start, span.end)
 
   claim result.needed == each_minute.count(minute => @needed.has(minute))
   claim result.covered == each_minute.count(minute => @needed.has(minute) and @worked.has(minute))
@@ -67,9 +67,9 @@ pub fn Coverage.totals(self, dates: Span) -> Totals {
   // No needed minute is lost, or counted as both.
   claim result.covered + result.uncovered == result.needed
 
-  needed = @needed.count_in(dates)
-  uncovered = @uncovered.count_in(dates)
-  not_needed = @worked.without(@needed).count_in(dates)
+  needed = @needed.count_in(span)
+  uncovered = @uncovered.count_in(span)
+  not_needed = @worked.without(@needed).count_in(span)
   Totals { needed, covered: needed - uncovered, uncovered, not_needed }
 }
 
@@ -97,7 +97,7 @@ fn worked_for(letter: Char, assistants: [Timeline]) -> Minutes {
 // Someone who has a break or another client in any of their drawings is never also counted as
 // working for this one.
 pub proof fn nobody_is_in_two_places(person: Person, minute: Int, mark: Mark, other: Mark) {
-  require has_mark(person, minute, mark), other != mark
+  require assistant_has_mark(person, minute, mark), other != mark
 
   claim not is_doing(person, minute, other)
 }

@@ -6,7 +6,7 @@ import ./minutes { Minutes, Span }
 import ./period { Period }
 import ./rests
 import ./roster { Person }
-import ./timeline { Timeline, calls_for, is_in_clash, is_on_duty, is_working }
+import ./timeline { Timeline, assistant_drawing_has, is_in_clash, is_on_duty, is_working }
 
 // Each run of `shifts` is one shift.
 pub data Duty {
@@ -108,7 +108,7 @@ pub proof fn a_bar_is_one_shift(person: Person, which: Size, readings: Span, min
   claim is_on_duty(person, minute)
 
   drawing = person.drawings[which]
-  prove calls_for(drawing, minute, drawing.mark_at(drawing.zone.furthest_at(minute)))
+  prove assistant_drawing_has(drawing, minute, drawing.mark_at(drawing.zone.furthest_at(minute)))
 }
 
 // Time off holds in the same way, so a clock that goes back never calls back someone who has gone

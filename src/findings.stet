@@ -5,7 +5,7 @@ import ./duty { Duty, are_the_clashes, has_clash, has_short_rest, is_short_rest 
 import ./minutes { Minutes, Span }
 import ./period { Period }
 import ./roster { Client, Roster }
-import ./timeline { Timeline, is_doing, is_drawn, is_on_duty, is_working }
+import ./timeline { Timeline, is_doing, client_has_mark, is_on_duty, is_working }
 
 // `coverage` and `new_gaps` are in the order of the roster's clients, and `duties` in that of its
 // assistants. `new_gaps` has the uncovered minutes that are due to clock changes.
@@ -25,7 +25,7 @@ pub fn Findings.of(roster: Roster, period: Period) -> Findings {
   claim every at, client in roster.clients {
     every minute in period.window.start..period.window.end {
       result.coverage[at].uncovered.has(minute)
-        == (is_drawn(client.person, minute, :client(client.letter))
+        == (client_has_mark(client.person, minute, :client(client.letter))
           and not any assistant in roster.assistants {
             is_doing(assistant, minute, :client(client.letter))
           })

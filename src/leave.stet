@@ -7,7 +7,7 @@ import ./minutes { Minutes, Span, is_in }
 import ./period { Period }
 import ./roster { Person, Roster }
 import ./source { Mistake }
-import ./timeline { Timeline, calls_for, has_mark, is_on_duty }
+import ./timeline { Timeline, assistant_drawing_has, assistant_has_mark, is_on_duty }
 import ./zones { Zone }
 
 // At this minute, the person's own clock shows a date of leave.
@@ -151,10 +151,10 @@ fn away_in(person: Person, span: Span) -> Minutes {
     result.has(minute) == (span.has(minute) and is_away(person, minute))
   }
 
-  dates = on_leave_in(person, span)
+  leave_minutes = on_leave_in(person, span)
   shifts = Timeline(person, span).on_duty()
   missed = shifts.runs.filter(shift => {
-    dates.has_any_of(Span { start: shift.start, end: shift.start + 1 })
+    leave_minutes.has_any_of(Span { start: shift.start, end: shift.start + 1 })
   })
 
   // These steps settle the minutes that follow one on duty, and then the others.
@@ -185,7 +185,7 @@ fn away_in(person: Person, span: Span) -> Minutes {
     is_in(minute - 1, missed) == (shifts.has(minute - 1) and is_away(person, minute))
   }
 
-  by_date = dates.without(minutes_after(shifts.runs))
+  by_date = leave_minutes.without(minutes_after(shifts.runs))
   Minutes.of(by_date.runs + minutes_after(missed).runs).within(span)
 }
 
@@ -273,8 +273,8 @@ pub proof fn takes_whole_shifts(
   require not is_on_duty(person, start - 1), stays_on_duty(person, start, minute)
 
   claim every mark: Mark {
-    has_mark(left, minute, mark)
-      == (has_mark(person, minute, mark) and not is_on_leave(person, start))
+    assistant_has_mark(left, minute, mark)
+      == (assistant_has_mark(person, minute, mark) and not is_on_leave(person, start))
   }
 
   takes_time_away(left, person, window, minute)
@@ -285,13 +285,15 @@ pub proof fn takes_time_away(left: Person, person: Person, window: Span, minute:
   require is_less_leave(left, person, window), has_room(window), window.has(minute)
 
   claim every mark: Mark {
-    has_mark(left, minute, mark) == (has_mark(person, minute, mark) and not is_away(person, minute))
+    assistant_has_mark(left, minute, mark)
+      == (assistant_has_mark(person, minute, mark) and not is_away(person, minute))
   }
 
   prove every at in 0..person.drawings.size {
     every mark: Mark {
-      calls_for(left.drawings[at], minute, mark)
-        == (calls_for(person.drawings[at], minute, mark) and not is_away(person, minute))
+      assistant_drawing_has(left.drawings[at], minute, mark)
+        == (assistant_drawing_has(person.drawings[at], minute, mark)
+          and not is_away(person, minute))
     }
   } by {
     held_mark_is_erased(left.drawings[at], person, at, window, minute)
@@ -316,7 +318,7 @@ proof fn held_mark_is_erased(left: Drawing, person: Person, at: Size, window: Sp
   if drawn.zone.furthest_at(minute - 1) == reading {
     held_mark_is_erased(left, person, at, window, minute - 1)
     if drawn.mark_at(reading) != :off {
-      prove has_mark(person, minute - 1, drawn.mark_at(reading))
+      prove assistant_has_mark(person, minute - 1, drawn.mark_at(reading))
       prove is_away(person, minute) == is_away(person, minute - 1)
     }
   }

@@ -37,9 +37,9 @@ pub fn text(findings: Findings, coverage: Coverage) -> Text {
   view
 }
 
-fn rows(zone: Zone, dates: Span) -> List<Row> {
+fn rows(zone: Zone, report_span: Span) -> List<Row> {
   var found = List<Row>()
-  for stretch in zone.stretches_in(dates) {
+  for stretch in zone.stretches_in(report_span) {
     readings = stretch.span.moved_by(stretch.offset)
     for day in calendar.day_of(readings.start)..=calendar.day_of(readings.end - 1) {
       start = max(readings.start, calendar.midnight(day))

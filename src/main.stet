@@ -82,7 +82,7 @@ fn examine(options: Options) -> Output {
 
   claim before prepare_output(given, whose, when) {
     identical(given, options)
-      and (last leave.apply(_, dates) returned left and identical(left, whose) and dates == when)
+      and (last leave.apply(_, during) returned left and identical(left, whose) and during == when)
   }
 
   claim if succeeds { last prepare_output returned output and output == result }

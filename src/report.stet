@@ -160,17 +160,17 @@ fn shifts(findings: Findings) -> Text {
 }
 
 fn totals(findings: Findings) -> Text {
-  dates = findings.period.span
+  report_span = findings.period.span
   var clients = List<List<Text>>()
   for coverage in findings.coverage {
-    Totals { needed, covered, uncovered, not_needed } = coverage.totals(dates)
+    Totals { needed, covered, uncovered, not_needed } = coverage.totals(report_span)
     lengths = [needed, covered, uncovered, not_needed].map(total => length_text(total))
     clients.push([coverage.client.person.name] + lengths)
   }
 
   var assistants = List<List<Text>>()
   for duty in findings.duties {
-    assistants.push([duty.timeline.person.name, length_text(duty.worked.count_in(dates))])
+    assistants.push([duty.timeline.person.name, length_text(duty.worked.count_in(report_span))])
   }
 
   headings: List<Text> = ["client", "needed", "covered", "uncovered", "staffed but not needed"]
@@ -181,12 +181,12 @@ fn totals(findings: Findings) -> Text {
 
 // A row shows the whole of its span, but counts only the part in the report's dates. That way no
 // minute is counted in two weeks' reports.
-fn inside(span: Span, dates: Span) -> Span {
-  span.overlap(dates) else panic("only spans that touch the report's dates are listed")
+fn inside(span: Span, report_span: Span) -> Span {
+  span.overlap(report_span) else panic("only spans that touch the report's dates are listed")
 }
 
-fn edge_note(span: Span, dates: Span) -> Text {
-  if inside(span, dates) == span { "" } else { "(in these dates)" }
+fn edge_note(span: Span, report_span: Span) -> Text {
+  if inside(span, report_span) == span { "" } else { "(in these dates)" }
 }
 
 fn section(name: Str, take headings: List<Text>, take rows: List<List<Text>>) -> Text {

@@ -8,15 +8,15 @@ pub spec fn is_rest(shifts: Minutes, rest: Span) -> Bool {
     and every minute in rest.start..rest.end { not shifts.has(minute) }
 }
 
-// Returns the rests of under `least` minutes that end in `dates`. A rest belongs to the dates in
-// which the next shift starts, so it's in only one week's report.
-pub fn short_rests(shifts: Minutes, least: Int, dates: Span) -> List<Span> {
+// Returns the rests of under `least` minutes that end in `report_span`. A rest belongs to the
+// report in which the next shift starts, so it's in only one week's.
+pub fn short_rests(shifts: Minutes, least: Int, report_span: Span) -> List<Span> {
   claim every rest: Span {
     result.has(rest)
-      == (is_rest(shifts, rest) and rest.end - rest.start < least and dates.has(rest.end))
+      == (is_rest(shifts, rest) and rest.end - rest.start < least and report_span.has(rest.end))
   }
 
-  between_runs(shifts).filter(rest => rest.length() < least and dates.has(rest.end))
+  between_runs(shifts).filter(rest => rest.length() < least and report_span.has(rest.end))
 }
 
 fn between_runs(shifts: Minutes) -> List<Span> {
@@ -42,7 +42,7 @@ test "a rest of exactly the least length is long enough" {
   expect short_rests(shifts, 10, Span { start: 0, end: 40 }) == [Span { start: 20, end: 29 }]
 }
 
-test "a rest belongs to the dates in which the next shift starts" {
+test "a rest belongs to the report_span in which the next shift starts" {
   shifts = Minutes.of([0, 10].map(start => Span { start, end: start + 5 }))
   expect short_rests(shifts, 10, Span { start: 0, end: 10 }) == []
   expect short_rests(shifts, 10, Span { start: 10, end: 20 }) == [Span { start: 5, end: 10 }]

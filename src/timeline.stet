@@ -11,40 +11,42 @@ import ./zones { Stretch }
 
 // At this minute, the drawing's clock shows a time under which `mark` is drawn. A client's needs go
 // by this, so a time that's shown twice is needed twice.
-pub spec fn shows(drawing: Drawing, minute: Int, mark: Mark) -> Bool {
+pub spec fn client_drawing_has(drawing: Drawing, minute: Int, mark: Mark) -> Bool {
   mark != :off and any stretch in drawing.zone.stretches {
     stretch.span.start <= minute < stretch.span.end
       and drawing.mark_at(minute + stretch.offset) == mark
   }
 }
 
-pub spec fn is_drawn(person: Person, minute: Int, mark: Mark) -> Bool {
-  any drawing in person.drawings { shows(drawing, minute, mark) }
+pub spec fn client_has_mark(person: Person, minute: Int, mark: Mark) -> Bool {
+  any drawing in person.drawings { client_drawing_has(drawing, minute, mark) }
 }
 
 // An assistant goes through each drawing once. If its clock goes back, they carry on with what they
 // were doing until it has caught up.
-pub spec fn calls_for(drawing: Drawing, minute: Int, mark: Mark) -> Bool {
+pub spec fn assistant_drawing_has(drawing: Drawing, minute: Int, mark: Mark) -> Bool {
   mark != :off and drawing.mark_at(drawing.zone.furthest_at(minute)) == mark
 }
 
-pub spec fn has_mark(person: Person, minute: Int, mark: Mark) -> Bool {
+pub spec fn assistant_has_mark(person: Person, minute: Int, mark: Mark) -> Bool {
   opaque
 
   claim if result { mark != :off }
 
-  any drawing in person.drawings { calls_for(drawing, minute, mark) }
+  any drawing in person.drawings { assistant_drawing_has(drawing, minute, mark) }
 }
 
 pub spec fn is_in_clash(person: Person, minute: Int) -> Bool {
   any one: Mark, other: Mark {
-    one != other and has_mark(person, minute, one) and has_mark(person, minute, other)
+    one != other
+      and assistant_has_mark(person, minute, one)
+      and assistant_has_mark(person, minute, other)
   }
 }
 
 // In a clash there's no telling where an assistant will be, so none of their marks counts.
 pub spec fn is_doing(person: Person, minute: Int, mark: Mark) -> Bool {
-  has_mark(person, minute, mark) and not is_in_clash(person, minute)
+  assistant_has_mark(person, minute, mark) and not is_in_clash(person, minute)
 }
 
 // All that an assistant does in the minutes of `window`.
@@ -55,7 +57,8 @@ pub type Timeline {
   pub readonly clashing: Minutes,
 }
   claim every minute: Int, mark: Mark {
-    has_bar(@bars, minute, mark) == (@window.has(minute) and has_mark(@person, minute, mark))
+    has_bar(@bars, minute, mark)
+      == (@window.has(minute) and assistant_has_mark(@person, minute, mark))
   }
 
   claim every minute: Int {
@@ -70,19 +73,20 @@ pub fn Timeline.new(person: Person, window: Span) -> Timeline {
     invariant every minute: Int, mark: Mark {
       has_bar(bars, minute, mark)
         == (window.has(minute)
-          and any done in person.drawings[..at] { calls_for(done, minute, mark) })
+          and any done in person.drawings[..at] { assistant_drawing_has(done, minute, mark) })
     }
 
-    bars.append(called_for(drawing, window))
+    bars.append(assistant_bars(drawing, window))
   }
 
   clashes = clashing(bars)
   Timeline { person, window, bars, clashing: clashes }
 }
 
-fn called_for(drawing: Drawing, window: Span) -> List<Bar> {
+fn assistant_bars(drawing: Drawing, window: Span) -> List<Bar> {
   claim every minute: Int, mark: Mark {
-    has_bar(result, minute, mark) == (window.has(minute) and calls_for(drawing, minute, mark))
+    has_bar(result, minute, mark)
+      == (window.has(minute) and assistant_drawing_has(drawing, minute, mark))
   }
 
   var bars = List<Bar>()
@@ -90,7 +94,7 @@ fn called_for(drawing: Drawing, window: Span) -> List<Bar> {
   for at, Stretch { span, offset } in stretches {
     invariant every minute: Int, mark: Mark {
       has_bar(bars, minute, mark)
-        == (calls_for(drawing, minute, mark)
+        == (assistant_drawing_has(drawing, minute, mark)
           and any done in stretches[..at] { done.span.has(minute) })
     }
 
@@ -101,27 +105,29 @@ fn called_for(drawing: Drawing, window: Span) -> List<Bar> {
 }
 
 // Returns the minutes of `window` at which any of the person's drawings shows `mark`.
-pub fn wherever_drawn(person: Person, mark: Mark, window: Span) -> Minutes {
+pub fn client_minutes(person: Person, mark: Mark, window: Span) -> Minutes {
   claim every minute: Int {
-    result.has(minute) == (window.has(minute) and is_drawn(person, minute, mark))
+    result.has(minute) == (window.has(minute) and client_has_mark(person, minute, mark))
   }
 
   var bars = List<Bar>()
   for at, drawing in person.drawings {
     invariant every minute: Int {
       has_bar(bars, minute, mark)
-        == (window.has(minute) and any done in person.drawings[..at] { shows(done, minute, mark) })
+        == (window.has(minute)
+          and any done in person.drawings[..at] { client_drawing_has(done, minute, mark) })
     }
 
-    bars.append(shown(drawing, window))
+    bars.append(client_bars(drawing, window))
   }
 
   marked(bars, mark)
 }
 
-fn shown(drawing: Drawing, window: Span) -> List<Bar> {
+fn client_bars(drawing: Drawing, window: Span) -> List<Bar> {
   claim every minute: Int, mark: Mark {
-    has_bar(result, minute, mark) == (window.has(minute) and shows(drawing, minute, mark))
+    has_bar(result, minute, mark)
+      == (window.has(minute) and client_drawing_has(drawing, minute, mark))
   }
 
   var bars = List<Bar>()
@@ -151,14 +157,14 @@ pub fn Timeline.marked(self, mark: Mark) -> Minutes {
 // A clash counts as work, and not as a break.
 pub spec fn is_working(person: Person, minute: Int) -> Bool {
   // Every clash has a letter in it.
-  claim result == any letter: Char { has_mark(person, minute, :client(letter)) }
+  claim result == any letter: Char { assistant_has_mark(person, minute, :client(letter)) }
 
   is_in_clash(person, minute) or any letter: Char { is_doing(person, minute, :client(letter)) }
 }
 
 // A break is part of a shift. It isn't work, but it isn't rest either.
 pub spec fn is_on_duty(person: Person, minute: Int) -> Bool {
-  claim result == any mark: Mark { has_mark(person, minute, mark) }
+  claim result == any mark: Mark { assistant_has_mark(person, minute, mark) }
 
   is_working(person, minute) or is_doing(person, minute, :on_break)
 }
@@ -188,7 +194,7 @@ pub proof fn order_of_drawings_is_ignored(person: Person, reordered: Person, min
   require is_permutation(person.drawings, reordered.drawings)
 
   claim every mark: Mark {
-    is_drawn(person, minute, mark) == is_drawn(reordered, minute, mark)
+    client_has_mark(person, minute, mark) == client_has_mark(reordered, minute, mark)
   }
 
   claim every mark: Mark {
@@ -207,6 +213,6 @@ pub proof fn like_drawings_never_clash(person: Person, drawing: Drawing, minute:
 
   claim not is_in_clash(person, minute)
   claim every mark: Mark {
-    is_doing(person, minute, mark) == calls_for(drawing, minute, mark)
+    is_doing(person, minute, mark) == assistant_drawing_has(drawing, minute, mark)
   }
 }

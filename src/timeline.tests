@@ -6,7 +6,7 @@ fn placed(zone: Str, date: Str, strip: Str) -> List<Text> {
   person = roster_of("client A Acme in {zone}\n    22  0   2   4\nSat {strip}").clients[0].person
   midnight = utc("{date} 00:00")
   window = Span { start: midnight - 1440, end: midnight + 1440 }
-  in_utc(wherever_drawn(person, :client('A'), window).runs)
+  in_utc(client_minutes(person, :client('A'), window).runs)
 }
 
 test "an ordinary night" {
