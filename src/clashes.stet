@@ -91,7 +91,7 @@ pub fn touching(timeline: Timeline, report_span: Span) -> List<Clash> {
 
     run = next_run(timeline, layers, start)
     if timeline.clashing.has_any_of(run.span) and run.span.overlap(report_span) is not none {
-      clashes.push(run)
+      clashes.push(Clash { span: run.span, marks: run.marks })
     }
 
     start = run.span.end
@@ -107,8 +107,11 @@ fn layers_of(timeline: Timeline) -> List<Layer> {
   marks.map(mark => Layer { mark, minutes: marked(timeline.bars, mark) })
 }
 
-// Returns the marks at `start`, and how long they last. It's only a clash if there are several.
-fn next_run(timeline: Timeline, layers: [Layer], start: Int) -> Clash {
+// Minutes that all have the same marks. It's only a clash if there are several.
+data Run { span: Span, marks: List<Mark> }
+
+// Returns the marks at `start`, and how long they last.
+fn next_run(timeline: Timeline, layers: [Layer], start: Int) -> Run {
   spec person = timeline.person
   spec window = timeline.window
 
@@ -121,7 +124,9 @@ fn next_run(timeline: Timeline, layers: [Layer], start: Int) -> Clash {
     timeline.clashing.has(minute) == timeline.clashing.has(start)
   }
 
-  claim if timeline.clashing.has(start) { is_whole_clash(person, result, window) }
+  claim if timeline.clashing.has(start) {
+    is_whole_clash(person, Clash { span: result.span, marks: result.marks }, window)
+  }
 
   span = until_marks_change(layers, Span { start, end: timeline.window.end })
   marks = layers.filter_map(layer => if layer.minutes.has_any_of(span) { layer.mark } else { none })
@@ -140,7 +145,7 @@ fn next_run(timeline: Timeline, layers: [Layer], start: Int) -> Clash {
     is_in_clash(person, minute) == is_in_clash(person, start)
   }
 
-  Clash { span, marks }
+  Run { span, marks }
 }
 
 // Returns the first part of `span`, up to where a mark starts or ends.

@@ -38,7 +38,8 @@ pub fn Coverage.of(client: Client, assistants: [Timeline], window: Span) -> Cove
       })
   }
 
-  // A minute is uncovered exactly when the client needs it, and nobody has their letter there.
+  // A minute is uncovered exactly when the client needs it, and nobody is working for them. Their
+  // letter doesn't count if it's part of a clash.
   claim every minute in window.start..window.end {
     result.uncovered.has(minute)
       == (client_has_mark(client.person, minute, :client(client.letter))

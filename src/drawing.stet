@@ -5,7 +5,7 @@
 //     2027-03-15 ..AAAAAA
 import ./calendar { OpenDays, minutes_per_day, weekday_names }
 import ./minutes { Minutes, Span }
-import ./ruler { Ruler, Scale }
+import ./ruler { Ruler, Scale, is_ruler, refuse_tabs }
 import ./source { Line }
 import ./zones { Zone }
 
@@ -85,7 +85,7 @@ fn Drawing.strip_stroke_at(self, reading: Int) -> Stroke {
   }
 }
 
-// `legend` has the characters that may be drawn, and `hint` describes them.
+// `marks` has the characters that may be drawn, and `hint` ends the message that refuses any other.
 pub data Legend { marks: Map<Char, Mark>, hint: Text }
 
 pub fn parse(
@@ -95,27 +95,27 @@ pub fn parse(
   zone: Zone,
   days: OpenDays,
 ) -> Drawing {
-  hours = ruler.parse(ruler_line)
+  ruler = Ruler.parse(ruler_line)
 
   // At the margin, a client's bar would be taken for a comment.
-  if hours.indent < "Mon".size {
+  if ruler.indent < "Mon".size {
     fail ruler_line.mistake("indent the ruler, to leave room for a day on its left")
   }
 
-  var drawing = Drawing { zone, days, scale: hours.scale, weekly: Map(), dated: Map() }
+  var drawing = Drawing { zone, days, scale: ruler.scale, weekly: Map(), dated: Map() }
   for line in strips {
-    if ruler.is_ruler(line) { fail line.mistake("a drawing has only one ruler") }
-    ruler.refuse_tabs(line)
-    label = left_of(hours.indent, line).trim()
+    if is_ruler(line) { fail line.mistake("a drawing has only one ruler") }
+    refuse_tabs(line)
+    label = left_of(ruler.indent, line).trim()
     if calendar.parse_day(label) is some(day) {
       if not days.has(day) { fail line.mistake("{label} is outside this drawing's dates") }
       if drawing.dated.has(day) { fail line.mistake("{label} is drawn twice") }
-      drawing.dated[day] = parse_marks(line, hours, legend)
+      drawing.dated[day] = parse_marks(line, ruler, legend)
       continue
     }
 
     weekdays = parse_weekdays(label) else fail line.mistake(label_hint)
-    marks = parse_marks(line, hours, legend)
+    marks = parse_marks(line, ruler, legend)
     for weekday in weekdays {
       if drawing.weekly.has(weekday) {
         fail line.mistake("{weekday_names[weekday]} is drawn twice")
@@ -147,17 +147,17 @@ fn parse_weekday(name: Str) -> Int? {
   weekday_names.find_where(known => known.equals_no_case_ascii(name))
 }
 
-fn parse_marks(line: Line, hours: Ruler, legend: Legend) -> List<Mark> {
+fn parse_marks(line: Line, ruler: Ruler, legend: Legend) -> List<Mark> {
   var marks = List<Mark>()
   for column, c in line.text.char_list() {
-    if column < hours.indent { continue }
+    if column < ruler.indent { continue }
     mark = if c is ' ' | '.' {
       Mark.off
     } else {
       legend.marks.get(c) else fail line.mistake("`{c}` in column {column + 1} {legend.hint}")
     }
 
-    if marks.size < hours.width {
+    if marks.size < ruler.width {
       marks.push(mark)
     } else if mark != :off {
       fail line.mistake("`{c}` in column {column + 1} is past the end of the ruler")

@@ -6,7 +6,7 @@ import ./minutes { Minutes, Span }
 import ./zones { Zone }
 
 const column_minutes = 30
-const hours = "0   2   4   6   8   10  12  14  16  18  20  22  24"
+const ruler_text = "0   2   4   6   8   10  12  14  16  18  20  22  24"
 
 pub const key = "Key: # covered   ! uncovered   + staffed but not needed   . not needed\n"
 
@@ -29,7 +29,10 @@ pub fn text(findings: Findings, coverage: Coverage) -> Text {
   var view = "{client.person.name} ({client.letter}), on the clock in {client.person.zone.name}\n"
   for at, row in rows(client.person.zone, findings.period.span) {
     label = "  {calendar.day_text(row.day)} {calendar.offset_text(row.offset)}  "
-    if at == 0 or calendar.weekday(row.day) == 0 { view.add("{" ".repeat(label.size)}{hours}\n") }
+    if at == 0 or calendar.weekday(row.day) == 0 {
+      view.add("{" ".repeat(label.size)}{ruler_text}\n")
+    }
+
     line = "{label}{strip(row, coverage)}  {who_works(row, workers)}"
     view.add("{line.trim_end()}\n")
   }

@@ -19,7 +19,7 @@ pub fn is_ruler(line: Line) -> Bool {
   line.text.words().first() is some(word) and word.bytes.all(byte => byte.is_digit())
 }
 
-pub fn parse(line: Line) -> Ruler {
+pub fn Ruler.parse(line: Line) -> Ruler {
   labels = parse_labels(line)
   [first, second, ..] = labels else fail line.mistake("a ruler needs at least two hours")
   if first.hour == 24 {

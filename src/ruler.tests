@@ -1,6 +1,6 @@
 // Returns the start, the minutes in a column, the indent and the width.
 fn measures(text: Str) -> (Int, Int, Int, Int) {
-  ruler = parse(Line { file: "f", number: 1, text })
+  ruler = Ruler.parse(Line { file: "f", number: 1, text })
   (ruler.scale.start, ruler.scale.column_minutes, ruler.indent, ruler.width)
 }
 
