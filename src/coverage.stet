@@ -2,7 +2,7 @@
 import ./drawing { Mark }
 import ./minutes { Minutes, Span, is_in }
 import ./roster { Client, Person }
-import ./timeline { Timeline, assistant_has_mark, is_doing, client_has_mark }
+import ./timeline { Timeline, assistant_has_mark, client_has_mark, is_doing }
 
 // `worked` has the minutes at which anyone works for the client, whether or not they're needed.
 pub type Coverage {

@@ -5,7 +5,7 @@ import ./duty { Duty, are_the_clashes, has_clash, has_short_rest, is_short_rest 
 import ./minutes { Minutes, Span }
 import ./period { Period }
 import ./roster { Client, Roster }
-import ./timeline { Timeline, is_doing, client_has_mark, is_on_duty, is_working }
+import ./timeline { Timeline, client_has_mark, is_doing, is_on_duty, is_working }
 
 // `coverage` and `new_gaps` are in the order of the roster's clients, and `duties` in that of its
 // assistants. `new_gaps` has the uncovered minutes that are due to clock changes.

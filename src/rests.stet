@@ -42,7 +42,7 @@ test "a rest of exactly the least length is long enough" {
   expect short_rests(shifts, 10, Span { start: 0, end: 40 }) == [Span { start: 20, end: 29 }]
 }
 
-test "a rest belongs to the report_span in which the next shift starts" {
+test "a rest belongs to the dates in which the next shift starts" {
   shifts = Minutes.of([0, 10].map(start => Span { start, end: start + 5 }))
   expect short_rests(shifts, 10, Span { start: 0, end: 10 }) == []
   expect short_rests(shifts, 10, Span { start: 10, end: 20 }) == [Span { start: 5, end: 10 }]
