@@ -86,7 +86,7 @@ spec fn is_covered(placings: [Placing], baseline: Int, letter: Char, minute: Int
 
 // Returns, for each client, the uncovered minutes whose local times would have been covered if
 // no clock had changed since a drawing's date.
-pub fn new_gaps(roster: Roster, period: Period, actual: [Coverage]) -> List<Minutes> {
+pub fn due_to_clocks(roster: Roster, period: Period, actual: [Coverage]) -> List<Minutes> {
   proved require every coverage in actual {
     every minute in period.window.start..period.window.end {
       if coverage.uncovered.has(minute) { is_needed(coverage.client, minute) }

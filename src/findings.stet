@@ -7,13 +7,13 @@ import ./period { Period }
 import ./roster { Client, Roster }
 import ./timeline { Timeline, client_has_mark, is_doing, is_on_duty, is_working }
 
-// `coverage` and `new_gaps` are in the order of the roster's clients, and `duties` in that of its
-// assistants. `new_gaps` has the uncovered minutes that are due to clock changes.
+// `coverage` and `due_to_clocks` are in the order of the roster's clients, and `duties` in that of
+// its assistants. `due_to_clocks` has the uncovered minutes that clock changes have opened.
 pub data Findings {
   roster: Roster,
   period: Period,
   coverage: List<Coverage>,
-  new_gaps: List<Minutes>,
+  due_to_clocks: List<Minutes>,
   duties: List<Duty>,
 }
 
@@ -42,10 +42,10 @@ pub fn Findings.of(roster: Roster, period: Period) -> Findings {
   }
 
   // What's "due to clocks" is uncovered, and would be covered if no clock had changed.
-  claim result.new_gaps.size == roster.clients.size
+  claim result.due_to_clocks.size == roster.clients.size
   claim every at, client in roster.clients {
     every minute in period.window.start..period.window.end {
-      result.new_gaps[at].has(minute)
+      result.due_to_clocks[at].has(minute)
         == (result.coverage[at].uncovered.has(minute)
           and would_be_staffed(client, roster, period, minute))
     }
@@ -86,9 +86,9 @@ pub fn Findings.of(roster: Roster, period: Period) -> Findings {
 
   timelines = roster.assistants.map(assistant => Timeline(assistant, period.window))
   coverage = roster.clients.map(client => Coverage.of(client, timelines, period.window))
-  new_gaps = clock_effect.new_gaps(roster, period, coverage)
+  due_to_clocks = clock_effect.due_to_clocks(roster, period, coverage)
   duties = timelines.map(timeline => Duty.of(timeline, period))
-  Findings { roster, period, coverage, new_gaps, duties }
+  Findings { roster, period, coverage, due_to_clocks, duties }
 }
 
 // In the report's dates, there's a minute that the client needs and nobody works for them.

@@ -110,7 +110,7 @@ test "a shift in a repeated hour goes by the date that the clock shows" {
 fn due_to_clocks(client_zone: Str, jo: Str, first: Str, last: Str) -> List<Text> {
   acme = "client A Acme in {client_zone}\n{hourly}\nMon-Sun {all_day}"
   found = findings_on("drawn 2027-01-04\n{acme}\n{jo}", first, last)
-  in_utc(found.new_gaps[0].within(found.period.span).runs)
+  in_utc(found.due_to_clocks[0].within(found.period.span).runs)
 }
 
 test "a shift that a clock moves across midnight is the same shift had no clock changed" {

@@ -70,7 +70,7 @@ fn gaps(findings: Findings) -> Text {
         span_text(roster.zone, gap, period.window),
         span_text(client.zone, gap, period.window),
         length_text(counted.length()),
-        length_text(findings.new_gaps[at].count_in(counted)),
+        length_text(findings.due_to_clocks[at].count_in(counted)),
         edge_note(gap, period.span),
       ]
       rows.push((gap.start, cells))
