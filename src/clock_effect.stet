@@ -9,9 +9,27 @@ import ./period { Period }
 import ./roster { Client, Person, Roster }
 import ./zones { Zone }
 
-// The drawing's mark at `minute`, if its clock had stayed as it was at `baseline`.
+// How far past a report's window "due to clocks" looks. It crosses between the timeline and a clock
+// four times, and each crossing moves by an offset, which is less than a day.
+const crossing = minutes_per_day
+
+// From a minute to the client's reading of it, and back to the minute at which their clock would
+// show that if it had never changed.
+const fixed_minute_reach = 2 * crossing
+
+// From there to a drawing's reading, to find its mark.
+const reading_reach = fixed_minute_reach + crossing
+
+// From there to the real minute that gets to that reading, to find whether leave took the mark.
+pub const leave_reach = reading_reach + crossing
+
+// What the drawing's clock would show at `minute`, if it had stayed as it was at `baseline`.
+spec fn fixed_reading(drawing: Drawing, baseline: Int, minute: Int) -> Int {
+  minute + drawing.zone.ahead_at(baseline)
+}
+
 spec fn fixed_mark(drawing: Drawing, baseline: Int, minute: Int) -> Mark {
-  drawing.mark_at(minute + drawing.zone.ahead_at(baseline))
+  drawing.mark_at(fixed_reading(drawing, baseline, minute))
 }
 
 // If every clock had stayed as it was at `baseline`, this drawing of the assistant's would have the
@@ -70,6 +88,22 @@ pub spec fn would_be_staffed(client: Client, roster: Roster, period: Period, min
   }
 }
 
+// The reading is one whose mark could decide what's due to clocks in `window`. This is what the
+// claims ask of `reading_reach`, so it doesn't use that.
+pub spec fn is_in_reach(reading: Int, window: Span) -> Bool {
+  window.start - 3 * 1440 <= reading < window.end + 3 * 1440
+}
+
+// For a minute of `window`, `would_be_staffed` asks a drawing only for a reading that's in reach.
+pub proof fn looks_no_further(client: Client, drawing: Drawing, baseline: Int, window: Span) {
+  claim every minute in window.start..window.end {
+    is_in_reach(
+      fixed_reading(drawing, baseline, same_local_time(client.person.zone, baseline, minute)),
+      window,
+    )
+  }
+}
+
 // The bars of an assistant's drawings that were made for the clocks at `baseline`, and where any of
 // their drawings would clash with those, if every clock stayed that way.
 data Placing { baseline: Int, bars: List<Bar>, clashing: Minutes }
@@ -102,10 +136,9 @@ pub fn due_to_clocks(roster: Roster, period: Period, actual: [Coverage]) -> List
     }
   }
 
-  // An offset is less than a day, so a local time is less than two days from where it would be.
   window = Span {
-    start: period.window.start - 2 * minutes_per_day,
-    end: period.window.end + 2 * minutes_per_day,
+    start: period.window.start - fixed_minute_reach,
+    end: period.window.end + fixed_minute_reach,
   }
 
   placings = every_placing(roster, period, window)

@@ -2,6 +2,7 @@
 // the program sees only what's left, so even on clocks that never change, those shifts aren't
 // drawn.
 import ./calendar { midnight, minutes_per_day }
+import ./clock_effect { is_in_reach, leave_reach }
 import ./drawing { Drawing, Mark }
 import ./minutes { Minutes, Span, is_in }
 import ./period { Period }
@@ -41,11 +42,10 @@ spec fn is_sure_start(person: Person, start: Int) -> Bool {
 }
 
 // `left` lacks what its clock gets to while the person is away, and is otherwise the same drawing.
-// That holds as far as "due to clocks" can look: two days past `window`, on any clock.
+// That holds as far as "due to clocks" can look past `window`.
 spec fn is_left_of(left: Drawing, drawn: Drawing, person: Person, window: Span) -> Bool {
   identical(left, Drawing { ..drawn, erased: left.erased }) and every minute: Int, reading: Int {
-    if window.start - 3 * 1440 <= reading < window.end + 3 * 1440
-        and drawn.zone.gets_to(reading, minute) {
+    if is_in_reach(reading, window) and drawn.zone.gets_to(reading, minute) {
       left.mark_at(reading) == if is_away(person, minute) { :off } else { drawn.mark_at(reading) }
     }
   }
@@ -108,17 +108,13 @@ fn is_start_unknown(person: Person, period: Period) -> Bool {
     and duty_began(person, rested + 1, known) == known
 }
 
-// On clocks that never change, a local time is less than two days from where it really is. That
-// goes for a client's clock and for a drawing's, so "due to clocks" may look this far off.
-const margin = 4 * minutes_per_day
-
 fn erase_shifts(edit person: Person, window: Span) {
   claim is_less_leave(person, old person, window)
   claim if (old person).leave.is_empty() { identical(person, old person) }
 
   first_day = person.leave.map(days => days.first).min() else return
-  start = duty_began(person, window.start - margin, midnight(first_day - 1))
-  span = Span { start, end: window.end + margin }
+  start = duty_began(person, window.start - leave_reach, midnight(first_day - 1))
+  span = Span { start, end: window.end + leave_reach }
   away = away_in(person, span)
   for edit drawing in person.drawings { erase_reached(edit drawing, away, span) }
 }
@@ -257,7 +253,7 @@ fn readings_reached(zone: Zone, spans: [Span]) -> List<Span> {
 
 // The window's margins fit in an Int, as they do for any date that can be written.
 spec fn has_room(window: Span) -> Bool {
-  Int.min_value() < window.start - margin and window.end + margin < Int.max_value()
+  Int.min_value() < window.start - leave_reach and window.end + leave_reach < Int.max_value()
 }
 
 // In the minutes that a report looks at, leave takes away the whole of each shift that starts on
@@ -308,9 +304,9 @@ proof fn held_mark_is_erased(left: Drawing, person: Person, at: Size, window: Sp
   spec reading = drawn.zone.furthest_at(minute)
 
   require is_left_of(left, drawn, person, window), has_room(window)
-  require window.start - margin <= minute < window.end
+  require window.start - leave_reach <= minute < window.end
   require reading > window.start - 1440
-  decreases minute - window.start + margin
+  decreases minute - window.start + leave_reach
 
   claim left.mark_at(reading) == if is_away(person, minute) { :off } else { drawn.mark_at(reading) }
 
