@@ -11,6 +11,47 @@ import ./source { Mistake }
 import ./timeline { Timeline, assistant_drawing_has, assistant_has_mark, is_on_duty }
 import ./zones { Zone }
 
+// In the minutes that a report looks at, leave takes away the whole of each shift that starts on
+// its dates, and leaves the whole of every other as it was drawn. `left` is what `apply` returns
+// for `person`.
+pub proof fn takes_whole_shifts(
+  left: Person,
+  person: Person,
+  window: Span,
+  start: Int,
+  minute: Int,
+) {
+  require is_less_leave(left, person, window), has_room(window), window.has(minute)
+  require not is_on_duty(person, start - 1), stays_on_duty(person, start, minute)
+
+  claim every mark: Mark {
+    assistant_has_mark(left, minute, mark)
+      == (assistant_has_mark(person, minute, mark) and not is_on_leave(person, start))
+  }
+
+  takes_time_away(left, person, window, minute)
+}
+
+// Leave never gives anyone work, and never leaves them covering a client while they're away.
+pub proof fn takes_time_away(left: Person, person: Person, window: Span, minute: Int) {
+  require is_less_leave(left, person, window), has_room(window), window.has(minute)
+
+  claim every mark: Mark {
+    assistant_has_mark(left, minute, mark)
+      == (assistant_has_mark(person, minute, mark) and not is_away(person, minute))
+  }
+
+  prove every at in 0..person.drawings.size {
+    every mark: Mark {
+      assistant_drawing_has(left.drawings[at], minute, mark)
+        == (assistant_drawing_has(person.drawings[at], minute, mark)
+          and not is_away(person, minute))
+    }
+  } by {
+    held_mark_is_erased(left.drawings[at], person, at, window, minute)
+  }
+}
+
 // At this minute, the person's own clock shows a date of leave.
 spec fn is_on_leave(person: Person, minute: Int) -> Bool {
   any days in person.leave {
@@ -34,13 +75,6 @@ pub spec fn is_away(person: Person, minute: Int) -> Bool {
   }
 }
 
-// A shift that's under way at this minute either starts there, or starts before any leave.
-spec fn is_sure_start(person: Person, start: Int) -> Bool {
-  not is_on_duty(person, start - 1) or every minute: Int {
-    if minute <= start { not is_on_leave(person, minute) }
-  }
-}
-
 // `left` lacks what its clock gets to while the person is away, and is otherwise the same drawing.
 // That holds as far as "due to clocks" can look past `window`.
 spec fn is_left_of(left: Drawing, drawn: Drawing, person: Person, window: Span) -> Bool {
@@ -55,6 +89,11 @@ spec fn is_less_leave(left: Person, person: Person, window: Span) -> Bool {
   identical(left, Person { ..person, drawings: left.drawings })
     and left.drawings.size == person.drawings.size
     and every at, drawn in person.drawings { is_left_of(left.drawings[at], drawn, person, window) }
+}
+
+// The window's margins fit in an Int, as they do for any date that can be written.
+spec fn has_room(window: Span) -> Bool {
+  Int.min_value() < window.start - leave_reach and window.end + leave_reach < Int.max_value()
 }
 
 pub fn apply(take roster: Roster, period: Period) -> Roster {
@@ -137,6 +176,13 @@ fn duty_began(person: Person, minute: Int, earliest: Int) -> Int {
   }
 
   start
+}
+
+// A shift that's under way at this minute either starts there, or starts before any leave.
+spec fn is_sure_start(person: Person, start: Int) -> Bool {
+  not is_on_duty(person, start - 1) or every minute: Int {
+    if minute <= start { not is_on_leave(person, minute) }
+  }
 }
 
 // A minute that follows one on duty goes with that shift, and any other goes by its own date.
@@ -249,51 +295,6 @@ fn readings_reached(zone: Zone, spans: [Span]) -> List<Span> {
   spans.filter_map(span => {
     Span.between(zone.furthest(span.start - 1) + 1, zone.furthest(span.end - 1) + 1)
   })
-}
-
-// The window's margins fit in an Int, as they do for any date that can be written.
-spec fn has_room(window: Span) -> Bool {
-  Int.min_value() < window.start - leave_reach and window.end + leave_reach < Int.max_value()
-}
-
-// In the minutes that a report looks at, leave takes away the whole of each shift that starts on
-// its dates, and leaves the whole of every other as it was drawn.
-pub proof fn takes_whole_shifts(
-  left: Person,
-  person: Person,
-  window: Span,
-  start: Int,
-  minute: Int,
-) {
-  require is_less_leave(left, person, window), has_room(window), window.has(minute)
-  require not is_on_duty(person, start - 1), stays_on_duty(person, start, minute)
-
-  claim every mark: Mark {
-    assistant_has_mark(left, minute, mark)
-      == (assistant_has_mark(person, minute, mark) and not is_on_leave(person, start))
-  }
-
-  takes_time_away(left, person, window, minute)
-}
-
-// Leave never gives anyone work, and never leaves them covering a client while they're away.
-pub proof fn takes_time_away(left: Person, person: Person, window: Span, minute: Int) {
-  require is_less_leave(left, person, window), has_room(window), window.has(minute)
-
-  claim every mark: Mark {
-    assistant_has_mark(left, minute, mark)
-      == (assistant_has_mark(person, minute, mark) and not is_away(person, minute))
-  }
-
-  prove every at in 0..person.drawings.size {
-    every mark: Mark {
-      assistant_drawing_has(left.drawings[at], minute, mark)
-        == (assistant_drawing_has(person.drawings[at], minute, mark)
-          and not is_away(person, minute))
-    }
-  } by {
-    held_mark_is_erased(left.drawings[at], person, at, window, minute)
-  }
 }
 
 // While a clock that has gone back catches up, its mark goes with the minute that first got there.
