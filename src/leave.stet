@@ -29,7 +29,9 @@ pub proof fn takes_whole_shifts(
       == (assistant_has_mark(person, minute, mark) and not is_on_leave(person, start))
   }
 
+  // Leave takes the minutes that the person is away for, and a shift's start decides which.
   takes_time_away(left, person, window, minute)
+  goes_by_its_start(person, start, minute)
 }
 
 // Leave never gives anyone work, and never leaves them covering a client while they're away.
