@@ -1,8 +1,19 @@
 # Shift strips
 
-`strips` reads working hours that are drawn as bars under hour rulers, each in its author's local
-time. It places them on one timeline, and shows the gaps that open when clients change their clocks.
-It prints uncovered periods, short rests, any clashes, shifts, totals and each client's local view.
+`strips` is a command for an *agency* that hires out *assistants* to work remotely for *clients* in
+other time zones. When a client's clock changes and their assistant's doesn't, hours that used to
+line up no longer do, and the client is left with nobody. `strips` finds those gaps.
+
+You give it a *roster* and a table of clock changes, both as plain text. In the roster, the agency
+draws each assistant's week as strips of letters under a ruler of hours, with a letter for each
+client. The clients draw the hours that they need, in their own local time. `strips` places all of
+these on one timeline. It prints the periods that nobody covers, the rests that are too short, and
+any clashes, where an assistant is drawn as doing two things at once. Then it prints the shifts, the
+totals, and each client's days on their own clock.
+
+## Running it
+In the example, an agency in Manila has two assistants and three clients, and the clocks in the
+United States go forward on March 14. Run these commands from the top of this project:
 
     stet build -o tmp/strips
     tmp/strips example/agency.txt example/clients.txt --clocks example/clocks.txt \
@@ -22,24 +33,28 @@ It prints uncovered periods, short rests, any clashes, shifts, totals and each c
                              0   2   4   6   8   10  12  14  16  18  20  22  24
       Mon 2027-03-15 -04:00  ..................!!######++!!####++............  Maria 10:00-14:00, Jun 15:00-18:00
 
-In a local view, `#` is covered, `!` is uncovered, and `+` is staffed but not needed. A blank is an
-hour that the clock skips, or one outside the report. A day with a clock change has a row for each
-clock.
+Acme Dental's morning now starts an hour before Maria does. "Due to clocks" says that this hour
+would have been covered if no clock had changed.
+
+The last part is Acme's *local view*. There, `#` is covered, `!` is uncovered, and `+` is staffed
+but not needed. A blank is an hour that the clock skips, or one outside the report. A day with a
+clock change has a row for each clock.
 
 | Option | Meaning |
 |-|-|
-| `--from DATE`, `--to DATE` | The first and last dates, at the agency. Without `--to`, it's a week. |
-| `--rest 10h30m` | The least rest between two shifts. It's 11 hours by default. |
+| `--clocks FILE` | Read the table of clock changes from this file. |
+| `--from DATE`, `--to DATE` | Report on these dates at the agency, including both. Without `--to`, it's a week. |
+| `--rest 10h30m` | Ask for this much rest between two shifts. It's 11 hours by default. |
 | `--problems` | Print only the clock changes, uncovered periods, short rests and clashes. |
 | `--client A` | Print only that client's local view, which names no other client. |
 
 An option that takes a value is refused if it's given twice, even with the same value.
 
 It exits with 0 if all is well, 1 for an uncovered period, a short rest or a clash, and 2 if the
-input can't be used.
+input can't be used. So the example exits with 1.
 
 ## The roster
-It can be one file or several, in any order. A line that starts with `#` is a comment.
+A roster can be one file or several, in any order. A line that starts with `#` is a comment.
 
     agency Manila
     drawn 2027-01-04
@@ -149,9 +164,28 @@ Each zone has its offset from UTC at the first date, and then its changes. A cha
 the old clock as it changes, and the new offset. `dates` says when the table is complete. It has to
 cover the report, with about two days to spare on each side.
 
+## Limits
+Each of these can mislead you, and none gets a warning.
+
+- Nothing checks that your clock table is true. One that's cut short between lines is believed, so
+  the changes that it has lost open no gaps.
+- Commenting out a heading gives its `hours` drawings to the person above.
+- A client whose drawings have run out needs nothing. A client's bar at the very margin starts with
+  `#`, so it's a comment, and asks for nothing either.
+- "Due to clocks" judges a dated strip by `drawn`, or by its drawing's later `from`, and not by its
+  own date. So a late start that was meant for one summer day may be put down to the clocks.
+- Two bars that touch after a clock change are one shift, so leave takes both or neither.
+
 ## What's proved and what's tested
+In short, the calculation is proved, and the reading and printing around it are only tested. Once
+the files have been read, it's proved that the program finds exactly the uncovered minutes, short
+rests and clashes, and that its exit code says whether there are any. It's also proved that each
+worked minute is counted once, that a shift is never split, that a break or another client's time
+is never coverage, and that leave takes away whole shifts.
+
 The proofs hold for all drawings and clocks, but don't rule out a panic, or running out of memory.
 
+### What's proved
 One rule about reading is proved. No roster is accepted in which two of an assistant's drawings have
 no `to`, start on different dates and share a client's letter, and the check for that objects to no
 other pair. Which line it points at is only tested. The other proofs start once the files and
@@ -209,26 +243,35 @@ table's start. The rules below are about the hours that remain after leave.
 - If the report is written, the exit code is 1 when its dates have an uncovered minute, a short
   rest or a clash, and otherwise 0. With `--client`, only that client's uncovered minutes count.
 
-These are only tested:
+### What's only tested
+- **Reading** the rulers, strips, `hours` and `leave` lines, clock table and options is only tested.
+  That includes which time a mark stands for, whose clock it's on, at which minute a clock changes,
+  and which input is refused. There are examples, and a test that checks every minute of a week
+  under made-up rulers. Others check that a client's bar isn't skipped as a comment, that a zone of
+  the table isn't taken for part of an assistant's name, and that no option takes two values.
+  Made-up names check the rules for notes, dates and second spellings.
+- **Just when leave gets a report refused** is only tested. That's when the assistant has a drawing
+  on another clock, leave as early as the table's start, and one unbroken shift from there into the
+  report or the `--rest` before it.
+- **Printing** is only tested. That includes that each gap, short rest, clash and shift that's found
+  gets its row, the names, times and lengths in that row, which clock changes are listed, which
+  minutes a local view's column stands for, and that `--client` names no other client. A slow model
+  writes out the whole report for made-up rosters and clocks, and the command has to match it to the
+  character, with and without `--problems` and `--client`. The model works in quarter hours, on
+  reports of up to three days, with up to three drawings for each person. Half of its rosters may
+  have leave.
 
-- **Reading** the rulers, strips, `hours` and `leave` lines, clock table and options. That includes
-  which time a mark stands for, whose clock it's on, at which minute a clock changes, and which
-  input is refused. There are examples, and a test that checks every minute of a week under made-up
-  rulers. Others check that a client's bar isn't skipped as a comment, that a zone of the table
-  isn't taken for part of an assistant's name, and that no option takes two values. Made-up names
-  check the rules for notes, dates and second spellings.
-- **Just when leave gets a report refused.** The assistant has a drawing on another clock, leave as
-  early as the table's start, and one unbroken shift from there into the report or the `--rest`
-  before it.
-- **Printing.** That includes that each gap, short rest, clash and shift that's found gets its row,
-  the names, times and lengths in that row, which clock changes are listed, which minutes a local
-  view's column stands for, and that `--client` names no other client. A slow model writes out the
-  whole report for made-up rosters and clocks, and the command has to match it to the character,
-  with and without `--problems` and `--client`. The model works in quarter hours, on reports of up
-  to three days, with up to three drawings for each person. Half of its rosters may have leave.
-
-Nothing checks that your clock table is true.
-
+## Speed
 Ten years for 200 assistants and 52 clients takes a few seconds, and about 400 MB, with or
 without leave or a drawing for every season. Drawings whose dates overlap cost more: with 20 each
 that start on different dates and have a far `to`, it's up to about 20 seconds.
+
+## Changing the program
+Start at `examine` in src/main.stet. It reads the files with `clock_table` and `roster_reader`,
+chooses the `period`, takes away `leave`, works out the `findings`, and writes the `report`.
+
+A module's tests are beside it. Tests that run the whole command are in src/runs/, in a file for
+each subject, such as clashes.tests. The slow model is in src/model.tests and src/worlds.tests. Like
+the spec functions, it has to stay independent of the code that it checks, however alike they look.
+
+To check a change, run `stet prove --thorough` and then `stet test --thorough --scripts`.
