@@ -78,6 +78,8 @@ pub fn touching(timeline: Timeline, report_span: Span) -> List<Clash> {
     // Each run starts where the marks change, which is why a clash is never cut short at its start.
     invariant timeline.window.start <= start
       and is_boundary(timeline.person, start, timeline.window)
+
+    // The clashes so far are whole, and end before any that's still to come.
     invariant every clash in clashes {
       is_whole_clash(timeline.person, clash, timeline.window)
         and clash.span.start < report_span.end

@@ -29,8 +29,10 @@ pub proof fn takes_whole_shifts(
       == (assistant_has_mark(person, minute, mark) and not is_on_leave(person, start))
   }
 
-  // Leave takes the minutes that the person is away for, and a shift's start decides which.
+  // Leave takes the minutes that the person is away for.
   takes_time_away(left, person, window, minute)
+
+  // They're away for all of a shift or for none of it.
   goes_by_its_start(person, start, minute)
 }
 
