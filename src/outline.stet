@@ -30,7 +30,10 @@ pub fn split_into_sections(file: File) -> List<Section> {
   sections
 }
 
-pub fn is_hours_line(line: Line) -> Bool { line.words() is ["hours", ..] }
+pub fn is_hours_line(line: Line) -> Bool {
+  // The first test saves splitting every ruler and strip into words.
+  line.text.contains("hours") and line.words() is ["hours", ..]
+}
 
 // The lines of one drawing. Its `heading` is its `hours` line, or else the person's heading.
 pub data Block { heading: read Line, lines: [Line] }
