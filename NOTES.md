@@ -27,7 +27,9 @@
   left.
 - A person's lines end with their file, or at an `agency` or `drawn` line. An `hours` line that's
   under no person is refused, and so is a `leave` line that's under no assistant. Either is refused
-  if its dates run backward.
+  if it's malformed, or if its dates run backward.
+- An `hours` line is also refused if it has no ruler below it, or a zone that isn't in the table.
+  Under a client, any `in` is refused, even for their own zone.
 - A `leave` line neither starts nor ends a drawing.
 - A drawing's dates are on the drawing's clock, and may lie outside the clock table.
 - A drawing has one ruler. It reaches one step past its last hour, and 24 hours at most. A mark

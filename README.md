@@ -124,8 +124,8 @@ own ruler and strips. A person's first drawing may leave the line out.
   start on different dates, and both have the same client's letter in some strip. No `from` counts
   as the earliest date. Their clocks and the report's dates don't matter. Give the earlier one a
   `to`, or a far one, as in `hours to 2099-12-31`, if it's meant to go on.
-- **New hours never end the old ones.** A new drawing with a `to` still adds to the old hours, and so
-  does one for other clients. A client's drawings always add up.
+- **New hours never end the old ones.** A new drawing with a `to` still adds to the old hours, and
+  so does one for other clients. A client's drawings always add up.
 - **A clash** is a minute at which an assistant's drawings have different marks. It counts as
   worked, but covers nobody. If the report's dates have any, a `Clashes` table follows the rests.
 - **A `from` that's later than `drawn`** stands in for it, for that drawing, since summer hours are
@@ -177,11 +177,11 @@ Each of these can mislead you, and none gets a warning.
 - Two bars that touch after a clock change are one shift, so leave takes both or neither.
 
 ## What's proved and what's tested
-In short, the calculation is proved, and the reading and printing around it are only tested. Once
-the files have been read, it's proved that the program finds exactly the uncovered minutes, short
-rests and clashes, and that its exit code says whether there are any. It's also proved that each
-worked minute is counted once, that a shift is never split, that a break or another client's time
-is never coverage, and that leave takes away whole shifts.
+In short, the main calculation is proved, while the printing and nearly all of the reading are only
+tested. Once the files have been read, it's proved that the program finds exactly the uncovered
+minutes, short rests and clashes, and that a full report's exit code says whether its dates have
+any. It's also proved that each worked minute is counted once, that a shift is never split, that a
+break or another client's time is never coverage, and that leave takes away whole shifts.
 
 The proofs hold for all drawings and clocks, but don't rule out a panic, or running out of memory.
 
